@@ -1,0 +1,3 @@
+# Planned Outage Requests
+
+A planning board for a made-up electric utility, written in Stet. SPEC.md has the brief.

@@ -1,0 +1,93 @@
+// Which stations still have a path to the grid while some lines are out of service.
+import ./network { Line, Station }
+
+pub spec data Path { lines: [Line] }
+
+// The lines lead from an intake to the station, and each of them is in service.
+pub spec fn leads_to(lines: [Line], station: Station, out: [Line]) -> Bool {
+  last = lines.last() else return station.is_intake
+  last.touches(station)
+    and not out.has(last)
+    and leads_to(lines[..lines.size - 1], last.other_end(station), out)
+}
+
+// This is what "connected" means in every claim of the project.
+pub spec fn has_path(station: Station, out: [Line]) -> Bool {
+  any path: Path { leads_to(path.lines, station, out) }
+}
+
+pub spec fn all_have_paths(out: [Line]) -> Bool {
+  every station: Station { has_path(station, out) }
+}
+
+// Spreads out from the intakes, until no line in service leads anywhere new.
+pub fn connected_stations(out: [Line]) -> List<Station> {
+  claim every station: Station { result.has(station) == has_path(station, out) }
+
+  var reached = Station.all.filter(station => station.is_intake)
+  prove every station in reached { has_path(station, out) } by { starts_at(station, out) }
+  loop {
+    invariant every station in reached { has_path(station, out) }
+    invariant every station: Station {
+      if station.is_intake { reached.has(station) }
+    }
+
+    line =
+      Line.all.first_where(line => leads_out_of(reached, line) and not out.has(line)) else break
+    known = if reached.has(line.from) { line.from } else { line.to }
+    proof extends_along(line, known, out)
+    reached.push(line.other_end(known))
+  }
+
+  prove every path: Path, station: Station {
+    if leads_to(path.lines, station, out) { reached.has(station) }
+  } by {
+    stays_inside(reached, path.lines, station, out)
+  }
+
+  reached
+}
+
+fn leads_out_of(stations: [Station], line: Line) -> Bool {
+  stations.has(line.from) != stations.has(line.to)
+}
+
+pub fn connects_everyone(out: [Line]) -> Bool {
+  claim result == all_have_paths(out)
+
+  connected = connected_stations(out)
+  Station.all.all(station => connected.has(station))
+}
+
+proof fn starts_at(intake: Station, out: [Line]) {
+  require intake.is_intake
+  claim has_path(intake, out)
+
+  prove leads_to(Path { lines: [] }.lines, intake, out)
+}
+
+proof fn extends_along(line: Line, known: Station, out: [Line]) {
+  require has_path(known, out) and line.touches(known) and not out.has(line)
+  claim has_path(line.other_end(known), out)
+
+  prove every path: Path {
+    if leads_to(path.lines, known, out) { has_path(line.other_end(known), out) }
+  } by {
+    longer = Path { lines: path.lines + [line] }
+    prove leads_to(longer.lines, line.other_end(known), out)
+  }
+}
+
+// No path can leave a group of stations that has the intakes, if every line out of it is out.
+proof fn stays_inside(group: [Station], lines: [Line], station: Station, out: [Line]) {
+  require every intake: Station {
+    if intake.is_intake { group.has(intake) }
+  }
+
+  require every line: Line { out.has(line) or not leads_out_of(group, line) }
+  claim if leads_to(lines, station, out) { group.has(station) }
+
+  if lines.last() is some(last) {
+    stays_inside(group, lines[..lines.size - 1], last.other_end(station), out)
+  }
+}
