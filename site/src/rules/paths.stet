@@ -91,3 +91,40 @@ proof fn stays_inside(group: [Station], lines: [Line], station: Station, out: [L
     stays_inside(group, lines[..lines.size - 1], last.other_end(station), out)
   }
 }
+
+// Putting lines back in service never cuts anyone off.
+pub proof fn fewer_out_is_safe(fewer: [Line], more: [Line]) {
+  require all_have_paths(more) and every line in fewer { more.has(line) }
+  claim all_have_paths(fewer)
+
+  prove every path: Path, station: Station {
+    if leads_to(path.lines, station, more) { leads_to(path.lines, station, fewer) }
+  } by {
+    stays_open(path.lines, station, fewer, more)
+  }
+}
+
+proof fn stays_open(lines: [Line], station: Station, fewer: [Line], more: [Line]) {
+  require every line in fewer { more.has(line) }
+  claim if leads_to(lines, station, more) { leads_to(lines, station, fewer) }
+
+  if lines.last() is some(last) {
+    stays_open(lines[..lines.size - 1], last.other_end(station), fewer, more)
+  }
+}
+
+pub proof fn whole_network_is_safe() {
+  claim all_have_paths([])
+
+  starts_at(:highmoor, [])
+  starts_at(:saltend, [])
+  extends_along(:l1, :highmoor, [])
+  extends_along(:l2, :alder, [])
+  extends_along(:l4, :saltend, [])
+  extends_along(:l5, :highmoor, [])
+  extends_along(:l7, :saltend, [])
+  extends_along(:l9, :highmoor, [])
+  extends_along(:l10, :fernlea, [])
+  extends_along(:l15, :saltend, [])
+  extends_along(:l14, :ivel, [])
+}

@@ -1,0 +1,47 @@
+// A crew's request, and the stages that its card goes through.
+import ./days { Day, Span }
+import ./network { Line }
+
+pub table Stage | label: Str {
+  requested     | "Requested"
+  studied       | "Studied"
+  approved      | "Approved"
+  underway      | "Underway"
+  restored      | "Restored"
+}
+
+// A card goes forward one stage at a time. It can go back one too, until its lines are out.
+pub table is_step(from: Stage, to: Stage) -> Bool {
+  :requested | :studied                => true
+  :studied   | :requested or :approved => true
+  :approved  | :studied or :underway   => true
+  :underway  | :restored               => true
+  _          | _                       => false
+}
+
+// Once a job has started, `days` begins on the day that it really did. Once it's restored, `days`
+// ends on the day that it really did too.
+pub data Job {
+  id: Int,
+  title: Text,
+  crew: Text,
+  lines: List<Line>,
+  days: Span,
+  stage: Stage = :requested,
+}
+
+pub fn Job.is_pending(self) -> Bool { @stage is :requested | :studied }
+
+pub fn Job.has_started(self) -> Bool { @stage is :underway | :restored }
+
+pub fn Job.is_overrunning(self, today: Day) -> Bool { @stage == :underway and @days.last < today }
+
+// Whether the job has its lines out on a day that isn't in the past. Nobody knows when an overrun
+// will end, so it counts on every day until it's marked restored.
+pub fn Job.is_out_on(self, day: Int, today: Day) -> Bool {
+  match @stage {
+    :approved => @days.has(day)
+    :underway => day <= @days.last or @is_overrunning(today)
+    :requested | :studied | :restored => false
+  }
+}

@@ -1,0 +1,45 @@
+// Which lines are out on each day. A Schedule may be unsafe, so that it can be used to ask "what
+// if?". The one that the planner keeps is inside a Board, which is always safe.
+import ./days { Day }
+import ./job { Job }
+import ./network { Line }
+import ./paths { all_have_paths, connects_everyone }
+
+pub data Schedule { today: Day, jobs: Map<Int, Job> = Map() }
+
+// The lines that approved and underway work has out on a day.
+pub fn Schedule.lines_out(self, day: Int) -> List<Line> {
+  claim every line: Line { result.has(line) == @has_out(line, day) }
+
+  Line.all.filter(line => @has_out(line, day))
+}
+
+pub fn Schedule.has_out(self, line: Line, day: Int) -> Bool {
+  @jobs.any((_, job) => job.is_out_on(day, @today) and job.lines.has(line))
+}
+
+// From today on, approved and underway work leaves every station a path.
+pub spec fn is_safe(schedule: Schedule) -> Bool {
+  every day: Day {
+    if day >= schedule.today { all_have_paths(schedule.lines_out(day)) }
+  }
+}
+
+// On each day that the job has left, it can join the other work without cutting anyone off.
+pub spec fn fits(schedule: Schedule, job: Job) -> Bool {
+  every day: Day {
+    if day >= schedule.today and job.days.has(day) {
+      all_have_paths(schedule.lines_out(day) + job.lines)
+    }
+  }
+}
+
+pub fn Schedule.has_room_for(self, job: Job) -> Bool {
+  claim result == fits(self, job)
+
+  for day in max(job.days.first, @today)..=job.days.last {
+    if not connects_everyone(@lines_out(day) + copy job.lines) { return false }
+  }
+
+  true
+}
