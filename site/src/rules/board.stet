@@ -1,9 +1,8 @@
 // The planner's board. Other files can change it only by the methods here, and each of those has to
 // prove that it cuts nobody off.
-import ./days { Day, Span }
+import ./days { Day, Span, final_day }
 import ./job { Job, Stage, is_step }
-import ./network { Line }
-import ./paths { all_have_paths, fewer_out_is_safe }
+import ./safety
 import ./schedule { Schedule, fits, is_safe }
 
 pub const first_id = 101
@@ -16,11 +15,7 @@ pub type Refusal = missing | out_of_order | cuts_customers_off | days_have_passe
 
 pub fn Board.new(today: Day) -> Board {
   schedule = Schedule { today }
-  proof paths.whole_network_is_safe()
-  prove every day: Day { all_have_paths(schedule.lines_out(day)) } by {
-    fewer_out_is_safe(schedule.lines_out(day), [])
-  }
-
+  proof safety.no_work_is_safe(schedule)
   Board { schedule, next_id: first_id }
 }
 
@@ -34,7 +29,7 @@ pub fn Board.request(edit self, job: Job) -> Int {
   spec before = @schedule
   @schedule.jobs[id] = Job { ..job, id, stage: :requested }
   @next_id += 1
-  proof less_work_is_safe(@schedule, before)
+  proof safety.less_work_is_safe(@schedule, before)
   id
 }
 
@@ -60,8 +55,12 @@ pub fn Board.move(edit self, id: Int, to: Stage) {
       and now.lines == was.lines
   }
 
+  claim if succeeds and to is not (:underway | :restored) {
+    @schedule.jobs[id].days == before.jobs[id].days
+  }
+
   claim every other, job in before.jobs { other == id or @schedule.jobs.get(other) == job }
-  claim @schedule.today == before.today
+  claim @schedule.today == before.today and @next_id == old @next_id
 
   // A studied job is approved exactly when it has days left, and cuts nobody off on any of them.
   claim if to == :approved and before.jobs.get(id) is some(job) and job.stage == :studied {
@@ -76,11 +75,11 @@ pub fn Board.move(edit self, id: Int, to: Stage) {
   job = copy @schedule.jobs.get(id) else fail Refusal.missing
   if @objection(job, to) is some(refusal) { fail refusal }
   days = days_after_move(job.days, to, @schedule.today)
-  @schedule.jobs[id] = Job { ..job, stage: to, days }
+  @schedule.jobs[id] = Job { ..job, stage: to, days, failed_recheck: false }
   proof if to == :approved {
-    fitting_work_is_safe(@schedule, before, before.jobs[id])
+    safety.fitting_work_is_safe(@schedule, before, before.jobs[id])
   } else {
-    less_work_is_safe(@schedule, before)
+    safety.less_work_is_safe(@schedule, before)
   }
 }
 
@@ -93,38 +92,71 @@ fn days_after_move(days: Span, to: Stage, today: Day) -> Span {
   }
 }
 
-proof fn less_work_is_safe(now: Schedule, before: Schedule) {
-  require is_safe(before) and now.today == before.today
-  require every day: Day, line: Line {
-    if day >= now.today and now.has_out(line, day) { before.has_out(line, day) }
+// Moves on a day. Work that was due back and hasn't been restored now overruns, so every approval
+// is made again. Those that start soonest go first, and any that's refused is left as studied.
+pub fn Board.next_day(edit self) {
+  require @schedule.today < final_day
+  spec before = old @schedule
+
+  claim @schedule.today == before.today + 1
+
+  // Nothing but an approval changes, so no job is restored just because its time is up.
+  claim every id, job in before.jobs { job.stage == :approved or @schedule.jobs.get(id) == job }
+
+  // An approval keeps its days and lines, and is withdrawn only if it couldn't be given now.
+  claim every _, job in before.jobs {
+    if job.stage == :approved { is_kept(@schedule, job) and is_settled(@schedule, job) }
   }
 
-  claim is_safe(now)
+  var approvals = @schedule.jobs.values().filter(job => job.stage == :approved)
+  approvals.sort_by(job => job.days.first)
+  prove every job in approvals { job.stage == :approved and before.jobs.get(job.id) == job }
+  prove every _, job in before.jobs {
+    if job.stage == :approved { approvals.has(job) }
+  }
 
-  prove every day: Day {
-    if day >= now.today { all_have_paths(now.lines_out(day)) }
-  } by {
-    fewer_out_is_safe(now.lines_out(day), before.lines_out(day))
+  @start_day_without_approvals()
+  for at, approval in approvals {
+    invariant @schedule.today == before.today + 1
+    invariant every id, job in before.jobs {
+      if job.stage == :approved { is_kept(@schedule, job) } else { @schedule.jobs.get(id) == job }
+    }
+
+    invariant every job in approvals[..at] { is_settled(@schedule, job) }
+
+    spec earlier = @schedule
+    _ = @move(approval.id, :approved) catch _ {}
+    prove every job in approvals[..at] { is_settled(@schedule, job) } by {
+      safety.more_work_leaves_less_room(@schedule, earlier, job)
+    }
   }
 }
 
-proof fn fitting_work_is_safe(now: Schedule, before: Schedule, job: Job) {
-  require is_safe(before) and fits(before, job) and now.today == before.today
-  require every day: Day, line: Line {
-    if day >= now.today and now.has_out(line, day) {
-      before.has_out(line, day) or (job.days.has(day) and job.lines.has(line))
-    }
-  }
+spec fn is_kept(schedule: Schedule, job: Job) -> Bool {
+  schedule.jobs.get(job.id) is some(now)
+    and now.stage is :studied | :approved
+    and now.days == job.days
+    and now.lines == job.lines
+}
 
-  claim is_safe(now)
+spec fn is_settled(schedule: Schedule, job: Job) -> Bool {
+  (schedule.jobs.get(job.id) is some(now) and now.stage == :approved)
+    or job.days.last < schedule.today
+    or not fits(schedule, job)
+}
 
-  prove every day: Day {
-    if day >= now.today { all_have_paths(now.lines_out(day)) }
-  } by {
-    if job.days.has(day) {
-      fewer_out_is_safe(now.lines_out(day), before.lines_out(day) + job.lines)
-    } else {
-      fewer_out_is_safe(now.lines_out(day), before.lines_out(day))
-    }
-  }
+fn Board.start_day_without_approvals(edit self) {
+  require @schedule.today < final_day
+  spec before = old @schedule
+
+  claim @schedule.today == before.today + 1
+  claim every id, job in before.jobs { @schedule.jobs.get(id) == without_approval(job) }
+
+  for _, edit job in @schedule.jobs { job = without_approval(job) }
+  @schedule.today += 1
+  proof safety.todays_work_stays_safe(@schedule, before)
+}
+
+fn without_approval(take job: Job) -> Job {
+  if job.stage == :approved { Job { ..job, stage: :studied, failed_recheck: true } } else { job }
 }

@@ -61,3 +61,53 @@ test "starting and restoring record the real days" {
   board.move(id, :restored)
   expect board.schedule.jobs[id].days == Span { first: 3, last: 3 }
 }
+
+fn stage_of(board: Board, id: Int) -> Stage { board.schedule.jobs[id].stage }
+
+test "an overrun stays out until it's restored, and withdraws the approvals that it spoils" {
+  var board = Board(0)
+  late = add(edit board, :underway, [:l1], 0, 1)
+  spoiled = add(edit board, :approved, [:l2], 300, 301)
+  unrelated = add(edit board, :approved, [:l14], 2, 3)
+
+  board.next_day()
+  expect stage_of(board, spoiled) == :approved
+
+  board.next_day()
+  expect board.schedule.lines_out(9_000) == [:l1]
+  expect stage_of(board, spoiled) == :studied and board.schedule.jobs[spoiled].failed_recheck
+  expect stage_of(board, unrelated) == :approved
+  expect not board.schedule.jobs[unrelated].failed_recheck
+  expect board.move(spoiled, :approved) fails :cuts_customers_off
+
+  board.move(late, :restored)
+  board.move(spoiled, :approved)
+  expect not board.schedule.jobs[spoiled].failed_recheck
+}
+
+test "if an overrun leaves room for one of two approvals, the sooner is kept" {
+  var board = Board(0)
+  add(edit board, :underway, [:l9], 0, 0)
+  later = add(edit board, :approved, [:l11], 4, 6)
+  sooner = add(edit board, :approved, [:l12], 3, 5)
+  board.next_day()
+  expect (stage_of(board, sooner), stage_of(board, later)) == (:approved, :studied)
+}
+
+test "an approval that's never started lapses after its last day" {
+  var board = Board(0)
+  id = add(edit board, :approved, [:l1], 0, 1)
+  board.next_day()
+  expect stage_of(board, id) == :approved
+  board.next_day()
+  expect stage_of(board, id) == :studied
+}
+
+test "a line that two jobs share stays out until both are restored" {
+  var board = Board(0)
+  ids = [add(edit board, :underway, [:l1], 0, 1), add(edit board, :underway, [:l1], 0, 1)]
+  board.move(ids[0], :restored)
+  expect board.schedule.lines_out(0) == [:l1]
+  board.move(ids[1], :restored)
+  expect board.schedule.lines_out(0) == []
+}

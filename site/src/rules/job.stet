@@ -28,6 +28,7 @@ pub data Job {
   lines: List<Line>,
   days: Span,
   stage: Stage = :requested,
+  failed_recheck: Bool = false,  // It lost its approval overnight, and hasn't been moved since.
 }
 
 pub fn Job.is_pending(self) -> Bool { @stage is :requested | :studied }
