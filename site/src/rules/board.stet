@@ -1,5 +1,6 @@
 // The planner's board. Other files can change it only by the methods here, and each of those has to
 // prove that it cuts nobody off.
+import json { Json }
 import ./days { Day, Span, final_day }
 import ./job { Job, Stage, is_step }
 import ./safety
@@ -11,7 +12,13 @@ pub type Board { pub readonly schedule: Schedule, pub readonly next_id: Int }
   claim is_safe(@schedule)
   claim every id, job in @schedule.jobs { job.id == id and id < @next_id }
 
-pub type Refusal = missing | out_of_order | cuts_customers_off | days_have_passed | too_early
+pub type Refusal =
+  | missing
+  | out_of_order
+  | cuts_customers_off
+  | days_have_passed
+  | too_early
+  | already_started
 
 pub fn Board.new(today: Day) -> Board {
   schedule = Schedule { today }
@@ -31,6 +38,39 @@ pub fn Board.request(edit self, job: Job) -> Int {
   @next_id += 1
   proof safety.less_work_is_safe(@schedule, before)
   id
+}
+
+// Gives the job that has this id the new title, crew, lines and days.
+pub fn Board.revise(edit self, edited: Job) {
+  spec before = old @schedule
+
+  claim succeeds == (before.jobs.get(edited.id) is some(job) and not job.has_started())
+  claim if fails { identical(self, old self) }
+  claim every id, job in before.jobs { id == edited.id or @schedule.jobs.get(id) == job }
+
+  // An approval never carries over to other lines or days.
+  claim if succeeds and @schedule.jobs[edited.id].stage == :approved {
+    edited.lines == before.jobs[edited.id].lines and edited.days == before.jobs[edited.id].days
+  }
+
+  job = copy @schedule.jobs.get(edited.id) else fail Refusal.missing
+  if job.has_started() { fail Refusal.already_started }
+  @schedule.jobs[edited.id] = job.revised(edited)
+  proof safety.less_work_is_safe(@schedule, before)
+}
+
+// A job whose lines are out can't be removed, since the board would then call them in service.
+pub fn Board.remove(edit self, id: Int) {
+  spec before = old @schedule
+
+  claim succeeds == (before.jobs.get(id) is some(job) and job.stage != :underway)
+  claim if fails { identical(self, old self) } else { not @schedule.jobs.has(id) }
+  claim every other, job in before.jobs { other == id or @schedule.jobs.get(other) == job }
+
+  job = @schedule.jobs.get(id) else fail Refusal.missing
+  if job.stage == :underway { fail Refusal.already_started }
+  @schedule.jobs.swap_remove(id)
+  proof safety.less_work_is_safe(@schedule, before)
 }
 
 // Says why the job can't go to this stage, or none if it can.
@@ -159,4 +199,21 @@ fn Board.start_day_without_approvals(edit self) {
 
 fn without_approval(take job: Job) -> Job {
   if job.stage == :approved { Job { ..job, stage: :studied, failed_recheck: true } } else { job }
+}
+
+pub data Saved is Json { today: Day, jobs: List<Job>, next_id: Int }
+
+// Saved text may have been changed by hand, so it's checked before it becomes a Board.
+pub Board is StandIn {
+  fn stand_in(self) -> Saved {
+    Saved { today: @schedule.today, jobs: @schedule.jobs.values(), next_id: @next_id }
+  }
+
+  fn from_stand_in(take saved: Saved) -> Board? {
+    schedule = Schedule { today: saved.today, jobs: Map.of(saved.jobs, job => (job.id, job)) }
+    if schedule.jobs.size != saved.jobs.size { return none }
+    if not schedule.jobs.all((id, job) => job.id == id and id < saved.next_id) { return none }
+    if not schedule.passes_every_check() { return none }
+    Board { schedule, next_id: saved.next_id }
+  }
 }

@@ -1,4 +1,5 @@
-import ./helpers { add }
+import ./helpers { add, work }
+import ./network { Line }
 
 test "jobs that are harmless alone can't both be approved if they share a day" {
   var board = Board(0)
@@ -110,4 +111,59 @@ test "a line that two jobs share stays out until both are restored" {
   expect board.schedule.lines_out(0) == [:l1]
   board.move(ids[1], :restored)
   expect board.schedule.lines_out(0) == []
+}
+
+test "new days cost a job its approval, new lines its study, and a new title nothing" {
+  var board = Board(0)
+  id = add(edit board, :approved, [:l1], 2, 3)
+  board.revise(Job { ..work([:l1], 2, 3), id, title: "Renamed" })
+  expect stage_of(board, id) == :approved and board.schedule.jobs[id].title == "Renamed"
+  board.revise(Job { ..work([:l1], 2, 4), id })
+  expect stage_of(board, id) == :studied
+  board.revise(Job { ..work([:l2], 2, 4), id })
+  expect stage_of(board, id) == :requested
+}
+
+test "a job whose lines are out can't be revised or removed" {
+  var board = Board(0)
+  id = add(edit board, :underway, [:l1], 0, 3)
+  expect board.revise(Job { ..work([:l2], 0, 3), id }) fails :already_started
+  expect board.remove(id) fails :already_started
+  board.move(id, :restored)
+  board.remove(id)
+  expect board.request(work([:l1], 0, 3)) == id + 1
+}
+
+test "a saved board that cuts someone off, or repeats an id, isn't loaded" {
+  first = Job { ..work([:l1], 2, 3), id: 1, stage: :approved }
+  second = Job { ..work([:l2], 3, 4), id: 2, stage: :approved }
+  expect Board.from_stand_in(Saved { today: 0, jobs: [first, second], next_id: 3 }) is none
+  expect Board.from_stand_in(Saved { today: 0, jobs: [first, first], next_id: 3 }) is none
+  expect Board.from_stand_in(Saved { today: 0, jobs: [second], next_id: 2 }) is none
+  expect Board.from_stand_in(Saved { today: 0, jobs: [second], next_id: 3 }) is not none
+}
+
+// Few lines and days, so that jobs often meet.
+const busy_lines: List<Line> = [:l1, :l2, :l9, :l11, :l12]
+type Few = Int where 0 <= it <= 4
+type Step = book(line: Few, after: Few, extra: Few) | advance(card: Few) | sleep
+
+test "every board that a planner can reach is loaded as it was saved" (steps: List<Step>) {
+  var board = Board(0)
+  for step in steps {
+    match step {
+      :book(line, after, extra) => {
+        first = board.schedule.today + after
+        id = add(edit board, :studied, [busy_lines[line]], first, first + extra)
+        board.move(id, :approved) catch _ { continue }
+      }
+      :advance(card) => {
+        job = copy board.schedule.jobs.get(first_id + card) else continue
+        board.move(job.id, Stage.all.get(Int(job.stage) + 1) else continue) catch _ { continue }
+      }
+      :sleep => board.next_day()
+    }
+  }
+
+  expect json.try_decode<Board>(json.encode(board)) == board
 }

@@ -1,4 +1,5 @@
 // A crew's request, and the stages that its card goes through.
+import json { Json }
 import ./days { Day, Span }
 import ./network { Line }
 
@@ -21,7 +22,7 @@ pub table is_step(from: Stage, to: Stage) -> Bool {
 
 // Once a job has started, `days` begins on the day that it really did. Once it's restored, `days`
 // ends on the day that it really did too.
-pub data Job {
+pub data Job is Json {
   id: Int,
   title: Text,
   crew: Text,
@@ -45,4 +46,18 @@ pub fn Job.is_out_on(self, day: Int, today: Day) -> Bool {
     :underway => day <= @days.last or @is_overrunning(today)
     :requested | :studied | :restored => false
   }
+}
+
+// New lines need a new study, and new days need a new approval.
+pub fn Job.revised(self, edited: Job) -> Job {
+  is_same_outage = edited.lines == @lines and edited.days == @days
+  stage: Stage = if edited.lines != @lines {
+    :requested
+  } else if @stage == :approved and not is_same_outage {
+    :studied
+  } else {
+    @stage
+  }
+
+  Job { ..edited, id: @id, stage, failed_recheck: @failed_recheck and is_same_outage }
 }

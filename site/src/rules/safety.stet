@@ -1,7 +1,8 @@
 // Lemmas about the changes that keep a schedule safe. None of this is built into the page.
+import ./board { Board }
 import ./days { Day }
 import ./job { Job }
-import ./network { Line }
+import ./network { Line, Station }
 import ./paths { all_have_paths, fewer_out_is_safe }
 import ./schedule { Schedule, fits, is_safe }
 
@@ -80,4 +81,41 @@ pub proof fn more_work_leaves_less_room(now: Schedule, before: Schedule, job: Jo
   } by {
     fewer_out_is_safe(before.lines_out(day) + job.lines, now.lines_out(day) + job.lines)
   }
+}
+
+pub proof fn checked_work_is_safe(schedule: Schedule) {
+  require all_have_paths(schedule.lines_out(schedule.today))
+  require every _, job in schedule.jobs { job.stage != :approved or fits(schedule, job) }
+  claim is_safe(schedule)
+
+  prove every day: Day {
+    if day >= schedule.today { all_have_paths(schedule.lines_out(day)) }
+  } by {
+    out = schedule.lines_out(day)
+    if schedule.jobs.values().first_where(job => job.stage == :approved and job.days.has(day))
+        is some(job) {
+      fewer_out_is_safe(out, out + job.lines)
+    } else {
+      fewer_out_is_safe(out, schedule.lines_out(schedule.today))
+    }
+  }
+}
+
+// The board's rule from the customers' side, with none of the code that works out what's out of
+// service. Take any lines that crews may have out on one day. Every town still has a path.
+pub proof fn nobody_is_cut_off(board: Board, day: Day, out: [Line], town: Station) {
+  require day >= board.schedule.today
+  require every line in out {
+    any _, job in board.schedule.jobs {
+      job.lines.has(line) and match job.stage {
+        :approved => job.days.first <= day <= job.days.last
+        :underway => day <= job.days.last or job.days.last < board.schedule.today
+        else => false
+      }
+    }
+  }
+
+  claim paths.has_path(town, out)
+
+  fewer_out_is_safe(out, board.schedule.lines_out(day))
 }

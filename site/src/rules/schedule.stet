@@ -4,6 +4,7 @@ import ./days { Day }
 import ./job { Job }
 import ./network { Line }
 import ./paths { all_have_paths, connects_everyone }
+import ./safety
 
 pub data Schedule { today: Day, jobs: Map<Int, Job> = Map() }
 
@@ -41,5 +42,15 @@ pub fn Schedule.has_room_for(self, job: Job) -> Bool {
     if not connects_everyone(@lines_out(day) + copy job.lines) { return false }
   }
 
+  true
+}
+
+// A day that has no approved work has no more out than today, so these checks cover every day.
+pub fn Schedule.passes_every_check(self) -> Bool {
+  claim if result { is_safe(self) }
+
+  if not connects_everyone(@lines_out(@today)) { return false }
+  if not @jobs.all((_, job) => job.stage != :approved or @has_room_for(job)) { return false }
+  proof safety.checked_work_is_safe(self)
   true
 }
