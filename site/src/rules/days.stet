@@ -12,6 +12,14 @@ pub fn Span.has(self, day: Int) -> Bool { @first <= day <= @last }
 
 pub fn Span.length(self) -> Int { @last - @first + 1 }
 
+pub fn Span.each_day(self) -> List<Int> { List.filled_by(@length(), index => @first + index) }
+
+// The days that are in both, if there are any.
+pub fn Span.overlap(self, other: Span) -> Span? {
+  (first, last) = (max(@first, other.first), min(@last, other.last))
+  if first <= last { Span { first, last } } else { none }
+}
+
 // The same number of days from another start, or none if they would run off the calendar.
 pub fn Span.starting(self, first: Int) -> Span? {
   start = try Day.of(first)

@@ -13,3 +13,28 @@ pub fn add(edit board: Board, stage: Stage, lines: [Line], first: Day, last: Day
   for next in Stage.all[1..=Int(stage)] { board.move(id, next) }
   id
 }
+
+// Few lines and days, so that generated jobs often meet.
+const busy_lines: List<Line> = [:l9, :l10, :l11, :l12, :l13, :l14]
+
+type Few = Int where 0 <= it <= 5
+
+pub data Sketch { line: Few, second_line: Few?, first: Few, extra_days: Few }
+
+pub fn Sketch.job(self) -> Job {
+  var lines: List<Line> = [busy_lines[@line]]
+  if @second_line is some(second) and second != @line { lines.push(busy_lines[second]) }
+  work(lines, @first, @first + @extra_days)
+}
+
+// Approves as many of the jobs as it can, and leaves the rest as studied.
+pub fn board_of(sketches: [Sketch]) -> Board {
+  var board = Board(0)
+  for sketch in sketches {
+    id = board.request(sketch.job())
+    board.move(id, :studied)
+    board.move(id, :approved) catch _ { continue }
+  }
+
+  board
+}

@@ -48,6 +48,13 @@ pub fn Job.is_out_on(self, day: Int, today: Day) -> Bool {
   }
 }
 
+// The days from today on that a study of this job covers. For an overrun, that's today.
+pub fn Job.days_left(self, today: Day) -> Span? {
+  if @is_overrunning(today) { return Span { first: today, last: today } }
+  if @stage == :restored or @days.last < today { return none }
+  Span { first: max(@days.first, today), last: @days.last }
+}
+
 // New lines need a new study, and new days need a new approval.
 pub fn Job.revised(self, edited: Job) -> Job {
   is_same_outage = edited.lines == @lines and edited.days == @days

@@ -19,6 +19,17 @@ pub fn Schedule.has_out(self, line: Line, day: Int) -> Bool {
   @jobs.any((_, job) => job.is_out_on(day, @today) and job.lines.has(line))
 }
 
+pub fn Schedule.jobs_out(self, day: Int) -> List<Job> {
+  @listed().filter(job => job.is_out_on(day, @today))
+}
+
+// The jobs in the order that they were requested.
+pub fn Schedule.listed(self) -> List<Job> { @jobs.values().sorted_by(job => job.id) }
+
+pub fn Schedule.without(self, id: Int) -> Schedule {
+  Schedule { today: @today, jobs: @jobs.filter((other, _) => other != id) }
+}
+
 // From today on, approved and underway work leaves every station a path.
 pub spec fn is_safe(schedule: Schedule) -> Bool {
   every day: Day {

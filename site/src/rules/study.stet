@@ -1,0 +1,98 @@
+// What would happen on a job's days, and which other cards have a part in it. In each function,
+// `others` is the schedule without the job itself.
+import ./days { Span }
+import ./impact { Impact, cut_off_by, impact_of }
+import ./job { Job }
+import ./network { Line, Station }
+import ./paths { connects_everyone, has_path }
+import ./schedule { Schedule }
+
+pub data Study {
+  impact: Impact,
+  periods: List<Period>,
+  fails_alone: Bool,
+  conflicts: List<Job>,
+  rivals: List<Job>,
+}
+
+// A run of days on which the same other jobs are out.
+pub data Period { days: Span, alongside: List<Job>, impact: Impact }
+
+// Returns none if the job is restored, or its days have passed.
+pub fn study(others: Schedule, job: Job) -> Study? {
+  days = try job.days_left(others.today)
+  Study {
+    impact: impact_during(others, job.lines, days),
+    periods: periods(others, job.lines, days),
+    fails_alone: not connects_everyone(job.lines),
+    conflicts: conflicts(others, job.lines, days),
+    rivals: rivals(others, job.lines, days),
+  }
+}
+
+pub fn Study.cuts_anyone_off(self) -> Bool { @impact.customers(:cut_off) > 0 }
+
+pub fn impact_during(others: Schedule, lines: [Line], days: Span) -> Impact {
+  claim every town: Station {
+    (result.supply(town) == :cut_off)
+      == any day in days.first..=days.last { not has_path(town, others.lines_out(day) + lines) }
+  }
+
+  claim every town: Station {
+    (result.supply(town) == :two_paths) == every day in days.first..=days.last {
+      has_path(town, others.lines_out(day) + lines)
+        and not impact.is_one_fault_away(town, others.lines_out(day) + lines)
+    }
+  }
+
+  outages = days.each_day().map(day => others.lines_out(day) + copy lines)
+  prove every day in days.first..=days.last {
+    outages[day - days.first] == others.lines_out(day) + lines
+  }
+
+  impact_of(outages)
+}
+
+fn periods(others: Schedule, lines: [Line], days: Span) -> List<Period> {
+  var found = List<Period>()
+  for day in days.first..=days.last {
+    alongside = others.jobs_out(day)
+    if edit found.last() is some(period) and period.alongside == alongside {
+      period.days.last = day
+    } else {
+      one_day = Span { first: day, last: day }
+      found.push(Period { days: one_day, alongside, impact: impact_during(others, lines, one_day) })
+    }
+  }
+
+  found
+}
+
+// The approved and underway jobs that hold another line into a town while it's cut off.
+fn conflicts(others: Schedule, lines: [Line], days: Span) -> List<Job> {
+  var ids = Set<Int>()
+  for day in days.first..=days.last {
+    dark = cut_off_by(others.lines_out(day) + copy lines)
+    feeders = Line.all.filter(line => not lines.has(line) and dark.any(town => line.touches(town)))
+    for other in others.jobs_out(day) {
+      if other.lines.any(line => feeders.has(line)) { ids.add(other.id) }
+    }
+  }
+
+  others.listed().filter(other => ids.has(other.id))
+}
+
+// The pending requests that don't stand in the way yet, but can't be approved as well as this.
+pub fn rivals(others: Schedule, lines: [Line], days: Span) -> List<Job> {
+  others.listed().filter(other => {
+    shared = days.overlap(other.days) else return false
+    other.is_pending()
+      and shared.each_day().any(day => only_together(others.lines_out(day), lines, other.lines))
+  })
+}
+
+// Whether the two sets of lines cut off a town that neither does without the other.
+fn only_together(already_out: [Line], one: [Line], another: [Line]) -> Bool {
+  apart = cut_off_by(already_out + one) + cut_off_by(already_out + another)
+  cut_off_by(already_out + one + another).any(town => not apart.has(town))
+}

@@ -1,0 +1,78 @@
+import ./board { Board }
+import ./helpers { Sketch, add, board_of, work }
+
+fn study_of(board: Board, job: Job) -> Study {
+  study(board.schedule, job) else panic("the job has no days left")
+}
+
+fn ids(jobs: [Job]) -> List<Int> { jobs.map(job => job.id) }
+
+test "a study splits the days wherever other work begins or ends" {
+  var board = Board(0)
+  first = add(edit board, :approved, [:l11], 0, 5)
+  second = add(edit board, :approved, [:l12], 4, 7)
+  found = study_of(board, work([:l9], 2, 9))
+  expect found.periods.map(it => (it.days.first, it.days.last, ids(it.alongside)))
+    == [(2, 3, [first]), (4, 5, [first, second]), (6, 7, [second]), (8, 9, [])]
+  expect found.periods.map(it => it.impact.customers(:cut_off)) == [0, 880 + 2_610, 0, 0]
+  expect found.periods.map(it => it.impact.customers(:one_path)) == [3_490, 0, 3_490, 880]
+  expect (found.impact.customers(:cut_off), found.impact.customers(:one_path)) == (3_490, 0)
+}
+
+test "only the jobs that help to cut a town off are named" {
+  var board = Board(0)
+  add(edit board, :approved, [:l14], 0, 5)  // Elsewhere.
+  add(edit board, :approved, [:l2], 6, 7)   // On other days.
+  add(edit board, :studied, [:l2], 0, 5)    // Not approved.
+  add(edit board, :approved, [:l1], 0, 1)   // On the same line.
+  culprit = add(edit board, :approved, [:l2], 5, 5)
+  found = study_of(board, work([:l1], 0, 5))
+  expect ids(found.conflicts) == [culprit] and not found.fails_alone
+}
+
+test "a job that cuts a town off by itself blames nobody" {
+  var board = Board(0)
+  add(edit board, :approved, [:l1], 0, 5)
+  add(edit board, :requested, [:l14], 0, 5)
+  found = study_of(board, work([:l1, :l2], 0, 5))
+  expect found.fails_alone and found.conflicts.is_empty() and found.rivals.is_empty()
+}
+
+test "a request that can't be approved as well is a rival" {
+  var board = Board(0)
+  rival = add(edit board, :requested, [:l3], 5, 6)
+  add(edit board, :requested, [:l3], 6, 7)
+  add(edit board, :requested, [:l14], 0, 5)
+  found = study_of(board, work([:l4], 0, 5))
+  expect ids(found.rivals) == [rival] and not found.cuts_anyone_off()
+}
+
+test "days that have passed aren't studied" {
+  var board = Board(0)
+  add(edit board, :approved, [:l2], 0, 1)
+  for _ in 0..2 { board.next_day() }
+  expect not study_of(board, work([:l1], 0, 4)).cuts_anyone_off()
+  expect study(board.schedule, work([:l1], 0, 1)) is none
+}
+
+test "a study agrees with approval, and its periods cover each day once" (
+  sketches: List<Sketch>,
+  sketch: Sketch,
+) {
+  board = board_of(sketches)
+  job = sketch.job()
+  found = study_of(board, job)
+  expect found.cuts_anyone_off() == not board.schedule.has_room_for(job)
+  expect found.periods.flat_map(period => period.days.each_day()) == job.days.each_day()
+}
+
+test "taking back the cards that are named clears the conflict" (
+  sketches: List<Sketch>,
+  sketch: Sketch,
+) {
+  var board = board_of(sketches)
+  job = sketch.job()
+  found = study_of(board, job)
+  for other in found.conflicts { board.move(other.id, :studied) }
+  expect board.schedule.has_room_for(job) == not found.fails_alone
+}
