@@ -1,0 +1,99 @@
+// Other dates for a job. In each function, `others` is the schedule without the job itself.
+import ./days { Span }
+import ./job { Job }
+import ./schedule { Schedule, fits }
+import ./study { impact_during, rivals }
+
+pub table OfferKind | label: Str {
+  earlier           | "Earlier"
+  later             | "Later"
+  quieter           | "Less exposed"
+}
+
+pub data Offer { kind: OfferKind, days: Span, on_one_path: Int }
+
+// The job could be approved on these days, and would have as many of them as it asked for.
+pub spec fn is_workable(others: Schedule, job: Job, days: Span) -> Bool {
+  days.first >= others.today
+    and days.length() == job.days.length()
+    and fits(others, Job { ..job, days })
+}
+
+pub fn can_move_to(others: Schedule, job: Job, days: Span) -> Bool {
+  claim result == is_workable(others, job, days)
+
+  days.first >= others.today
+    and days.length() == job.days.length()
+    and others.has_room_for(Job { ..job, days })
+}
+
+// If the job is in trouble, offers the nearest dates on each side. In any case, offers those that
+// leave the fewest customers on one path, if that's fewer than it could otherwise have.
+pub fn offers(others: Schedule, job: Job) -> List<Offer> {
+  claim every offer in result { is_workable(others, job, offer.days) }
+
+  shortlist(others, job).filter(offer => can_move_to(others, job, offer.days))
+}
+
+fn shortlist(others: Schedule, job: Job) -> List<Offer> {
+  choices = clear_spans(others, job)
+  var found = List<Offer>()
+  var fewest = Int.max_value()
+  if is_settled(others, job) {
+    fewest = on_one_path(others, job, job.days)
+  } else {
+    if choices.first_where(days => days.first < job.days.first) is some(days) {
+      found.push(Offer { kind: :earlier, days, on_one_path: on_one_path(others, job, days) })
+    }
+
+    if choices.first_where(days => days.first > job.days.first) is some(days) {
+      found.push(Offer { kind: :later, days, on_one_path: on_one_path(others, job, days) })
+    }
+
+    fewest = found.map(offer => offer.on_one_path).min() else return found
+  }
+
+  best = choices.min_by(days => on_one_path(others, job, days)) else return found
+  exposed = on_one_path(others, job, best)
+  if exposed < fewest {
+    found.push(Offer { kind: :quieter, days: best, on_one_path: exposed })
+  }
+
+  found
+}
+
+// Whether the job can stay on its days, with nothing in its way.
+fn is_settled(others: Schedule, job: Job) -> Bool {
+  days = job.days_left(others.today) else return false
+  others.has_room_for(job) and rivals(others, job.lines, days).is_empty()
+}
+
+fn on_one_path(others: Schedule, job: Job, days: Span) -> Int {
+  left = Job { ..job, days }.days_left(others.today) else panic("these days have passed")
+  impact_during(others, job.lines, left).customers(:one_path)
+}
+
+// The dates that are worth trying and that work, nearest first. Those that get in the way of
+// another request are left out, unless there are no others.
+fn clear_spans(others: Schedule, job: Job) -> List<Span> {
+  workable = starts_to_try(others, job)
+    .filter_map(first => job.days.starting(first))
+    .filter(days => can_move_to(others, job, days))
+  unopposed = workable.filter(days => rivals(others, job.lines, days).is_empty())
+  if unopposed.is_empty() { workable } else { unopposed }
+}
+
+// Dates that work can be slid earlier until they meet today or the end of another job. So trying
+// those starts finds some if there are any, however far ahead they are.
+fn starts_to_try(others: Schedule, job: Job) -> List<Int> {
+  var starts = Set<Int>()
+  starts.add(others.today)
+  for _, other in others.jobs {
+    starts.add(other.days.last + 1)
+    starts.add(other.days.first - job.days.length())
+  }
+
+  var listed = List<Int>()
+  for start in starts { listed.push(start) }
+  listed.sorted_by(start => ((start - job.days.first).abs(), start))
+}
