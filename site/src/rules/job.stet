@@ -48,6 +48,11 @@ pub fn Job.is_out_on(self, day: Int, today: Day) -> Bool {
   }
 }
 
+// The same, but as if a pending job were approved.
+pub fn Job.would_be_out_on(self, day: Int, today: Day) -> Bool {
+  if @is_pending() { @days.has(day) } else { @is_out_on(day, today) }
+}
+
 // The days from today on that a study of this job covers. For an overrun, that's today.
 pub fn Job.days_left(self, today: Day) -> Span? {
   if @is_overrunning(today) { return Span { first: today, last: today } }

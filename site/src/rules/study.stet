@@ -1,6 +1,6 @@
 // What would happen on a job's days, and which other cards have a part in it. In each function,
 // `others` is the schedule without the job itself.
-import ./days { Span }
+import ./days { Day, Span }
 import ./impact { Impact, cut_off_by, impact_of }
 import ./job { Job }
 import ./network { Line, Station }
@@ -31,6 +31,15 @@ pub fn study(others: Schedule, job: Job) -> Study? {
 }
 
 pub fn Study.cuts_anyone_off(self) -> Bool { @impact.customers(:cut_off) > 0 }
+
+// The first day with the most customers cut off, or else with the most on one path.
+pub fn Study.worst_day(self) -> Day {
+  worst: read Period? = @periods.min_by(period => {
+    (-period.impact.customers(:cut_off), -period.impact.customers(:one_path))
+  })
+
+  worst?.days.first else panic("every study has a period")
+}
 
 pub fn impact_during(others: Schedule, lines: [Line], days: Span) -> Impact {
   claim every town: Station {

@@ -1,0 +1,121 @@
+// The drawing of the network. It's a diagram of connections, and isn't to scale.
+import ./rules/impact { Supply, impact_of, lifelines }
+import ./rules/job { Job }
+import ./rules/network { Line, Station }
+import ./words
+
+table position(station: Station) -> (Int, Int) {
+  :highmoor => (50, 170)
+  :saltend  => (550, 170)
+  :alder    => (130, 46)
+  :birchby  => (300, 46)
+  :crowden  => (470, 46)
+  :dunmore  => (225, 170)
+  :eastwick => (375, 170)
+  :fernlea  => (75, 294)
+  :gorsey   => (225, 294)
+  :hythe    => (375, 294)
+  :ivel     => (525, 294)
+}
+
+table LineState | label: Str {
+  in_service    | "in service"
+  lifeline      | "someone's only path"
+  out           | "out of service"
+  proposed      | "requested"
+}
+
+// Draws the network with the lines of all these jobs out.
+pub view Diagram(jobs: [Job], label: Str) {
+  live out = Line.all.filter(line => jobs.any(job => job.lines.has(line)))
+  live impact = impact_of([@out])
+  live relied_on = lifelines(@out)
+
+  <svg class="diagram" viewBox="0 0 600 336" role="group" aria-label={label}>
+    for line in Line.all key line {
+      <Wire
+        line={line}
+        holders={jobs.filter(job => job.lines.has(line))}
+        is_lifeline={@relied_on.has(line)}
+      />
+    }
+    for station in Station.all key station {
+      if station.is_intake {
+        <Intake station={station}/>
+      } else {
+        <Town town={station} supply={@impact.supply(station)}/>
+      }
+    }
+  </svg>
+}
+
+fn state_of(holders: [Job], is_lifeline: Bool) -> LineState {
+  if holders.any(job => not job.is_pending()) { return :out }
+  if not holders.is_empty() { return :proposed }
+  if is_lifeline { :lifeline } else { :in_service }
+}
+
+view Wire(line: Line, holders: [Job], is_lifeline: Bool) {
+  live state = state_of(holders, is_lifeline)
+
+  (x1, y1) = position(line.from)
+  (x2, y2) = position(line.to)
+
+  <g
+    class="wire"
+    data-line={line.name}
+    data-state={@state.name}
+    role="img"
+    aria-label="{words.route(line)}, {@state.label}"
+  >
+    <line x1={x1} y1={y1} x2={x2} y2={y2}/>
+    <g transform="translate({(x1 + x2) / 2} {(y1 + y2) / 2})">
+      <rect x="-17" y="-10" width="34" height="20" rx="10"/>
+      <text class="line-name" y="4">{line.label}</text>
+      if holders.first() is some(job) and job.id > 0 {
+        <text class="holder" y="25">
+          {words.code(job.id)} if holders.size > 1 { " +{holders.size - 1}" }
+        </text>
+      }
+    </g>
+  </g>
+}
+
+view Intake(station: Station) {
+  (x, y) = position(station)
+
+  <g class="intake" transform="translate({x} {y})">
+    <rect x="-43" y="-24" width="86" height="48" rx="24"/>
+    <text class="name" y="-1">{station.label}</text>
+    <text class="count" y="14">"grid intake"</text>
+  </g>
+}
+
+view Town(town: Station, supply: Supply) {
+  (x, y) = position(town)
+
+  <g
+    class="town"
+    data-supply={supply.name}
+    transform="translate({x} {y})"
+    role="img"
+    aria-label="{town.label}, {words.customers(town.customers)}: {supply.label}"
+  >
+    <rect class="box" x="-42" y="-21" width="84" height="42" rx="7"/>
+    <text class="name" y="-1">{town.label}</text>
+    <text class="count" y="14">{town.customers.with_commas()}</text>
+    if supply != :two_paths {
+      <rect class="flag" x="-32" y="-31" width="64" height="16" rx="4"/>
+      <text class="flag-text" y="-19.5">{supply.label}</text>
+    }
+  </g>
+}
+
+pub view Legend() {
+  <ul class="legend" aria-label="Key to the lines">
+    <li data-state="in_service">"In service"</li>
+    <li data-state="out">"Out"</li>
+    <li data-state="proposed">"Requested"</li>
+    <li data-state="lifeline">"Someone's only path"</li>
+  </ul>
+}

@@ -1,0 +1,35 @@
+// What the planner is looking at: one day, and perhaps one job. None of this is saved.
+import ./desk
+import ./rules/days { Day }
+import ./rules/example { featured_id }
+import ./rules/impact { impact_of }
+import ./rules/job { Job }
+import ./rules/network { Line }
+import ./rules/study { Study, study }
+
+var selected_id: Int? = featured_id
+var picked_day: Day? = none
+
+pub live job: Job? = if @selected_id is some(id) { desk.schedule.jobs.get(id) } else { none }
+
+pub live others = if @job is some(job) { desk.schedule.without(job.id) } else { desk.schedule }
+pub live findings: Study? = if @job is some(job) { study(@others, job) } else { none }
+
+// Until the planner picks a day, it's the selected job's worst.
+pub live day: Day = max(desk.today, @picked_day else @findings?.worst_day() else desk.today)
+
+// The work on a day is all that's approved or underway, and the selected job as if it were too.
+pub fn jobs_on(day: Int) -> List<Job> {
+  var found = @others.jobs_out(day)
+  if @job is some(job) and job.would_be_out_on(day, desk.today) { found.push(job) }
+  found
+}
+
+pub fn lines_out_on(day: Int) -> List<Line> {
+  working = jobs_on(day)
+  Line.all.filter(line => working.any(job => job.lines.has(line)))
+}
+
+pub live impact = impact_of([lines_out_on(@day)])
+
+pub fn show_day(day: Int) { @picked_day = Day.of(day) else return }

@@ -1,0 +1,57 @@
+// How dates, jobs and towns are written.
+import time
+import zone
+import ./desk
+import ./rules/days { Day, Span }
+import ./rules/job { Job }
+import ./rules/network { Line, Station }
+
+pub fn code(id: Int) -> Text { "OR-{id}" }
+
+pub fn codes(jobs: [Job]) -> Text { listed(jobs.map(job => code(job.id))) }
+
+pub fn towns(stations: [Station]) -> Text { listed(stations.map(town => Text(town.label))) }
+
+pub fn lines(chosen: [Line]) -> Text { chosen.map(line => Text(line.label)).join(", ") }
+
+pub fn route(line: Line) -> Text { "{line.label} {line.from.label}–{line.to.label}" }
+
+pub fn customers(count: Int) -> Text {
+  "{count.with_commas()} {if count == 1 { "customer" } else { "customers" }}"
+}
+
+// Such as "Alder, Birchby and Crowden".
+pub fn listed(names: [Text]) -> Text {
+  last = names.last() else return ""
+  if names.size == 1 { last } else { "{names[..names.size - 1].join(", ")} and {last}" }
+}
+
+pub fn date_of(day: Day) -> time.Date { time.Date.from_day_number(day) }
+
+pub fn formatted(pattern: Str, day: Day) -> Text {
+  zone.format(pattern, date_of(day).start_of_day())
+}
+
+// Such as "Fri 8 Jan".
+pub fn day(day: Day) -> Text { formatted("%a %-d %b", day) + year_if_not_this(day) }
+
+// Such as "8–12 Jan" or "30 Jan – 2 Feb".
+pub fn dates(days: Span) -> Text {
+  end = formatted("%-d %b", days.last) + year_if_not_this(days.last)
+  (first, last) = (date_of(days.first), date_of(days.last))
+  if first == last { return end }
+  if first.year != last.year {
+    return "{formatted("%-d %b %Y", days.first)} – {formatted("%-d %b %Y", days.last)}"
+  }
+
+  if first.month == last.month {
+    "{first.day}–{end}"
+  } else {
+    "{formatted("%-d %b", days.first)} – {end}"
+  }
+}
+
+fn year_if_not_this(day: Day) -> Text {
+  year = date_of(day).year
+  if year == date_of(desk.today).year { "" } else { " {year}" }
+}

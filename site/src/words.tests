@@ -1,0 +1,3 @@
+expect listed([]) == ""
+expect listed(["Alder"]) == "Alder"
+expect listed(["Alder", "Ivel", "Hythe"]) == "Alder, Ivel and Hythe"
