@@ -15,11 +15,12 @@
   --cut-wash: light-dark(#fdebe9, #3a1a1a);
   --thin: light-dark(#8a5a00, #ffc55c);
   --thin-wash: light-dark(#fff3d6, #352a12);
+  --share: light-dark(#2f5fc0, #9bbcff);
   --clear: light-dark(#0f6b5c, #6fd6c3);
   --clear-wash: light-dark(#e0f4ef, #12302b);
 }
 
-body { background: var(--desk); }
+html, body { background: var(--desk); }
 
 [data-stage=requested] { --stage: light-dark(#66758a, #94a3b8); }
 [data-stage=studied] { --stage: light-dark(#2f66d0, #86aefc); }

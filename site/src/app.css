@@ -7,4 +7,4 @@
 .logo { display: grid; place-items: center; width: 2.3rem; height: 2.3rem; border-radius: var(--radius); background: var(--wall); color: #ffbe45; font-size: 1.25rem; }
 
 main { display: grid; grid-template-columns: minmax(0, 1fr) clamp(24rem, 35%, 38rem); align-items: start; gap: 1rem; }
-.beside { grid-column: 2; display: flex; flex-direction: column; gap: .75rem; min-width: 0; }
+.planning, .beside { display: flex; flex-direction: column; gap: .75rem; min-width: 0; }

@@ -1,6 +1,8 @@
 // A planning board for line outages. The rules are in rules/, the state is in desk.stet and
 // focus.stet, and the other files draw it.
 import icons { Icon }
+import widgets/toasts
+import ./cards { Cards }
 import ./network_panel { NetworkPanel }
 
 view Page() {
@@ -13,7 +15,9 @@ view Page() {
       </hgroup>
     </header>
     <main>
+      <div class="planning"><Cards/></div>
       <div class="beside"><NetworkPanel/></div>
     </main>
+    <toasts.ToastList/>
   </div>
 }

@@ -2,23 +2,49 @@
 import json { Json }
 import locale
 import storage
-import ./rules/board { Board }
+import ./rules/board { Board, Refusal }
 import ./rules/days { Day }
 import ./rules/example { example_board }
+import ./rules/job { Job, Stage }
+import ./rules/study { Study, study }
 
-pub data Desk is Json { board: Board }
+// `order` has the ids of the cards, as the planner has arranged them.
+pub data Desk is Json { board: Board, order: List<Int> }
 
 // The board has a calendar of its own, which starts at the real date.
 var opened_on = real_today()
 
-live store = storage.slot("outage-board", Desk { board: example_board(@opened_on) })
+live store = storage.slot("outage-board", desk_for(example_board(@opened_on)))
 
 pub live board = @store.value.board
 pub live schedule = @board.schedule
 pub live today = @schedule.today
 pub live jobs = @schedule.listed()
 
+pub live studies: Map<Int, Study> =
+  Map.of_pairs(@jobs.filter_map(job => { (job.id, try study(@schedule.without(job.id), job)) }))
+
 fn real_today() -> Day {
   date = locale.local_date(Clock.now()) else panic("the device's clock is off the calendar")
   date.day_number()
+}
+
+fn desk_for(board: Board) -> Desk { Desk { board, order: board.schedule.jobs.keys() } }
+
+pub fn cards_at(stage: Stage) -> List<Job> {
+  @jobs.filter(job => job.stage == stage).sorted_by(job => @store.value.order.find(job.id) else -1)
+}
+
+fn change<R: Owned, E>(make_change: pure fn(edit Desk) -> R fails E) -> R fails E {
+  @store.change(make_change)
+}
+
+// Moves a card to a stage, and puts it in front of the card `before`, or else last.
+pub fn move(id: Int, to: Stage, before: Int?) fails Refusal {
+  change(desk => {
+    job = desk.board.schedule.jobs.get(id) else fail Refusal.missing
+    if job.stage != to { desk.board.move(id, to) }
+    desk.order.retain(other => other != id)
+    desk.order.insert(desk.order.find_where(other => other == before) else desk.order.size, id)
+  })
 }

@@ -11,6 +11,7 @@
 
 [data-state=in_service] { --wire: var(--live); }
 [data-state=lifeline] { --wire: var(--thin); }
+[data-state=unfed] { --wire: #c9706a; }
 [data-state=out] { --wire: var(--idle); }
 [data-state=proposed] { --wire: var(--asked); }
 

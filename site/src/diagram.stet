@@ -22,6 +22,7 @@ table LineState | label: Str {
   in_service    | "in service"
   lifeline      | "someone's only path"
   out           | "out of service"
+  unfed         | "in service, but has no path"
   proposed      | "requested"
 }
 
@@ -31,13 +32,16 @@ pub view Diagram(jobs: [Job], label: Str) {
   live impact = impact_of([@out])
   live relied_on = lifelines(@out)
 
-  <svg class="diagram" viewBox="0 0 600 336" role="group" aria-label={label}>
+  fn state_of(line: Line) -> LineState {
+    if jobs.any(job => job.lines.has(line) and not job.is_pending()) { return :out }
+    if @out.has(line) { return :proposed }
+    if @impact.supply(line.from) == :cut_off { return :unfed }
+    if @relied_on.has(line) { :lifeline } else { :in_service }
+  }
+
+  <svg class="diagram" viewBox="0 0 600 340" role="group" aria-label={label}>
     for line in Line.all key line {
-      <Wire
-        line={line}
-        holders={jobs.filter(job => job.lines.has(line))}
-        is_lifeline={@relied_on.has(line)}
-      />
+      <Wire line={line} holders={jobs.filter(job => job.lines.has(line))} state={state_of(line)}/>
     }
     for station in Station.all key station {
       if station.is_intake {
@@ -49,24 +53,16 @@ pub view Diagram(jobs: [Job], label: Str) {
   </svg>
 }
 
-fn state_of(holders: [Job], is_lifeline: Bool) -> LineState {
-  if holders.any(job => not job.is_pending()) { return :out }
-  if not holders.is_empty() { return :proposed }
-  if is_lifeline { :lifeline } else { :in_service }
-}
-
-view Wire(line: Line, holders: [Job], is_lifeline: Bool) {
-  live state = state_of(holders, is_lifeline)
-
+view Wire(line: Line, holders: [Job], state: LineState) {
   (x1, y1) = position(line.from)
   (x2, y2) = position(line.to)
 
   <g
     class="wire"
     data-line={line.name}
-    data-state={@state.name}
+    data-state={state.name}
     role="img"
-    aria-label="{words.route(line)}, {@state.label}"
+    aria-label="{words.route(line)}, {state.label}"
   >
     <line x1={x1} y1={y1} x2={x2} y2={y2}/>
     <g transform="translate({(x1 + x2) / 2} {(y1 + y2) / 2})">
@@ -105,8 +101,11 @@ view Town(town: Station, supply: Supply) {
     <text class="name" y="-1">{town.label}</text>
     <text class="count" y="14">{town.customers.with_commas()}</text>
     if supply != :two_paths {
-      <rect class="flag" x="-32" y="-31" width="64" height="16" rx="4"/>
-      <text class="flag-text" y="-19.5">{supply.label}</text>
+      // On the bottom row, the flag goes underneath, where there are no lines.
+      <g transform="translate(0 {if y > 200 { 27 } else { -26 }})">
+        <rect class="flag" x="-33" y="-8" width="66" height="16" rx="4"/>
+        <text class="flag-text" y="3.5">{supply.label}</text>
+      </g>
     }
   </g>
 }

@@ -33,3 +33,11 @@ pub fn lines_out_on(day: Int) -> List<Line> {
 pub live impact = impact_of([lines_out_on(@day)])
 
 pub fn show_day(day: Int) { @picked_day = Day.of(day) else return }
+
+pub fn select(id: Int?) { (@selected_id, @picked_day) = (id, none) }
+
+// Whether this job stands in the way of the selected one, or would if it were approved.
+pub fn is_in_conflict(id: Int) -> Bool {
+  found = @findings else return false
+  found.conflicts.any(job => job.id == id) or found.rivals.any(job => job.id == id)
+}

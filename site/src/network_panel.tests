@@ -1,23 +1,16 @@
-// The tests' clock starts on Monday, March 1, 2027.
-import test_tabs { BrowserTab, css, open_tab }
+import test_tabs { css, open_tab }
+import ./helpers { lines_that_are, towns_that_are }
 
 with test_tabs
-
-fn lines_that_are(tab: BrowserTab, state: Str) -> List<Text> {
-  tab.texts(css(".wire[data-state={state}] .line-name"))
-}
-
-fn towns_that_are(tab: BrowserTab, supply: Str) -> List<Text> {
-  tab.texts(css(".town[data-supply={supply}] .name"))
-}
 
 test "the first screen shows the day on which three jobs cut off two towns" {
   tab = open_tab("/")
   expect tab.texts(css("#shown-day")) == ["Fri 5 Mar"]
-  expect tab.texts(css("#scenario")) == ["If OR-106 went ahead"]
+  expect tab.texts(css("#scenario")) == ["If #106 went ahead"]
   expect lines_that_are(tab, "out") == ["L11", "L12"]
   expect lines_that_are(tab, "proposed") == ["L9"]
-  expect tab.texts(css(".holder")) == ["OR-106", "OR-103", "OR-105"]
+  expect lines_that_are(tab, "unfed") == ["L10"]
+  expect tab.texts(css(".holder")) == ["#106", "#103", "#105"]
   expect towns_that_are(tab, "cut_off") == ["Fernlea", "Gorsey"]
   expect tab.texts(css("#day-figures dd")) == ["3,490", "0"]
 }

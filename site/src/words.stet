@@ -3,10 +3,12 @@ import time
 import zone
 import ./desk
 import ./rules/days { Day, Span }
+import ./rules/impact { Impact }
 import ./rules/job { Job }
 import ./rules/network { Line, Station }
+import ./rules/study { Study }
 
-pub fn code(id: Int) -> Text { "OR-{id}" }
+pub fn code(id: Int) -> Text { "#{id}" }
 
 pub fn codes(jobs: [Job]) -> Text { listed(jobs.map(job => code(job.id))) }
 
@@ -18,6 +20,22 @@ pub fn route(line: Line) -> Text { "{line.label} {line.from.label}–{line.to.la
 
 pub fn customers(count: Int) -> Text {
   "{count.with_commas()} {if count == 1 { "customer" } else { "customers" }}"
+}
+
+pub fn outcome(impact: Impact) -> Text {
+  (cut_off, on_one_path) = (impact.customers(:cut_off), impact.customers(:one_path))
+  if cut_off > 0 { return "It would cut off {customers(cut_off)}." }
+  if on_one_path > 0 {
+    return "Nobody is cut off, but {customers(on_one_path)} are on one path."
+  }
+
+  "Every customer keeps two paths."
+}
+
+pub fn cause_of_cut(study: Study) -> Text {
+  company = if study.fails_alone { "By itself" } else { "Together with {codes(study.conflicts)}" }
+  lost = customers(study.impact.customers(:cut_off))
+  "{company}, it cuts off {lost} in {towns(study.impact.towns(:cut_off))}."
 }
 
 // Such as "Alder, Birchby and Crowden".

@@ -1,0 +1,95 @@
+import test_tabs { css, open_tab }
+import ./helpers { cards_in, marks_on, select }
+
+with test_tabs
+
+test "each card is in its column, and says what its study found" {
+  tab = open_tab("/")
+  expect cards_in(tab, "requested") == ["#108", "#109"]
+  expect cards_in(tab, "studied") == ["#106", "#107"]
+  expect cards_in(tab, "approved") == ["#103", "#104", "#105"]
+  expect tab.texts(css(".tally")) == ["2", "2", "3", "1", "1"]
+  expect tab.texts(css("#card-102 .when")) == ["L1 · 27 Feb – 1 Mar"]
+  expect marks_on(tab, 101) == []
+  expect marks_on(tab, 102) == ["Due back today", "1,240 on one path"]
+
+  // Alder is exposed on three days, and Fernlea and Gorsey on three others.
+  expect marks_on(tab, 103) == ["Can start today", "4,730 on one path"]
+  expect marks_on(tab, 106) == ["Cuts off 3,490 with #103 and #105"]
+  expect marks_on(tab, 108) == ["2,150 on one path", "Clashes with #107"]
+  expect marks_on(tab, 109) == ["All keep two paths", "Could share with #105"]
+}
+
+test "selecting a card outlines those that it conflicts with" {
+  tab = open_tab("/")
+  expect tab.texts(css(".job.in-conflict .code")) == ["#103", "#105"]
+  select(tab, 107)
+  expect tab.texts(css(".job.selected .code")) == ["#107"]
+  expect tab.texts(css(".job.in-conflict .code")) == ["#108"]
+}
+
+test "of two requests that clash, the second to be approved is refused" {
+  tab = open_tab("/")
+  tab.click("Study #108")
+  expect tab.is_visible(
+    "#108 is now studied. Nobody is cut off, but 2,150 customers are on one path."
+  )
+  expect tab.is_focused(css("#title-108"))
+  tab.click("Approve #108")
+  expect marks_on(tab, 107) == ["Cuts off 2,150 with #108"]
+  tab.click("Approve #107")
+  expect tab.is_visible(
+    "#107 can't be approved. Together with #108, it cuts off 2,150 customers in Crowden."
+  )
+  expect cards_in(tab, "studied") == ["#106", "#107"]
+}
+
+test "a job starts only on its days, and is then restored" {
+  tab = open_tab("/")
+  tab.click("Start #104")
+  expect tab.is_visible("#104 can't start until Wed 3 Mar.")
+  tab.click("Start #103")
+  expect cards_in(tab, "underway") == ["#102", "#103"]
+  tab.click("Restore #103")
+  expect tab.texts(css("#card-103 .when")) == ["L11 · 1 Mar"]
+  expect marks_on(tab, 106) == ["3,490 on one path"]
+}
+
+test "a double click moves one card" {
+  tab = open_tab("/")
+  tab.resize(1440, 900)
+  tab.double_click("Study #108")
+  expect cards_in(tab, "requested") == ["#109"]
+}
+
+test "a card that's dragged is checked like any other" {
+  tab = open_tab("/")
+  tab.resize(1440, 900)
+  tab.drag(css("#card-106 .when"), css("#card-104"))
+  tab.drag(css("#card-109 .when"), css("#card-104"))
+  expect tab.is_visible("#109 is requested, and cards move one stage at a time.")
+  expect cards_in(tab, "approved") == ["#103", "#104", "#105"]
+
+  tab.drag(css("#card-105 .when"), css("#card-107"))
+  tab.click("Approve #106")
+  expect cards_in(tab, "approved") == ["#103", "#104", "#106"]
+}
+
+test "cards keep their stage and their order after a reload" {
+  tab = open_tab("/")
+  tab.press_in("Move #105", "space")
+  tab.press("up")
+  tab.press("space")
+  tab.click("Approve #107")
+  tab.reload()
+  expect cards_in(tab, "approved") == ["#103", "#105", "#104", "#107"]
+}
+
+test "two tabs can't each approve one half of a clash" {
+  (left, right) = (open_tab("/"), open_tab("/"))
+  left.click("Study #108")
+  left.click("Approve #108")
+  right.click("Approve #107")
+  expect cards_in(left, "studied") == ["#106", "#107"]
+  expect cards_in(right, "studied") == ["#106", "#107"]
+}

@@ -1,0 +1,61 @@
+// What the planner can do to a job. Each command says what came of it.
+import widgets/toasts
+import ./desk
+import ./focus
+import ./rules/board { Refusal }
+import ./rules/job { Job, Stage }
+import ./words { code }
+
+// The button that takes a card on from each stage.
+pub table next_step(stage: Stage) -> (Str, Stage)? {
+  :requested => ("Study", :studied)
+  :studied   => ("Approve", :approved)
+  :approved  => ("Start", :underway)
+  :underway  => ("Restore", :restored)
+  :restored  => none
+}
+
+pub fn move(job: Job, to: Stage, before: Int? = none) {
+  (id, from) = (job.id, job.stage)
+  focus.select(id)
+  desk.move(id, to, before) catch refusal { return refuse(id, refusal) }
+  if from != to { report_move(id, from) }
+}
+
+fn report_move(id: Int, from: Stage) {
+  job = desk.schedule.jobs.get(id) else return
+  verb = if Int(job.stage) < Int(from) { "is back in" } else { "is now" }
+  news = "{code(id)} {verb} {job.stage.label.lower_ascii()}."
+  if desk.studies.get(id) is some(study) {
+    toasts.show(
+      "{news} {words.outcome(study.impact)}",
+      kind: if study.cuts_anyone_off() { :warning } else { :success },
+    )
+  } else {
+    toasts.show(news, kind: :success)
+  }
+}
+
+fn refuse(id: Int, refusal: Refusal) {
+  toasts.show(explain(id, refusal), kind: :error, duration: 8s)
+}
+
+fn explain(id: Int, refusal: Refusal) -> Text {
+  job = desk.schedule.jobs.get(id) else return "{code(id)} is no longer on the board."
+  match refusal {
+    :missing => "{code(id)} is no longer on the board."
+    :out_of_order if job.stage == :restored =>
+      "{code(id)} is finished. More work needs a new request."
+    :out_of_order | :already_started if job.stage == :underway =>
+      "{code(id)} has its lines out, so it can only be restored."
+    :already_started => "{code(id)} is finished, so it can't be changed."
+    :out_of_order =>
+      "{code(id)} is {job.stage.label.lower_ascii()}, and cards move one stage at a time."
+    :days_have_passed => "{code(id)} needs new dates, because its days have passed."
+    :too_early => "{code(id)} can't start until {words.day(job.days.first)}."
+    :cuts_customers_off => {
+      cause = if desk.studies.get(id) is some(study) { " {words.cause_of_cut(study)}" } else { "" }
+      "{code(id)} can't be approved.{cause}"
+    }
+  }
+}
