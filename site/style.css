@@ -27,3 +27,6 @@ html, body { background: var(--desk); }
 [data-stage=approved] { --stage: light-dark(#0f7d6e, #55c7b4); }
 [data-stage=underway] { --stage: light-dark(#7a45c9, #bb9af7); }
 [data-stage=restored] { --stage: light-dark(#8d99a8, #66758a); }
+
+/* On the right, toasts would cover the study that they're about. */
+.toasts { --toasts-inset: auto auto 1rem 1rem; }

@@ -4,6 +4,7 @@ import icons { Icon }
 import widgets/toasts
 import ./cards { Cards }
 import ./network_panel { NetworkPanel }
+import ./study_panel { StudyPanel }
 
 view Page() {
   <div class="app">
@@ -16,7 +17,7 @@ view Page() {
     </header>
     <main>
       <div class="planning"><Cards/></div>
-      <div class="beside"><NetworkPanel/></div>
+      <div class="beside"><NetworkPanel/><StudyPanel/></div>
     </main>
     <toasts.ToastList/>
   </div>

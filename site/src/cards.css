@@ -8,7 +8,7 @@ h2::before { content: ""; width: .6rem; height: .6rem; border-radius: 3px; backg
 
 .pile { flex: 1; gap: .4rem; }
 .pile :global(.sortable-row) { position: relative; padding: 0; border: 0; background: none; }
-.pile :global(.sortable-handle) { position: absolute; z-index: 1; top: .35rem; left: .1rem; width: 1.4rem; min-width: 0; height: 1.5rem; min-height: 0; margin: 0; padding: 0; }
+.pile :global(.sortable-handle) { position: absolute; z-index: 1; top: .35rem; left: .1rem; box-sizing: content-box; width: 10px; min-width: 0; height: 15px; min-height: 0; margin: 0; padding: 5px 7px; background-size: 5px 5px; opacity: .6; }
 
 .job { position: relative; flex: 1; min-width: 0; padding: .5rem .55rem; border-radius: 8px; background: var(--paper); box-shadow: 0 1px 2px #0e1b2c24; cursor: pointer; }
 .job.in-conflict { box-shadow: 0 0 0 2px var(--cut); }

@@ -3,6 +3,7 @@ import widgets/toasts
 import ./desk
 import ./focus
 import ./rules/board { Refusal }
+import ./rules/days { Span }
 import ./rules/job { Job, Stage }
 import ./words { code }
 
@@ -19,21 +20,24 @@ pub fn move(job: Job, to: Stage, before: Int? = none) {
   (id, from) = (job.id, job.stage)
   focus.select(id)
   desk.move(id, to, before) catch refusal { return refuse(id, refusal) }
-  if from != to { report_move(id, from) }
+  if from == to { return }
+  verb = if Int(to) < Int(from) { "is back in {to.label}" } else { "is now {to.name}" }
+  report(id, "{code(id)} {verb}.")
 }
 
-fn report_move(id: Int, from: Stage) {
-  job = desk.schedule.jobs.get(id) else return
-  verb = if Int(job.stage) < Int(from) { "is back in" } else { "is now" }
-  news = "{code(id)} {verb} {job.stage.label.lower_ascii()}."
-  if desk.studies.get(id) is some(study) {
-    toasts.show(
-      "{news} {words.outcome(study.impact)}",
-      kind: if study.cuts_anyone_off() { :warning } else { :success },
-    )
-  } else {
-    toasts.show(news, kind: :success)
-  }
+pub fn reschedule(job: Job, days: Span) {
+  (id, had_approval) = (job.id, job.stage == :approved)
+  desk.revise(Job { ..job, days }) catch refusal { return refuse(id, refusal) }
+  focus.select(id)
+  again = if had_approval { ", and has to be approved again" } else { "" }
+  report(id, "{code(id)} has moved to {words.dates(days)}{again}.")
+}
+
+// Follows the news with what a study of the job now finds.
+fn report(id: Int, news: Str) {
+  study = desk.studies.get(id) else return toasts.show(news, kind: :success)
+  kind: toasts.Kind = if study.cuts_anyone_off() { :warning } else { :success }
+  toasts.show("{news} {words.outcome(study.impact)}", kind: kind)
 }
 
 fn refuse(id: Int, refusal: Refusal) {
@@ -49,8 +53,7 @@ fn explain(id: Int, refusal: Refusal) -> Text {
     :out_of_order | :already_started if job.stage == :underway =>
       "{code(id)} has its lines out, so it can only be restored."
     :already_started => "{code(id)} is finished, so it can't be changed."
-    :out_of_order =>
-      "{code(id)} is {job.stage.label.lower_ascii()}, and cards move one stage at a time."
+    :out_of_order => "{code(id)} is {job.stage.name}, and cards move one stage at a time."
     :days_have_passed => "{code(id)} needs new dates, because its days have passed."
     :too_early => "{code(id)} can't start until {words.day(job.days.first)}."
     :cuts_customers_off => {

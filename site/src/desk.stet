@@ -48,3 +48,5 @@ pub fn move(id: Int, to: Stage, before: Int?) fails Refusal {
     desk.order.insert(desk.order.find_where(other => other == before) else desk.order.size, id)
   })
 }
+
+pub fn revise(edited: Job) fails Refusal { change(desk => desk.board.revise(edited)) }

@@ -41,3 +41,9 @@ pub fn is_in_conflict(id: Int) -> Bool {
   found = @findings else return false
   found.conflicts.any(job => job.id == id) or found.rivals.any(job => job.id == id)
 }
+
+// Selects a job from a control that's about to disappear, so the study takes the keyboard's focus.
+pub fn open(id: Int) {
+  select(id)
+  Window.focus("study")
+}

@@ -16,3 +16,7 @@ pub fn lines_that_are(tab: BrowserTab, state: Str) -> List<Text> {
 pub fn towns_that_are(tab: BrowserTab, supply: Str) -> List<Text> {
   tab.texts(css(".wall .town[data-supply={supply}] .name"))
 }
+
+pub fn verdicts(tab: BrowserTab) -> List<Text> { tab.texts(css("#study .verdict")) }
+
+pub fn dates_on(tab: BrowserTab, id: Int) -> Text { tab.texts(css("#card-{id} .when"))[0] }

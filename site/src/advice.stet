@@ -1,0 +1,71 @@
+// Other dates for the selected job, and outages that it could share.
+import icons { Icon }
+import ./commands
+import ./desk
+import ./focus
+import ./rules/job { Job }
+import ./rules/offers { Offer, offers }
+import ./rules/paths { connects_everyone }
+import ./rules/sharing { Share, common_lines, shares }
+import ./words { code }
+
+pub view Advice(job: Job) {
+  live offered = offers(focus.others, job)
+  live shared = shares(focus.others, job)
+
+  if not @offered.is_empty() {
+    <h3>"Other dates"</h3>
+    <div class="offers">
+      for offer in @offered key offer.kind { <OfferButton job={job} offer={offer}/> }
+    </div>
+  } else if focus.findings?.cuts_anyone_off() else true {
+    <h3>"Other dates"</h3>
+    <p id="no-dates">{why_no_dates(job)}</p>
+  }
+  if not @shared.is_empty() {
+    <h3>"Could share one outage"</h3>
+    for share in @shared key share.partner.id { <ShareRow job={job} share={share}/> }
+  }
+}
+
+// All other work ends some day, so only the job's own lines or an overrun can rule out every date.
+fn why_no_dates(job: Job) -> Text {
+  if not connects_everyone(job.lines) {
+    return "No dates would work. Ask the crew to take fewer lines out at a time."
+  }
+
+  suspects = if focus.findings is some(found) { found.conflicts } else { desk.jobs }
+  overruns = suspects.filter(other => other.is_overrunning(desk.today))
+  if overruns.is_empty() { return "No dates would work." }
+  verb = if overruns.size == 1 { "is" } else { "are" }
+  "No dates would work while {words.codes(overruns)} {verb} still out."
+}
+
+view OfferButton(job: Job, offer: Offer) {
+  <button class="plain offer" on.click={commands.reschedule(job, offer.days)}>
+    <small>{offer.kind.label}</small>
+    <b>"Move to {words.dates(offer.days)}"</b>
+    <small class="exposure">
+      if offer.on_one_path == 0 {
+        "All on two paths"
+      } else {
+        "{offer.on_one_path.with_commas()} on one path"
+      }
+    </small>
+  </button>
+}
+
+view ShareRow(job: Job, share: Share) {
+  partner = share.partner
+
+  <div class="share">
+    <Icon name={icons.merge}/>
+    <p>
+      "{code(partner.id)} also needs {words.lines(common_lines(job, partner))}, on {words.dates(partner.days)}. "
+      "Going together saves {share.line_days_saved.with_noun("day", "days")} of line outage."
+    </p>
+    <button class="small" on.click={commands.reschedule(job, share.days)}>
+      "Share on {words.dates(share.days)}"
+    </button>
+  </div>
+}

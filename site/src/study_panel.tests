@@ -1,0 +1,79 @@
+import test_tabs { css, open_tab }
+import ./helpers { cards_in, dates_on, marks_on, select, towns_that_are, verdicts }
+
+with test_tabs
+
+test "the study names the conflicting cards, and lists each period" {
+  tab = open_tab("/")
+  expect tab.texts(css("#particulars")) == ["Studied · 5–8 Mar · L9 Highmoor–Fernlea · Cables"]
+  expect verdicts(tab) == [
+    "It can't be approved. Together with #103 and #105, it cuts off 3,490 customers in Fernlea and Gorsey.",
+  ]
+  expect tab.texts(css("#conflicts button"))
+    == ["#103 Renew rotten poles", "#105 Restring river span"]
+  expect tab.texts(css("#conflicts small")) == ["L11 · 1–7 Mar", "L12 · 5–9 Mar"]
+  expect tab.texts(css(".period b")) == ["5–7 Mar", "8 Mar"]
+  expect tab.texts(css(".period .company")) == ["with #103 and #105", "with #105"]
+  expect tab.texts(css(".period .result")) == ["3,490 cut off", "3,490 on one path"]
+  expect tab.has_text(css("#study"), "nothing about electrical safety")
+}
+
+test "a period shows itself on the diagram" {
+  tab = open_tab("/")
+  tab.click(css(".period b", text: "8 Mar"))
+  expect tab.texts(css("#shown-day")) == ["Mon 8 Mar"]
+  expect towns_that_are(tab, "one_path") == ["Fernlea", "Gorsey"]
+}
+
+test "a conflicting card can be opened and taken back, which makes room" {
+  tab = open_tab("/")
+  tab.click("#103 Renew rotten poles")
+  expect verdicts(tab) == [
+    "Nobody is cut off. On some of its days, 4,730 customers in Alder, Fernlea and Gorsey have only one path.",
+  ]
+  expect tab.texts(css("#rivals button")) == ["#106 Repair cable joint"]
+  tab.click("Back to Studied")
+  expect marks_on(tab, 106) == ["3,490 on one path", "Clashes with #103"]
+}
+
+test "each of the dates that are offered can be approved" {
+  tab = open_tab("/")
+  offered = tab.texts(css(".offer b"))
+  expect offered == ["Move to 1–4 Mar", "Move to 8–11 Mar", "Move to 10–13 Mar"]
+  expect tab.texts(css(".offer .exposure"))
+    == ["4,730 on one path", "3,490 on one path", "880 on one path"]
+  chosen = offered[each(0..3)]
+  tab.click(css(".offer b", text: chosen))
+  expect dates_on(tab, 106) == chosen.replace("Move to", "L9 ·")
+  tab.click("Approve")
+  expect cards_in(tab, "approved").has("#106")
+}
+
+test "an approved job that takes other dates has to be approved again" {
+  tab = open_tab("/")
+  select(tab, 105)
+  tab.click(css(".offer b", text: "Move to 8–12 Mar"))
+  expect cards_in(tab, "approved") == ["#103", "#104"]
+  expect tab.has_text(css(".toasts"), "#105 has moved to 8–12 Mar, and has to be approved again.")
+}
+
+test "a job can join another's outage" {
+  tab = open_tab("/")
+  select(tab, 109)
+  expect tab.texts(css(".share p"))
+    == ["#105 also needs L12, on 5–9 Mar. Going together saves 2 days of line outage."]
+  tab.click("Share on 8–9 Mar")
+  expect marks_on(tab, 109) == ["All keep two paths", "Shares with #105"]
+  expect marks_on(tab, 105) == ["3,490 on one path", "Shares with #109"]
+  expect tab.count(css(".share")) == 0
+}
+
+test "with nothing selected, the diagram shows today" {
+  tab = open_tab("/")
+  select(tab, 101)
+  expect verdicts(tab) == ["This job was restored on Sun 28 Feb."]
+  tab.click("Close the study")
+  expect tab.is_visible("Select a card to see who it affects, and what it overlaps.")
+  expect tab.texts(css("#shown-day")) == ["Mon 1 Mar, today"]
+  expect towns_that_are(tab, "one_path") == ["Alder"]
+}
