@@ -33,6 +33,20 @@ pub fn reschedule(job: Job, days: Span) {
   report(id, "{code(id)} has moved to {words.dates(days)}{again}.")
 }
 
+pub fn next_day() {
+  approved = desk.jobs.filter(job => job.stage == :approved).map(job => job.id)
+  desk.next_day()
+  withdrawn = desk.jobs.filter(job => approved.has(job.id) and job.stage != :approved)
+  focus.select(withdrawn.first()?.id)
+  if withdrawn.is_empty() { return }
+  toasts.show(withdrawn.map(job => why_withdrawn(job)).join(" "), kind: :warning, duration: 10s)
+}
+
+fn why_withdrawn(job: Job) -> Text {
+  reason = if desk.studies.get(job.id) is some(study) { words.cause_of_cut(study) } else { "Its days passed before it was started." }
+  "{code(job.id)} has lost its approval. {reason}"
+}
+
 // Follows the news with what a study of the job now finds.
 fn report(id: Int, news: Str) {
   study = desk.studies.get(id) else return toasts.show(news, kind: :success)

@@ -2,6 +2,7 @@
 import json { Json }
 import locale
 import storage
+import extra/undo { History }
 import ./rules/board { Board, Refusal }
 import ./rules/days { Day }
 import ./rules/example { example_board }
@@ -14,7 +15,14 @@ pub data Desk is Json { board: Board, order: List<Int> }
 // The board has a calendar of its own, which starts at the real date.
 var opened_on = real_today()
 
-live store = storage.slot("outage-board", desk_for(example_board(@opened_on)))
+var history = History<Desk>.new(max_steps: 200)
+
+// Undo would erase what another tab has done, so a change from there ends the history.
+live store = storage.slot("outage-board", desk_for(example_board(@opened_on)), on.outside_change: @history.clear())
+
+pub live is_unreadable = @store.is_unreadable
+pub live can_undo = @history.can_undo()
+pub live can_redo = @history.can_redo()
 
 pub live board = @store.value.board
 pub live schedule = @board.schedule
@@ -36,7 +44,9 @@ pub fn cards_at(stage: Stage) -> List<Job> {
 }
 
 fn change<R: Owned, E>(make_change: pure fn(edit Desk) -> R fails E) -> R fails E {
-  @store.change(make_change)
+  (before, outcome) = @store.change(desk => (copy desk, make_change(edit desk)))
+  if @store.value != before { @history.record(before) }
+  outcome
 }
 
 // Moves a card to a stage, and puts it in front of the card `before`, or else last.
@@ -50,3 +60,15 @@ pub fn move(id: Int, to: Stage, before: Int?) fails Refusal {
 }
 
 pub fn revise(edited: Job) fails Refusal { change(desk => desk.board.revise(edited)) }
+
+pub fn next_day() { change(desk => desk.board.next_day()) }
+
+pub fn undo() {
+  var desk = copy @store.value
+  if @history.undo(edit desk) { @store.set(desk) }
+}
+
+pub fn redo() {
+  var desk = copy @store.value
+  if @history.redo(edit desk) { @store.set(desk) }
+}

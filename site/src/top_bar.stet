@@ -1,0 +1,62 @@
+// The page's title, the board's calendar, and the commands that aren't about one job.
+import icons { Icon }
+import ./commands
+import ./desk
+import ./words { code }
+
+pub view TopBar() {
+  <header class="top-bar">
+    <span class="logo"><Icon name={icons.utility_pole}/></span>
+    <hgroup>
+      <h1>"Planned Outage Requests"</h1>
+      <p>"Jobs that are harmless alone can cut off customers together."</p>
+    </hgroup>
+    <div class="calendar">
+      <p>"Today is " <b id="today">{words.day(desk.today)}</b></p>
+      <button class="small" on.click={commands.next_day()}>
+        <Icon name={icons.sunrise}/>"Next day"
+      </button>
+    </div>
+    <div class="tools">
+      <button
+        class="ghost icon"
+        aria-label="Undo"
+        data-tip="Undo"
+        disabled={not desk.can_undo}
+        on.click={desk.undo()}
+      >
+        <Icon name={icons.undo_2}/>
+      </button>
+      <button
+        class="ghost icon"
+        aria-label="Redo"
+        data-tip="Redo"
+        disabled={not desk.can_redo}
+        on.click={desk.redo()}
+      >
+        <Icon name={icons.redo_2}/>
+      </button>
+    </div>
+  </header>
+}
+
+pub view Notices() {
+  if desk.is_unreadable {
+    <p class="notice" role="alert">
+      "The saved board was damaged or broke the rules, so this is the example board."
+    </p>
+  }
+  for job in desk.jobs key job.id {
+    if not job.is_overrunning(desk.today) { continue }
+    <p class="notice" role="alert">
+      <Icon name={icons.clock_alert}/>
+      <span>
+        <b>"{code(job.id)} has overrun. "</b>
+        "It keeps {words.lines(job.lines)} out on every day ahead, until it's marked restored."
+      </span>
+      <button class="small" on.click={commands.move(job, :restored)}>
+        "Mark {code(job.id)} restored"
+      </button>
+    </p>
+  }
+}
