@@ -13,6 +13,7 @@
   /* Red and amber are kept for customers who are cut off or on one path. */
   --cut: light-dark(#c22b21, #ff8a80);
   --cut-wash: light-dark(#fdebe9, #3a1a1a);
+  --hatch: repeating-linear-gradient(135deg, #e0483c8c 0 2px, #e0483c1f 2px 5.5px);
   --thin: light-dark(#8a5a00, #ffc55c);
   --thin-wash: light-dark(#fff3d6, #352a12);
   --share: light-dark(#2f5fc0, #9bbcff);

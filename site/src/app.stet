@@ -5,13 +5,14 @@ import widgets/tooltips
 import ./cards { Cards }
 import ./network_panel { NetworkPanel }
 import ./study_panel { StudyPanel }
+import ./timeline { Timeline }
 import ./top_bar { Notices, TopBar }
 
 view Page() {
   <div class="app">
     <TopBar/>
     <main>
-      <div class="planning"><Notices/><Cards/></div>
+      <div class="planning"><Notices/><Cards/><Timeline/></div>
       <div class="beside"><NetworkPanel/><StudyPanel/></div>
     </main>
     <toasts.ToastList/>

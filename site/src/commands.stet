@@ -33,6 +33,14 @@ pub fn reschedule(job: Job, days: Span) {
   report(id, "{code(id)} has moved to {words.dates(days)}{again}.")
 }
 
+// Gives the selected job the dates that its bar has been moved to.
+pub fn keep_trial() {
+  tried = copy focus.job else return
+  saved = copy focus.saved_job else return
+  focus.end_trial()
+  if tried.days != saved.days { reschedule(saved, tried.days) }
+}
+
 pub fn next_day() {
   approved = desk.jobs.filter(job => job.stage == :approved).map(job => job.id)
   desk.next_day()
@@ -43,7 +51,12 @@ pub fn next_day() {
 }
 
 fn why_withdrawn(job: Job) -> Text {
-  reason = if desk.studies.get(job.id) is some(study) { words.cause_of_cut(study) } else { "Its days passed before it was started." }
+  reason = if desk.studies.get(job.id) is some(study) {
+    words.cause_of_cut(study)
+  } else {
+    "Its days passed before it was started."
+  }
+
   "{code(job.id)} has lost its approval. {reason}"
 }
 

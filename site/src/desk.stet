@@ -18,7 +18,11 @@ var opened_on = real_today()
 var history = History<Desk>.new(max_steps: 200)
 
 // Undo would erase what another tab has done, so a change from there ends the history.
-live store = storage.slot("outage-board", desk_for(example_board(@opened_on)), on.outside_change: @history.clear())
+live store = storage.slot(
+  "outage-board",
+  desk_for(example_board(@opened_on)),
+  on.outside_change: @history.clear(),
+)
 
 pub live is_unreadable = @store.is_unreadable
 pub live can_undo = @history.can_undo()

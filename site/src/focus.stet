@@ -10,7 +10,15 @@ import ./rules/study { Study, study }
 var selected_id: Int? = featured_id
 var picked_day: Day? = none
 
-pub live job: Job? = if @selected_id is some(id) { desk.schedule.jobs.get(id) } else { none }
+// How many days the selected job's bar has been moved, while the planner tries other dates.
+pub var shift = 0
+
+pub live is_trying_dates = @shift != 0
+
+pub live saved_job: Job? = if @selected_id is some(id) { desk.schedule.jobs.get(id) } else { none }
+
+// The selected job, as it would be on the dates that are being tried.
+pub live job: Job? = @saved_job.map(job => shifted(job, @shift))
 
 pub live others = if @job is some(job) { desk.schedule.without(job.id) } else { desk.schedule }
 pub live findings: Study? = if @job is some(job) { study(@others, job) } else { none }
@@ -34,7 +42,7 @@ pub live impact = impact_of([lines_out_on(@day)])
 
 pub fn show_day(day: Int) { @picked_day = Day.of(day) else return }
 
-pub fn select(id: Int?) { (@selected_id, @picked_day) = (id, none) }
+pub fn select(id: Int?) { (@selected_id, @picked_day, @shift) = (id, none, 0) }
 
 // Whether this job stands in the way of the selected one, or would if it were approved.
 pub fn is_in_conflict(id: Int) -> Bool {
@@ -47,3 +55,19 @@ pub fn open(id: Int) {
   select(id)
   Window.focus("study")
 }
+
+fn shifted(job: Job, by: Int) -> Job {
+  if job.has_started() { return job }
+  days = job.days.starting(job.days.first + by) else return job
+  job.revised(Job { ..job, days })
+}
+
+// A bar stops at today. One that began before today can stay where it is, but can't go any earlier.
+pub fn try_shift(days: Int) {
+  first = @saved_job?.days.first else return
+  to_today = desk.today - first
+  @shift = if to_today > 0 and days <= 0 { 0 } else { max(days, to_today) }
+  @picked_day = none
+}
+
+pub fn end_trial() { @shift = 0 }

@@ -27,7 +27,7 @@ test "a period shows itself on the diagram" {
 
 test "a conflicting card can be opened and taken back, which makes room" {
   tab = open_tab("/")
-  tab.click("#103 Renew rotten poles")
+  tab.click(css("#conflicts button", text: "#103 Renew rotten poles"))
   expect verdicts(tab) == [
     "Nobody is cut off. On some of its days, 4,730 customers in Alder, Fernlea and Gorsey have only one path.",
   ]

@@ -1,0 +1,105 @@
+// Four weeks of work, with a bar for each job and the customers at risk on each day.
+import icons { Icon }
+import ./desk
+import ./focus
+import ./rules/days { Day, Span, final_day }
+import ./rules/impact { impact_of }
+import ./timeline_rows { Rows }
+import ./words
+
+const days_shown = 28
+
+// The first two columns show what has just happened.
+const days_behind = 2
+
+// A column is at its full height when this many customers are at risk.
+const tallest_column = 8_000.0
+
+pub view Timeline() {
+  var weeks_ahead = 0
+
+  live first = min(desk.today - days_behind + 7 * @weeks_ahead, final_day - days_shown + 1)
+  live shown = Span { first: max(@first, 0), last: max(@first, 0) + days_shown - 1 }
+
+  // The chart goes to the day that's on the diagram, but holds still while a bar is being moved.
+  task follow_the_diagram {
+    run while not focus.is_trying_dates
+    restart on focus.day
+
+    if not @shown.has(focus.day) { @weeks_ahead = (focus.day - desk.today) / 7 }
+  }
+
+  <section class="timeline" aria-label="Timeline">
+    <header>
+      <h2 id="weeks">{words.dates(@shown)}</h2>
+      <p role="status">
+        if focus.is_trying_dates and focus.job is some(job) {
+          "Trying {words.dates(job.days)}. Let go or press Enter to keep it. Escape cancels."
+        } else {
+          "Drag a bar to try other dates. "
+          <i class="hatch"></i>
+          " marks the days on which it would cut customers off."
+        }
+      </p>
+      <button class="ghost icon small" aria-label="Earlier week" on.click={@weeks_ahead -= 1}>
+        <Icon name={icons.chevron_left}/>
+      </button>
+      <button class="ghost icon small" aria-label="Later week" on.click={@weeks_ahead += 1}>
+        <Icon name={icons.chevron_right}/>
+      </button>
+    </header>
+    <div class="scrolls">
+      <div class="chart">
+        <p class="axis">
+          "Customers "
+          <span class="thin">"on one path"</span>
+          " or "
+          <span class="cut">"cut off"</span>
+        </p>
+        <div class="days" id="days">
+          for day in @shown.first..=@shown.last { <DayColumn day={day}/> }
+        </div>
+        <Rows shown={@shown}/>
+      </div>
+    </div>
+  </section>
+}
+
+view DayColumn(day: Day) {
+  live out = if day < desk.today { [] } else { focus.lines_out_on(day) }
+  live impact = impact_of([@out])
+  live cut_off = @impact.customers(:cut_off)
+  live on_one_path = @impact.customers(:one_path)
+  live summary =
+    "{words.day(day)}: {@cut_off.with_commas()} cut off, {@on_one_path.with_commas()} on one path"
+
+  is_past = day < desk.today
+
+  <div
+    class="column"
+    class.weekend={words.formatted("%u", day) >= "6"}
+    class.shown={day == focus.day}
+    class.today={day == desk.today}
+  >
+    <button
+      class="plain day"
+      disabled={is_past}
+      aria-label={if is_past { words.day(day) } else { @summary }}
+      aria-pressed={day == focus.day}
+      data-tip={if is_past { none } else { @summary }}
+      on.click={focus.show_day(day)}
+    >
+      <small>{words.formatted("%a", day).first_bytes(1)}</small>
+      <b>{words.date_of(day).day}</b>
+      <span class="risk">
+        <i class="thin" style.height="{height_of(@on_one_path)}%"></i>
+        <i class="cut" style.height="{height_of(@cut_off)}%"></i>
+      </span>
+    </button>
+  </div>
+}
+
+// Even the smallest town gets a sliver that can be seen.
+fn height_of(customers: Int) -> F64 {
+  if customers == 0 { 0.0 } else { (100.0 * F64(customers) / tallest_column).clamp(8.0, 100.0) }
+}

@@ -1,0 +1,117 @@
+import test_tabs { BrowserTab, css, open_tab, wait }
+import ./helpers { cards_in, dates_on, select, towns_that_are, verdicts }
+
+with test_tabs
+
+fn open_wide() -> BrowserTab {
+  tab = open_tab("/")
+  tab.resize(1440, 1000)
+  tab
+}
+
+// The first and last of the 28 columns that something covers, counting from 1.
+fn columns_of(tab: BrowserTab, target: Str) -> (Int, Int) {
+  chart = tab.bounding_box(css("#days"))
+  boxes = tab.bounding_boxes(css(target))
+  (first, last) = (boxes[0], boxes[boxes.size - 1])
+  edges = [first.x, last.x + last.width].map(x => {
+    ((x - chart.x) * 28.0 / chart.width).round().to_int_clamped(0, 28)
+  })
+
+  (edges[0] + 1, edges[1])
+}
+
+// Presses a bar and moves it by some days, without letting go.
+fn pull(tab: BrowserTab, id: Int, days: Int) {
+  (chart, bar) = (tab.bounding_box(css(".chart")), tab.bounding_box(css("#bar-{id}")))
+  (x, y) = (bar.x + 8.0 - chart.x, bar.y + 8.0 - chart.y)
+  distance = F64(days) * tab.bounding_box(css("#days")).width / 28.0
+  tab.point_at(css(".chart"), x, y)
+  tab.pointer_down()
+  for part in [0.5, 1.0] { tab.point_at(css(".chart"), x + part * distance, y) }
+  wait(100ms)
+}
+
+test "bars and hatching are drawn on their days" {
+  tab = open_wide()
+  expect tab.texts(css("#weeks")) == ["27 Feb – 26 Mar"]
+  expect columns_of(tab, "#bar-102") == (1, 3)
+  expect columns_of(tab, "#bar-106") == (7, 10)
+  expect columns_of(tab, ".blocked") == (7, 9)
+  tab.click("Next day")
+  expect columns_of(tab, "#bar-102") == (1, 28)
+  expect columns_of(tab, ".blocked") == (3, 28)
+}
+
+test "each day has its figures, and shows itself on the diagram" {
+  tab = open_wide()
+  expect tab.is_visible("Tue 2 Mar: 0 cut off, 0 on one path")
+  expect tab.is_visible("Sun 7 Mar: 3,490 cut off, 0 on one path")
+  expect columns_of(tab, ".column:has(.cut:not([style*=' 0%']))") == (7, 9)
+  expect tab.is_disabled("Sun 28 Feb")
+  tab.click("Wed 3 Mar: 0 cut off, 1,240 on one path")
+  expect towns_that_are(tab, "one_path") == ["Alder"]
+}
+
+test "a bar is studied while it's dragged, and saved when it's let go" {
+  tab = open_wide()
+  pull(tab, 106, 5)
+  expect verdicts(tab)
+    == ["Nobody is cut off. On some of its days, 880 customers in Fernlea have only one path."]
+  expect dates_on(tab, 106) == "L9 · 5–8 Mar"
+  tab.pointer_up()
+  expect dates_on(tab, 106) == "L9 · 10–13 Mar"
+}
+
+test "a drag that's canceled changes nothing" {
+  tab = open_wide()
+  pull(tab, 105, 4)
+  tab.press("escape")
+  tab.pointer_up()
+  expect columns_of(tab, "#bar-105") == (7, 11)
+  expect cards_in(tab, "approved").has("#105") and tab.is_disabled("Undo")
+}
+
+test "a bar stops at today, and one that has started doesn't move" {
+  tab = open_wide()
+  pull(tab, 104, -6)
+  tab.pointer_up()
+  expect dates_on(tab, 104) == "L2 · 1–2 Mar"
+  expect cards_in(tab, "studied").has("#104")
+  pull(tab, 102, 3)
+  tab.pointer_up()
+  expect dates_on(tab, 102) == "L1 · 27 Feb – 1 Mar"
+}
+
+test "the arrow keys try dates, Escape cancels and Enter keeps them" {
+  tab = open_wide()
+  tab.press_in(css("#bar-107"), "right")
+  tab.press("escape")
+  for _ in 0..2 { tab.press("left") }
+  expect dates_on(tab, 107) == "L4 · 12–15 Mar"
+  tab.press("enter")
+  expect dates_on(tab, 107) == "L4 · 10–13 Mar"
+}
+
+test "Approve goes by the dates that the keys have moved to" {
+  tab = open_wide()
+  for _ in 0..3 { tab.press_in(css("#bar-106"), "right") }
+  tab.click("Approve")
+  expect dates_on(tab, 106) == "L9 · 8–11 Mar" and cards_in(tab, "approved").has("#106")
+}
+
+test "the keys can't push a bar off the chart" {
+  tab = open_wide()
+  for _ in 0..10 { tab.press_in(css("#bar-109"), "right") }
+  tab.press("enter")
+  expect dates_on(tab, 109) == "L12 · 26–27 Mar"
+}
+
+test "the chart goes a week at a time, and comes back for a job that's selected" {
+  tab = open_wide()
+  for _ in 0..3 { tab.click("Later week") }
+  expect tab.texts(css("#weeks")) == ["20 Mar – 16 Apr"]
+  expect tab.is_visible("No work is planned in these weeks.")
+  select(tab, 104)
+  expect tab.texts(css("#weeks")) == ["27 Feb – 26 Mar"]
+}
