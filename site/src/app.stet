@@ -1,9 +1,11 @@
 // A planning board for line outages. The rules are in rules/, the state is in desk.stet and
 // focus.stet, and the other files draw it.
+import widgets/dialog
 import widgets/toasts
 import widgets/tooltips
 import ./cards { Cards }
 import ./network_panel { NetworkPanel }
+import ./request_form { RequestDialog }
 import ./study_panel { StudyPanel }
 import ./timeline { Timeline }
 import ./top_bar { Notices, TopBar }
@@ -15,6 +17,8 @@ view Page() {
       <div class="planning"><Notices/><Cards/><Timeline/></div>
       <div class="beside"><NetworkPanel/><StudyPanel/></div>
     </main>
+    <RequestDialog/>
+    <dialog.ConfirmDialog/>
     <toasts.ToastList/>
     <tooltips.Tooltips/>
   </div>

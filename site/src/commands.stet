@@ -25,12 +25,33 @@ pub fn move(job: Job, to: Stage, before: Int? = none) {
   report(id, "{code(id)} {verb}.")
 }
 
-pub fn reschedule(job: Job, days: Span) {
-  (id, had_approval) = (job.id, job.stage == :approved)
-  desk.revise(Job { ..job, days }) catch refusal { return refuse(id, refusal) }
+pub fn request(job: Job) {
+  id = desk.request(job)
   focus.select(id)
-  again = if had_approval { ", and has to be approved again" } else { "" }
-  report(id, "{code(id)} has moved to {words.dates(days)}{again}.")
+  report(id, "{code(id)} is now requested.")
+}
+
+pub fn revise(job: Job) { save(job, "{code(job.id)} is saved") }
+
+pub fn reschedule(job: Job, days: Span) {
+  save(Job { ..job, days }, "{code(job.id)} has moved to {words.dates(days)}")
+}
+
+fn save(take edited: Job, take news: Text) {
+  id = edited.id
+  had_approval = is_approved(id)
+  desk.revise(edited) catch refusal { return refuse(id, refusal) }
+  focus.select(id)
+  again = if had_approval and not is_approved(id) { ", and has to be approved again" } else { "" }
+  report(id, "{news}{again}.")
+}
+
+fn is_approved(id: Int) -> Bool { desk.schedule.jobs.get(id)?.stage == :approved }
+
+pub fn remove(id: Int) {
+  desk.remove(id) catch refusal { return refuse(id, refusal) }
+  focus.select(none)
+  toasts.show("{code(id)} is removed. Undo brings it back.")
 }
 
 // Gives the selected job the dates that its bar has been moved to.

@@ -63,6 +63,21 @@ pub fn move(id: Int, to: Stage, before: Int?) fails Refusal {
   })
 }
 
+pub fn request(job: Job) -> Int {
+  change(desk => {
+    id = desk.board.request(job)
+    desk.order.push(id)
+    id
+  })
+}
+
+pub fn remove(id: Int) fails Refusal {
+  change(desk => {
+    desk.board.remove(id)
+    desk.order.retain(other => other != id)
+  })
+}
+
 pub fn revise(edited: Job) fails Refusal { change(desk => desk.board.revise(edited)) }
 
 pub fn next_day() { change(desk => desk.board.next_day()) }

@@ -27,6 +27,9 @@
   .line-name { fill: var(--wall); }
 }
 
+.target { fill: transparent; cursor: pointer; }
+.target:hover { fill: #8fb8ff38; }
+
 .name { font-size: 14px; font-weight: 650; fill: #f2f6fb; }
 .count { font-size: 11.5px; fill: #b4c2d6; }
 

@@ -27,7 +27,7 @@ table LineState | label: Str {
 }
 
 // Draws the network with the lines of all these jobs out.
-pub view Diagram(jobs: [Job], label: Str) {
+pub view Diagram(jobs: [Job], label: Str, is_picker: Bool = false, on.pick: Line) {
   live out = Line.all.filter(line => jobs.any(job => job.lines.has(line)))
   live impact = impact_of([@out])
   live relied_on = lifelines(@out)
@@ -50,12 +50,16 @@ pub view Diagram(jobs: [Job], label: Str) {
         <Town town={station} supply={@impact.supply(station)}/>
       }
     }
+    if is_picker {
+      for line in Line.all key line { <Target line={line} on.pick={on.pick(line)}/> }
+    }
   </svg>
 }
 
 view Wire(line: Line, holders: [Job], state: LineState) {
   (x1, y1) = position(line.from)
   (x2, y2) = position(line.to)
+  (x, y) = middle_of(line)
 
   <g
     class="wire"
@@ -65,16 +69,36 @@ view Wire(line: Line, holders: [Job], state: LineState) {
     aria-label="{words.route(line)}, {state.label}"
   >
     <line x1={x1} y1={y1} x2={x2} y2={y2}/>
-    <g transform="translate({(x1 + x2) / 2} {(y1 + y2) / 2})">
+    <g transform="translate({x} {y})">
       <rect x="-17" y="-10" width="34" height="20" rx="10"/>
       <text class="line-name" y="4">{line.label}</text>
-      if holders.first() is some(job) and job.id > 0 {
+      if holders.first() is some(job) {
         <text class="holder" y="25">
           {words.code(job.id)} if holders.size > 1 { " +{holders.size - 1}" }
         </text>
       }
     </g>
   </g>
+}
+
+// A wide spot to click, in the middle of a line. The form has a field for the keyboard.
+view Target(line: Line, on.pick) {
+  (x, y) = middle_of(line)
+
+  <circle
+    class="target"
+    data-line={line.name}
+    role="presentation"
+    cx={x}
+    cy={y}
+    r="26"
+    on.click={on.pick()}
+  />
+}
+
+fn middle_of(line: Line) -> (Int, Int) {
+  (from, to) = (position(line.from), position(line.to))
+  ((from.0 + to.0) / 2, (from.1 + to.1) / 2)
 }
 
 view Intake(station: Station) {

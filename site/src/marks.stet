@@ -49,7 +49,12 @@ fn supply_mark(job: Job) -> Mark? {
   study = try desk.studies.get(job.id)
   (cut_off, on_one_path) = (study.impact.customers(:cut_off), study.impact.customers(:one_path))
   if cut_off > 0 {
-    company = if study.fails_alone { "by itself" } else { "with {words.codes(study.conflicts)}" }
+    company = if study.conflicts.is_empty() {
+      "by itself"
+    } else {
+      "with {words.codes(study.conflicts)}"
+    }
+
     Mark { tone: :cut, text: "Cuts off {cut_off.with_commas()} {company}" }
   } else if on_one_path > 0 {
     Mark { tone: :thin, text: "{on_one_path.with_commas()} on one path" }

@@ -4,6 +4,7 @@ import ./advice { Advice }
 import ./commands
 import ./desk
 import ./focus
+import ./request_form { start_editing }
 import ./rules/job { Job, Stage }
 import ./rules/study { Period, Study }
 import ./words { code }
@@ -62,6 +63,17 @@ view Heading(job: Job) {
       <button class="ghost small" on.click={commands.move(job, earlier)}>
         <Icon name={icons.corner_up_left}/>
         "Back to {earlier.label}"
+      </button>
+    }
+    <span class="gap"></span>
+    if not job.has_started() {
+      <button class="ghost small" on.click={start_editing(job)}>
+        <Icon name={icons.pencil}/>"Edit"
+      </button>
+    }
+    if job.stage != :underway {
+      <button class="ghost small" on.click={commands.remove(job.id)}>
+        <Icon name={icons.trash}/>"Remove"
       </button>
     }
   </div>

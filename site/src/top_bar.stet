@@ -2,6 +2,7 @@
 import icons { Icon }
 import ./commands
 import ./desk
+import ./request_form { start_request }
 import ./words { code }
 
 pub view TopBar() {
@@ -37,6 +38,9 @@ pub view TopBar() {
         <Icon name={icons.redo_2}/>
       </button>
     </div>
+    <button class="primary" on.click={start_request()}>
+      <Icon name={icons.plus}/>"New request"
+    </button>
   </header>
 }
 

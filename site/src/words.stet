@@ -33,9 +33,10 @@ pub fn outcome(impact: Impact) -> Text {
 }
 
 pub fn cause_of_cut(study: Study) -> Text {
-  company = if study.fails_alone { "By itself" } else { "Together with {codes(study.conflicts)}" }
-  lost = customers(study.impact.customers(:cut_off))
-  "{company}, it cuts off {lost} in {towns(study.impact.towns(:cut_off))}."
+  lost = "{customers(study.impact.customers(:cut_off))} in {towns(study.impact.towns(:cut_off))}"
+  if study.conflicts.is_empty() { return "By itself, it cuts off {lost}." }
+  even_alone = if study.fails_alone { " It cuts off some of them even by itself." } else { "" }
+  "Together with {codes(study.conflicts)}, it cuts off {lost}.{even_alone}"
 }
 
 // Such as "Alder, Birchby and Crowden".

@@ -1,0 +1,133 @@
+import test_tabs { BrowserTab, css, open_tab, role }
+import ./helpers { cards_in, dates_on, marks_on, select }
+
+with test_tabs
+
+fn fill_in(tab: BrowserTab, lines: [Str], first: Str, last: Str) {
+  tab.click("New request")
+  tab.type("Work", "Paint towers")
+  for line in lines { tab.click(css(".target[data-line={line}]")) }
+  tab.type("First day", first)
+  tab.type("Last day", last)
+}
+
+fn first_look(tab: BrowserTab) -> Text { tab.texts(css("#first-look"))[0] }
+
+test "a request is studied as it's filled in, and then joins the board" {
+  tab = open_tab("/")
+  fill_in(tab, ["l1"], "2027-03-02", "2027-03-03")
+  expect first_look(tab) == "Together with #104, it cuts off 1,240 customers in Alder."
+  tab.type("Last day", "2027-03-02")
+  expect first_look(tab) == "Nobody is cut off, but 1,240 customers are on one path."
+  tab.click("Add request")
+  expect cards_in(tab, "requested") == ["#108", "#109", "#110"]
+  expect tab.texts(css("#particulars")) == ["Requested · 2 Mar · L1 Highmoor–Alder"]
+}
+
+test "lines can be found by a town's name, and taken off again" {
+  tab = open_tab("/")
+  fill_in(tab, ["l6"], "2027-04-01", "2027-04-02")
+  tab.type("Lines to take out", "ivel")
+  expect tab.texts(role(:option)) == ["L14 Hythe–Ivel", "L15 Ivel–Saltend"]
+  tab.click(role(:option, "L15 Ivel–Saltend"))
+  tab.press("tab")
+  tab.click(css(".target[data-line=l6]"))
+  tab.click("Add request")
+  expect dates_on(tab, 110) == "L15 · 1–2 Apr"
+}
+
+test "a job that cuts a town off by itself is told that no dates would help" {
+  tab = open_tab("/")
+  fill_in(tab, ["l15", "l14"], "2027-04-01", "2027-04-02")
+  expect first_look(tab) == "By itself, it cuts off 530 customers in Ivel."
+  tab.click(css(".target[data-line=l1]"))
+  tab.type("First day", "2027-03-04")
+  expect first_look(tab)
+    == "Together with #104, it cuts off 1,770 customers in Alder and Ivel. It cuts off some of them even by itself."
+  tab.click("Add request")
+  expect tab.has_text(css("#no-dates"), "take fewer lines out")
+}
+
+test "the form says what's missing or wrong, and adds nothing until it's right" {
+  tab = open_tab("/")
+  tab.click("New request")
+  tab.type("Work", "  ")
+  tab.click("Add request")
+  expect tab.texts(css(".mistake")) == ["Say what the work is."]
+  tab.type("Work", "Paint towers")
+  expect tab.texts(css(".mistake")) == ["Pick at least one line."]
+  tab.click(css(".target[data-line=l6]"))
+  for (first, advice) in [
+    ("", "Give a first and a last day."),
+    ("2027-03-09", "The last day can't be before the first."),
+    ("2027-02-28", "The first day can't be before today, which is Mon 1 Mar."),
+  ] {
+    tab.type("First day", first)
+    tab.click("Add request")
+    expect tab.texts(css(".mistake")) == [advice]
+  }
+
+  expect tab.count(css(".job")) == 9
+}
+
+test "a request can be years ahead, or at the very end of the calendar" {
+  tab = open_tab("/")
+  fill_in(tab, ["l1"], "2030-12-30", "2031-01-02")
+  tab.click("Add request")
+  expect dates_on(tab, 110) == "L1 · 30 Dec 2030 – 2 Jan 2031"
+  fill_in(tab, ["l2"], "9999-12-31", "9999-12-31")
+  tab.click("Add request")
+  tab.click("Show the day after")
+  tab.click("Later week")
+  expect tab.texts(css("#shown-day")) == ["Fri 31 Dec 9999"]
+}
+
+test "a half-filled form asks before it's thrown away, and an untouched one doesn't" {
+  tab = open_tab("/")
+  tab.click("New request")
+  tab.type("Work", "Paint towers")
+  tab.press("escape")
+  tab.click("Keep editing")
+  expect tab.value("Work") == "Paint towers"
+  tab.click("Cancel")
+  tab.click("Discard")
+  tab.click("New request")
+  expect tab.value("Work") == ""
+  tab.click("Cancel")
+  expect tab.count(css("dialog")) == 0
+}
+
+test "an edit costs a job its approval only if the outage changes" {
+  tab = open_tab("/")
+  select(tab, 104)
+  tab.click("Edit")
+  tab.type("Work", "Fell dead ash")
+  tab.click("Save")
+  expect cards_in(tab, "approved").has("#104") and tab.texts(css("#title-104")) == ["Fell dead ash"]
+  tab.click("Edit")
+  tab.type("Last day", "2027-03-05")
+  tab.click("Save")
+  expect cards_in(tab, "studied").has("#104")
+}
+
+test "an edit isn't saved if the job has started in another tab" {
+  (left, right) = (open_tab("/"), open_tab("/"))
+  select(left, 103)
+  left.click("Edit")
+  left.type("Last day", "2027-03-20")
+  right.click("Start #103")
+  left.click("Save")
+  expect left.is_visible("#103 has its lines out, so it can only be restored.")
+  expect dates_on(left, 103) == "L11 · 1–7 Mar"
+}
+
+test "a job can be removed and brought back, but not while it's underway" {
+  tab = open_tab("/")
+  select(tab, 105)
+  tab.click("Remove")
+  expect marks_on(tab, 106) == ["3,490 on one path"]
+  tab.click("Undo")
+  expect cards_in(tab, "approved") == ["#103", "#104", "#105"]
+  select(tab, 102)
+  expect not tab.is_visible("Remove") and not tab.is_visible("Edit")
+}

@@ -1,0 +1,58 @@
+// A request while it's being typed.
+import time
+import unicode
+import ./days { Day, Span }
+import ./job { Job }
+import ./network { Line }
+
+// The page studies a job one day at a time, so a mistyped year would make it crawl.
+pub const longest_job = 180
+
+pub data Draft {
+  title: Text = "",
+  crew: Text = "",
+  lines: List<Line> = [],
+  first: time.Date?,
+  last: time.Date?,
+}
+
+pub type Mistake =
+  | no_title
+  | no_lines
+  | no_days
+  | ends_before_it_starts
+  | starts_in_the_past
+  | too_long
+
+pub fn Draft.of(job: Job) -> Draft {
+  Draft {
+    title: job.title,
+    crew: job.crew,
+    lines: job.lines,
+    first: time.Date.from_day_number(job.days.first),
+    last: time.Date.from_day_number(job.days.last),
+  }
+}
+
+// Lines are kept in the network's order, so that the same choice is always the same list.
+pub fn Draft.toggle(edit self, toggled: Line) {
+  @lines = Line.all.filter(line => @lines.has(line) != (line == toggled))
+}
+
+// A job that's being edited may keep a first day that has passed, but can't be given one.
+pub fn Draft.days(self, today: Day, original: Job) -> Span fails Mistake {
+  first = (@first else fail Mistake.no_days).day_number()
+  last = (@last else fail Mistake.no_days).day_number()
+  if last < first { fail Mistake.ends_before_it_starts }
+  if first < today and first != original.days.first { fail Mistake.starts_in_the_past }
+  days = Span { first, last }
+  if days.length() > longest_job { fail Mistake.too_long }
+  days
+}
+
+pub fn Draft.finished(self, today: Day, original: Job) -> Job fails Mistake {
+  title = unicode.trim(@title)
+  if title.is_empty() { fail Mistake.no_title }
+  if @lines.is_empty() { fail Mistake.no_lines }
+  Job { ..original, title, crew: unicode.trim(@crew), lines: @lines, days: @days(today, original) }
+}
