@@ -4,6 +4,7 @@ import widgets/dialog
 import widgets/toasts
 import widgets/tooltips
 import ./cards { Cards }
+import ./help { HelpDialog, press_shortcut }
 import ./network_panel { NetworkPanel }
 import ./request_form { RequestDialog }
 import ./study_panel { StudyPanel }
@@ -11,13 +12,14 @@ import ./timeline { Timeline }
 import ./top_bar { Notices, TopBar }
 
 view Page() {
-  <div class="app">
+  <div class="app" on.keydown={press_shortcut(event)}>
     <TopBar/>
     <main>
       <div class="planning"><Notices/><Cards/><Timeline/></div>
       <div class="beside"><NetworkPanel/><StudyPanel/></div>
     </main>
     <RequestDialog/>
+    <HelpDialog/>
     <dialog.ConfirmDialog/>
     <toasts.ToastList/>
     <tooltips.Tooltips/>

@@ -1,9 +1,10 @@
-// What the planner can do to a job. Each command says what came of it.
+// What the planner can do. Each command says what came of it.
 import widgets/toasts
 import ./desk
 import ./focus
 import ./rules/board { Refusal }
 import ./rules/days { Span }
+import ./rules/example { featured_id }
 import ./rules/job { Job, Stage }
 import ./words { code }
 
@@ -79,6 +80,22 @@ fn why_withdrawn(job: Job) -> Text {
   }
 
   "{code(job.id)} has lost its approval. {reason}"
+}
+
+pub fn undo() {
+  focus.end_trial()
+  desk.undo()
+}
+
+pub fn redo() {
+  focus.end_trial()
+  desk.redo()
+}
+
+pub fn start_over(with_example: Bool) {
+  desk.start_over(with_example)
+  focus.select(if with_example { featured_id } else { none })
+  toasts.show("This is a fresh board. Undo brings back the last one.")
 }
 
 // Follows the news with what a study of the job now finds.

@@ -82,6 +82,12 @@ pub fn revise(edited: Job) fails Refusal { change(desk => desk.board.revise(edit
 
 pub fn next_day() { change(desk => desk.board.next_day()) }
 
+// Both kinds of fresh board begin at the real date.
+pub fn start_over(with_example: Bool) {
+  fresh = desk_for(if with_example { example_board(real_today()) } else { Board(real_today()) })
+  change(desk => desk = copy fresh)
+}
+
 pub fn undo() {
   var desk = copy @store.value
   if @history.undo(edit desk) { @store.set(desk) }

@@ -1,7 +1,9 @@
 // The page's title, the board's calendar, and the commands that aren't about one job.
 import icons { Icon }
+import widgets/menus
 import ./commands
 import ./desk
+import ./help { show_help }
 import ./request_form { start_request }
 import ./words { code }
 
@@ -24,7 +26,7 @@ pub view TopBar() {
         aria-label="Undo"
         data-tip="Undo"
         disabled={not desk.can_undo}
-        on.click={desk.undo()}
+        on.click={commands.undo()}
       >
         <Icon name={icons.undo_2}/>
       </button>
@@ -33,9 +35,17 @@ pub view TopBar() {
         aria-label="Redo"
         data-tip="Redo"
         disabled={not desk.can_redo}
-        on.click={desk.redo()}
+        on.click={commands.redo()}
       >
         <Icon name={icons.redo_2}/>
+      </button>
+      <menus.Menu class="ghost icon" aria-label="Start over" data-tip="Start over">
+        view label() { <Icon name={icons.eraser}/> }
+        <menus.MenuItem on.click={commands.start_over(true)}>"Start over with the example"</menus.MenuItem>
+        <menus.MenuItem on.click={commands.start_over(false)}>"Start over with an empty board"</menus.MenuItem>
+      </menus.Menu>
+      <button class="ghost icon" aria-label="How it works" data-tip="How it works" on.click={show_help()}>
+        <Icon name={icons.circle_question_mark}/>
       </button>
     </div>
     <button class="primary" on.click={start_request()}>

@@ -1,0 +1,72 @@
+// The keyboard shortcuts, and the dialog that explains the page.
+import widgets/dialog
+import widgets/shortcuts { Command }
+import ./commands
+import ./request_form { start_request }
+
+type Shortcut = new_request | next_day | undo | redo | help
+
+var is_open = false
+var listener = shortcuts.Listener()
+
+live keys: List<Command<Shortcut>> = [
+  Command { id: :new_request, label: "New request", keys: "n" },
+  Command { id: :next_day, label: "Next day", keys: "d" },
+  Command { id: :undo, label: "Undo", keys: "mod+z" },
+  Command { id: :redo, label: "Redo", keys: "mod+shift+z" },
+  Command { id: :help, label: "How it works", keys: "?" },
+]
+
+pub fn show_help() { @is_open = true }
+
+pub fn press_shortcut(key: KeyEvent) {
+  match @listener.press(key, @keys) else return {
+    :new_request => start_request()
+    :next_day => commands.next_day()
+    :undo => commands.undo()
+    :redo => commands.redo()
+    :help => show_help()
+  }
+}
+
+pub view HelpDialog() {
+  if not @is_open { return }
+  <dialog.Dialog class="help" aria-label="How it works" on.close={@is_open = false}>
+    <h2>"How it works"</h2>
+    <p>
+      "Crews ask for days when they can take lines out of service. "
+      "You move their cards from left to right, by dragging them or with their buttons."
+    </p>
+    <ul>
+      <li>
+        <b>"Cut off"</b>
+        " means that a town has no path to either grid intake. A job can't be approved if that "
+        "would happen on any of its days."
+      </li>
+      <li>
+        <b>"One path"</b>
+        " means that losing one more line could cut a town off. That's a warning, and the choice "
+        "is yours."
+      </li>
+      <li>
+        <b>"An overrun"</b>
+        " stays out until you mark it restored. Approvals are rechecked each new day, and any that "
+        "fail go back to Studied."
+      </li>
+      <li>
+        <b>"The figures"</b>
+        " count each customer once, at their worst, and include the other approved work on the "
+        "same days. They show connection only, and never electrical safety."
+      </li>
+    </ul>
+    <h3>"Things to try on the example board"</h3>
+    <ol>
+      <li>"Drag #106 along the timeline until Fernlea and Gorsey come back."</li>
+      <li>"Press Next day without restoring #102, and watch #104."</li>
+      <li>"Select #109, and have it share an outage."</li>
+    </ol>
+    <h3>"Keys"</h3>
+    <shortcuts.Sheet commands={@keys}/>
+    <footer><button class="primary" on.click={@is_open = false}>"Close"</button></footer>
+  </dialog.Dialog>
+}
