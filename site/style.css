@@ -5,10 +5,10 @@
 :root {
   --radius: 10px;
   --wall: #0e1b2c;
-  --paper: light-dark(#ffffff, #161d27);
+  --paper: light-dark(#ffffff, #1c2532);
   --desk: light-dark(#eef1f5, #0a0f16);
   --well: light-dark(#e3e8ee, #111821);
-  --rule: light-dark(#dde3ea, #283240);
+  --rule: light-dark(#dde3ea, #303c4d);
 
   /* Red and amber are kept for customers who are cut off or on one path. */
   --cut: light-dark(#c22b21, #ff8a80);

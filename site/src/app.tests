@@ -39,3 +39,14 @@ test "no run of clicks and keys breaks the page" {
   set_time_limit(120s)
   open_tab("/").run_random_steps(150)
 }
+
+test "the page fits a phone, a tablet and a laptop" {
+  tab = open_tab("/")
+  for width in [360, 820, 1280] {
+    tab.resize(width, 800)
+    expect not tab.overflows_horizontally(css("html"))
+    expect not tab.overflows_horizontally(css("#study"))
+  }
+
+  expect not tab.overflows_horizontally(css(".stages"))
+}

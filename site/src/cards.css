@@ -6,7 +6,8 @@ h2::before { content: ""; width: .6rem; height: .6rem; border-radius: 3px; backg
 .tally { margin-left: auto; font-weight: 500; color: var(--muted-foreground); }
 .hint { position: absolute; inset: 3rem .75rem auto; margin: 0; font-size: .78rem; text-align: center; color: var(--muted-foreground); pointer-events: none; }
 
-.pile { flex: 1; gap: .4rem; }
+/* A long column scrolls, so that it doesn't push the timeline out of sight. */
+.pile { flex: 1; gap: .4rem; max-height: max(24rem, 46dvh); margin: -3px; padding: 3px; overflow-y: auto; scrollbar-width: thin; }
 .pile :global(.sortable-row) { position: relative; padding: 0; border: 0; background: none; }
 .pile :global(.sortable-handle) { position: absolute; z-index: 1; top: .35rem; left: .1rem; box-sizing: content-box; width: 10px; min-width: 0; height: 15px; min-height: 0; margin: 0; padding: 5px 7px; background-size: 5px 5px; opacity: .6; }
 

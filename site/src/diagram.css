@@ -51,3 +51,10 @@
 .legend li::before { content: ""; width: 1.2rem; border-top: 2px solid var(--wire); }
 .legend :is([data-state=out], [data-state=proposed])::before { border-top-style: dashed; }
 .legend [data-state=lifeline]::before { border-top-width: 4px; }
+
+/* The drawing shrinks on a phone, so its words have to grow. */
+@media (width < 30rem) {
+  .name { font-size: 16px; }
+  .count, .line-name, .holder { font-size: 13.5px; }
+  .legend { gap: 0 .6rem; font-size: .7rem; }
+}

@@ -139,6 +139,6 @@ pub view Legend() {
     <li data-state="in_service">"In service"</li>
     <li data-state="out">"Out"</li>
     <li data-state="proposed">"Requested"</li>
-    <li data-state="lifeline">"Someone's only path"</li>
+    <li data-state="lifeline">"Only path left"</li>
   </ul>
 }

@@ -1,8 +1,9 @@
 // The network on the day that the planner is looking at.
-import icons { Icon }
+import icons
 import ./desk
 import ./diagram { Diagram, Legend }
 import ./focus
+import ./tool { Tool }
 import ./words
 
 pub view NetworkPanel() {
@@ -10,21 +11,17 @@ pub view NetworkPanel() {
 
   <section class="wall dark" aria-label="Network">
     <header>
-      <button
-        class="ghost icon small"
-        aria-label="Show the day before"
+      <Tool
+        label="Show the day before"
+        icon={icons.chevron_left}
         disabled={focus.day == desk.today}
         on.click={focus.show_day(focus.day - 1)}
-      >
-        <Icon name={icons.chevron_left}/>
-      </button>
-      <button
-        class="ghost icon small"
-        aria-label="Show the day after"
+      />
+      <Tool
+        label="Show the day after"
+        icon={icons.chevron_right}
         on.click={focus.show_day(focus.day + 1)}
-      >
-        <Icon name={icons.chevron_right}/>
-      </button>
+      />
       <hgroup>
         <h2 id="shown-day">
           {words.day(focus.day)} if focus.day == desk.today { ", today" }

@@ -8,7 +8,8 @@ h2 span { font-weight: 500; color: var(--muted-foreground); }
 header p { grid-column: 1 / -1; margin: 0; font-size: .8rem; color: var(--muted-foreground); overflow-wrap: anywhere; }
 header b { color: var(--stage); }
 .actions { display: flex; flex-wrap: wrap; gap: .25rem; }
-.gap { flex: 1; }
+.actions:empty { display: none; }
+.tools { display: flex; }
 
 [data-tone=cut] { --tone: var(--cut); --wash: var(--cut-wash); }
 [data-tone=thin] { --tone: var(--thin); --wash: var(--thin-wash); }

@@ -7,6 +7,7 @@ import ./focus
 import ./request_form { start_editing }
 import ./rules/job { Job, Stage }
 import ./rules/study { Period, Study }
+import ./tool { Tool }
 import ./words { code }
 
 pub view StudyPanel() {
@@ -14,6 +15,7 @@ pub view StudyPanel() {
     if focus.job is some(job) {
       <div class="scrolls" key={job.id}>
         <Heading job={job}/>
+        <Steps job={job}/>
         if focus.findings is some(found) {
           <Verdict job={job} found={found}/>
           <Obstacles job={job} found={found}/>
@@ -30,24 +32,31 @@ pub view StudyPanel() {
     } else {
       <p class="nothing">"Select a card to see who it affects, and what it overlaps."</p>
     }
-    <p class="caveat">
-      "These results show connection only. They say nothing about electrical safety."
-    </p>
+    <p class="caveat">"Results show connection only, never electrical safety."</p>
   </section>
 }
 
 view Heading(job: Job) {
   <header data-stage={job.stage.name}>
     <h2><span>{code(job.id)}</span>" {job.title}"</h2>
-    <button class="ghost icon small" aria-label="Close the study" on.click={focus.select(none)}>
-      <Icon name={icons.x}/>
-    </button>
+    <div class="tools">
+      if not job.has_started() {
+        <Tool label="Edit" icon={icons.pencil} on.click={start_editing(job)}/>
+      }
+      if job.stage != :underway {
+        <Tool label="Remove" icon={icons.trash} on.click={commands.remove(job.id)}/>
+      }
+      <Tool label="Close the study" icon={icons.x} on.click={focus.select(none)}/>
+    </div>
     <p id="particulars">
       <b>{job.stage.label}</b>
       " · {words.dates(job.days)} · {job.lines.map(words.route).join(", ")}"
       if not job.crew.is_empty() { " · {job.crew}" }
     </p>
   </header>
+}
+
+view Steps(job: Job) {
   <div class="actions">
     if commands.next_step(job.stage) is some((verb, to)) {
       <button
@@ -63,17 +72,6 @@ view Heading(job: Job) {
       <button class="ghost small" on.click={commands.move(job, earlier)}>
         <Icon name={icons.corner_up_left}/>
         "Back to {earlier.label}"
-      </button>
-    }
-    <span class="gap"></span>
-    if not job.has_started() {
-      <button class="ghost small" on.click={start_editing(job)}>
-        <Icon name={icons.pencil}/>"Edit"
-      </button>
-    }
-    if job.stage != :underway {
-      <button class="ghost small" on.click={commands.remove(job.id)}>
-        <Icon name={icons.trash}/>"Remove"
       </button>
     }
   </div>

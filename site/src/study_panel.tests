@@ -15,7 +15,7 @@ test "the study names the conflicting cards, and lists each period" {
   expect tab.texts(css(".period b")) == ["5–7 Mar", "8 Mar"]
   expect tab.texts(css(".period .company")) == ["with #103 and #105", "with #105"]
   expect tab.texts(css(".period .result")) == ["3,490 cut off", "3,490 on one path"]
-  expect tab.has_text(css("#study"), "nothing about electrical safety")
+  expect tab.has_text(css("#study"), "connection only, never electrical safety")
 }
 
 test "a period shows itself on the diagram" {

@@ -28,3 +28,10 @@ header p { flex: 1; margin: 0 .75rem; font-size: .78rem; line-height: 1.25; colo
 .risk .cut { background: #e0483c; }
 
 .hatch { display: inline-block; width: 1.1rem; height: .8rem; background: var(--hatch); vertical-align: -.1rem; }
+
+@media (width < 40rem) {
+  header { flex-wrap: wrap; }
+  h2 { flex: 1; }
+  header p { order: 1; flex-basis: 100%; min-height: 2.5em; margin: 0; }
+  .chart { --labels: 8.5rem; }
+}

@@ -1,10 +1,11 @@
 // Four weeks of work, with a bar for each job and the customers at risk on each day.
-import icons { Icon }
+import icons
 import ./desk
 import ./focus
 import ./rules/days { Day, Span, final_day }
 import ./rules/impact { impact_of }
 import ./timeline_rows { Rows }
+import ./tool { Tool }
 import ./words
 
 const days_shown = 28
@@ -41,12 +42,8 @@ pub view Timeline() {
           " marks the days on which it would cut customers off."
         }
       </p>
-      <button class="ghost icon small" aria-label="Earlier week" on.click={@weeks_ahead -= 1}>
-        <Icon name={icons.chevron_left}/>
-      </button>
-      <button class="ghost icon small" aria-label="Later week" on.click={@weeks_ahead += 1}>
-        <Icon name={icons.chevron_right}/>
-      </button>
+      <Tool label="Earlier week" icon={icons.chevron_left} on.click={@weeks_ahead -= 1}/>
+      <Tool label="Later week" icon={icons.chevron_right} on.click={@weeks_ahead += 1}/>
     </header>
     <div class="scrolls">
       <div class="chart">

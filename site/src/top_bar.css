@@ -12,3 +12,12 @@ hgroup p { margin: 0; font-size: .8rem; line-height: 1.3; }
 .notice span { flex: 1; }
 .notice b, .notice > :global(svg) { flex: none; color: var(--cut); }
 .notice button { flex: none; background: var(--paper); }
+
+@media (width < 40rem) {
+  .top-bar { gap: .5rem; }
+  hgroup { flex-basis: calc(100% - 3rem); }
+  .calendar { flex: 1 1 100%; justify-content: space-between; }
+  .tools { flex: 1; }
+  .notice { flex-wrap: wrap; }
+  .notice span { flex-basis: 14rem; }
+}

@@ -5,6 +5,7 @@ import ./commands
 import ./desk
 import ./help { show_help }
 import ./request_form { start_request }
+import ./tool { Tool }
 import ./words { code }
 
 pub view TopBar() {
@@ -21,32 +22,28 @@ pub view TopBar() {
       </button>
     </div>
     <div class="tools">
-      <button
-        class="ghost icon"
-        aria-label="Undo"
-        data-tip="Undo"
+      <Tool
+        label="Undo"
+        icon={icons.undo_2}
         disabled={not desk.can_undo}
         on.click={commands.undo()}
-      >
-        <Icon name={icons.undo_2}/>
-      </button>
-      <button
-        class="ghost icon"
-        aria-label="Redo"
-        data-tip="Redo"
+      />
+      <Tool
+        label="Redo"
+        icon={icons.redo_2}
         disabled={not desk.can_redo}
         on.click={commands.redo()}
-      >
-        <Icon name={icons.redo_2}/>
-      </button>
-      <menus.Menu class="ghost icon" aria-label="Start over" data-tip="Start over">
+      />
+      <menus.Menu class="ghost icon small" aria-label="Start over" data-tip="Start over">
         view label() { <Icon name={icons.eraser}/> }
-        <menus.MenuItem on.click={commands.start_over(true)}>"Start over with the example"</menus.MenuItem>
-        <menus.MenuItem on.click={commands.start_over(false)}>"Start over with an empty board"</menus.MenuItem>
+        <menus.MenuItem on.click={commands.start_over(true)}>
+          "Start over with the example"
+        </menus.MenuItem>
+        <menus.MenuItem on.click={commands.start_over(false)}>
+          "Start over with an empty board"
+        </menus.MenuItem>
       </menus.Menu>
-      <button class="ghost icon" aria-label="How it works" data-tip="How it works" on.click={show_help()}>
-        <Icon name={icons.circle_question_mark}/>
-      </button>
+      <Tool label="How it works" icon={icons.circle_question_mark} on.click={show_help()}/>
     </div>
     <button class="primary" on.click={start_request()}>
       <Icon name={icons.plus}/>"New request"
