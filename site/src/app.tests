@@ -1,5 +1,10 @@
+import json
 import test_tabs { css, open_tab, role }
-import ./helpers { cards_in, towns_that_are }
+import ./desk { Desk }
+import ./helpers { cards_in, select, towns_that_are }
+import ./rules/board { Board }
+import ./rules/helpers as boards
+import ./rules/network { Line }
 
 with test_tabs
 
@@ -49,4 +54,30 @@ test "the page fits a phone, a tablet and a laptop" {
   }
 
   expect not tab.overflows_horizontally(css(".stages"))
+}
+
+// Sixty jobs over three months, and two that are as long as a request can be.
+fn busy_board() -> Board {
+  today = 20_878
+  var board = Board(today)
+  for line in [Line.l6, :l10] { boards.add(edit board, :studied, [line], today, today + 179) }
+  for number in 0..60 {
+    first = today + number * 37 % 90
+    id = boards.add(edit board, :studied, [Line.all[number * 7 % 15]], first, first + number % 9)
+    if number % 3 > 0 {
+      board.move(id, :approved) catch _ { continue }
+    }
+  }
+
+  board
+}
+
+test "a busy board can still be worked on" {
+  set_time_limit(120s)
+  tab = open_tab("/")
+  tab.store(:local, "outage-board", json.encode(Desk { board: busy_board(), order: [] }))
+  expect tab.count(css(".job")) == 62
+  for id in [101, 103, 102] { select(tab, id) }
+  tab.click("Next day")
+  expect tab.texts(css("#today")) == ["Tue 2 Mar"]
 }
