@@ -115,3 +115,16 @@ test "the chart goes a week at a time, and comes back for a job that's selected"
   select(tab, 104)
   expect tab.texts(css("#weeks")) == ["27 Feb – 26 Mar"]
 }
+
+test "a drag keeps to its own job, even if a key selects another meanwhile" {
+  tab = open_wide()
+  pull(tab, 107, -2)
+  tab.press("d")
+  bar = tab.bounding_box(css("#bar-107"))
+  chart = tab.bounding_box(css(".chart"))
+  tab.point_at(css(".chart"), bar.x + 8.0 - chart.x + 100.0, bar.y + 8.0 - chart.y)
+  wait(100ms)
+  tab.pointer_up()
+  expect dates_on(tab, 104) == "L2 · 3–4 Mar"
+  expect dates_on(tab, 107) != "L4 · 12–15 Mar"
+}

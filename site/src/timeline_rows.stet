@@ -10,6 +10,7 @@ import ./rules/paths { connects_everyone }
 import ./words { code }
 
 pub view Rows(shown: Span) {
+  var pressed_id = 0
   var pressed_at = 0.0
 
   live drag = dragging.drag<Int>(
@@ -21,14 +22,14 @@ pub view Rows(shown: Span) {
   live visible = desk.jobs.filter(job => days_drawn(job, shown) is not none)
 
   fn press(id: Int, pointer: PointerEvent) {
-    @pressed_at = pointer.client_x
+    (@pressed_id, @pressed_at) = (id, pointer.client_x)
     @drag.begin(id, pointer.handle)
   }
 
   fn follow() {
     area = page.rect("#days") else return
     columns = (@drag.pointer.x - @pressed_at) * F64(shown.length()) / area.width
-    shift_within(shown, columns.round().to_int_clamped(-shown.length(), shown.length()))
+    shift_within(shown, @pressed_id, columns.round().to_int_clamped(-shown.length(), shown.length()))
   }
 
   // Like a field, a bar keeps what the keys have done to it when the focus leaves.
@@ -46,7 +47,8 @@ pub view Rows(shown: Span) {
 }
 
 // Some of the bar always stays on the chart, where the pointer or the keys still have hold of it.
-fn shift_within(shown: Span, by: Int) {
+fn shift_within(shown: Span, id: Int, by: Int) {
+  if focus.job?.id != id { focus.select(id) }
   days = focus.saved_job?.days else return
   focus.try_shift(min(max(by, shown.first - days.last), shown.last - days.first))
 }
@@ -82,9 +84,7 @@ fn column(day: Int, shown: Span) -> Int { day - shown.first + 1 }
 
 view Bar(job: Job, days: Span, shown: Span, on.press: PointerEvent) {
   fn nudge(by: Int) {
-    if job.has_started() { return }
-    if focus.job?.id != job.id { focus.select(job.id) }
-    shift_within(shown, focus.shift + by)
+    if not job.has_started() { shift_within(shown, job.id, focus.shift + by) }
   }
 
   <button
