@@ -35,7 +35,8 @@ pub view HelpDialog() {
     <h2>"How it works"</h2>
     <p>
       "Crews ask for days when they can take lines out of service. "
-      "You move their cards from left to right, by dragging them or with their buttons."
+      "You move their cards from left to right, by dragging them or with their buttons. "
+      "The board has its own calendar, which moves only when you press Next day."
     </p>
     <ul>
       <li>

@@ -98,7 +98,8 @@ view Verdict(job: Job, found: Study) {
   } else if not exposed.is_empty() {
     <p class="verdict" data-tone="thin">
       <strong>"Nobody is cut off. "</strong>
-      "On some of its days, {on_one_path} in {words.towns(exposed)} have only one path."
+      if job.is_overrunning(desk.today) { "Today" } else { "On some or all of its days" }
+      ", {on_one_path} in {words.towns(exposed)} have only one path."
     </p>
   } else {
     <p class="verdict" data-tone="clear">

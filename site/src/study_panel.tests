@@ -29,7 +29,7 @@ test "a conflicting card can be opened and taken back, which makes room" {
   tab = open_tab("/")
   tab.click(css("#conflicts button", text: "#103 Renew rotten poles"))
   expect verdicts(tab) == [
-    "Nobody is cut off. On some of its days, 4,730 customers in Alder, Fernlea and Gorsey have only one path.",
+    "Nobody is cut off. On some or all of its days, 4,730 customers in Alder, Fernlea and Gorsey have only one path.",
   ]
   expect tab.texts(css("#rivals button")) == ["#106 Repair cable joint"]
   tab.click("Back to Studied")
@@ -76,4 +76,15 @@ test "with nothing selected, the diagram shows today" {
   expect tab.is_visible("Select a card to see who it affects, and what it overlaps.")
   expect tab.texts(css("#shown-day")) == ["Mon 1 Mar, today"]
   expect towns_that_are(tab, "one_path") == ["Alder"]
+}
+
+test "an overrun's study names the requests that it holds up" {
+  tab = open_tab("/")
+  tab.click("Next day")
+  select(tab, 102)
+  expect verdicts(tab) == [
+    "It was due back on Mon 1 Mar. Its lines count as out on every day ahead, until it's restored.",
+    "Nobody is cut off. Today, 1,240 customers in Alder have only one path.",
+  ]
+  expect tab.texts(css("#rivals button")) == ["#104 Cut back trees"]
 }

@@ -56,8 +56,9 @@ test "each day has its figures, and shows itself on the diagram" {
 test "a bar is studied while it's dragged, and saved when it's let go" {
   tab = open_wide()
   pull(tab, 106, 5)
-  expect verdicts(tab)
-    == ["Nobody is cut off. On some of its days, 880 customers in Fernlea have only one path."]
+  expect verdicts(tab) == [
+    "Nobody is cut off. On some or all of its days, 880 customers in Fernlea have only one path.",
+  ]
   expect dates_on(tab, 106) == "L9 · 5–8 Mar"
   tab.pointer_up()
   expect dates_on(tab, 106) == "L9 · 10–13 Mar"

@@ -29,7 +29,11 @@ pub view Rows(shown: Span) {
   fn follow() {
     area = page.rect("#days") else return
     columns = (@drag.pointer.x - @pressed_at) * F64(shown.length()) / area.width
-    shift_within(shown, @pressed_id, columns.round().to_int_clamped(-shown.length(), shown.length()))
+    shift_within(
+      shown,
+      @pressed_id,
+      columns.round().to_int_clamped(-shown.length(), shown.length()),
+    )
   }
 
   // Like a field, a bar keeps what the keys have done to it when the focus leaves.

@@ -1,6 +1,6 @@
 // What would happen on a job's days, and which other cards have a part in it. In each function,
 // `others` is the schedule without the job itself.
-import ./days { Day, Span }
+import ./days { Day, Span, final_day }
 import ./impact { Impact, cut_off_by, impact_of }
 import ./job { Job }
 import ./network { Line, Station }
@@ -21,12 +21,15 @@ pub data Period { days: Span, alongside: List<Job>, impact: Impact }
 // Returns none if the job is restored, or its days have passed.
 pub fn study(others: Schedule, job: Job) -> Study? {
   days = try job.days_left(others.today)
+
+  // An overrun may be in the way of a request on any day ahead.
+  held = if job.is_overrunning(others.today) { Span { ..days, last: final_day } } else { days }
   Study {
     impact: impact_during(others, job.lines, days),
     periods: periods(others, job.lines, days),
     fails_alone: not connects_everyone(job.lines),
     conflicts: conflicts(others, job.lines, days),
-    rivals: rivals(others, job.lines, days),
+    rivals: rivals(others, job.lines, held),
   }
 }
 
