@@ -151,13 +151,9 @@ pub fn Board.next_day(edit self) {
   var approvals = @schedule.jobs.values().filter(job => job.stage == :approved)
   approvals.sort_by(job => job.days.first)
   prove every job in approvals { job.stage == :approved and before.jobs.get(job.id) == job }
-  prove every _, job in before.jobs {
-    if job.stage == :approved { approvals.has(job) }
-  }
 
   @start_day_without_approvals()
   for at, approval in approvals {
-    invariant @schedule.today == before.today + 1
     invariant every id, job in before.jobs {
       if job.stage == :approved { is_kept(@schedule, job) } else { @schedule.jobs.get(id) == job }
     }

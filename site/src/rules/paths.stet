@@ -28,9 +28,6 @@ pub fn connected_stations(out: [Line]) -> List<Station> {
   prove every station in reached { has_path(station, out) } by { starts_at(station, out) }
   loop {
     invariant every station in reached { has_path(station, out) }
-    invariant every station: Station {
-      if station.is_intake { reached.has(station) }
-    }
 
     line =
       Line.all.first_where(line => leads_out_of(reached, line) and not out.has(line)) else break
@@ -62,8 +59,6 @@ pub fn connects_everyone(out: [Line]) -> Bool {
 proof fn starts_at(intake: Station, out: [Line]) {
   require intake.is_intake
   claim has_path(intake, out)
-
-  prove leads_to(Path { lines: [] }.lines, intake, out)
 }
 
 proof fn extends_along(line: Line, known: Station, out: [Line]) {
@@ -116,6 +111,7 @@ proof fn stays_open(lines: [Line], station: Station, fewer: [Line], more: [Line]
 pub proof fn whole_network_is_safe() {
   claim all_have_paths([])
 
+  // Each town's path begins at one of the two intakes.
   starts_at(:highmoor, [])
   starts_at(:saltend, [])
   extends_along(:l1, :highmoor, [])

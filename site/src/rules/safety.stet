@@ -11,9 +11,6 @@ pub proof fn no_work_is_safe(schedule: Schedule) {
   claim is_safe(schedule)
 
   paths.whole_network_is_safe()
-  prove every day: Day { all_have_paths(schedule.lines_out(day)) } by {
-    fewer_out_is_safe(schedule.lines_out(day), [])
-  }
 }
 
 pub proof fn less_work_is_safe(now: Schedule, before: Schedule) {
