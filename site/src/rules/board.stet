@@ -112,6 +112,11 @@ pub fn Board.move(edit self, id: Int, to: Stage) {
     succeeds == job.days.has(before.today)
   }
 
+  // A job that's underway can always be restored, and can go nowhere else.
+  claim if before.jobs.get(id) is some(job) and job.stage == :underway {
+    succeeds == (to == :restored)
+  }
+
   job = copy @schedule.jobs.get(id) else fail Refusal.missing
   if @objection(job, to) is some(refusal) { fail refusal }
   days = days_after_move(job.days, to, @schedule.today)

@@ -75,6 +75,8 @@ pub fn Impact.towns(self, supply: Supply) -> List<Station> {
 }
 
 pub fn Impact.customers(self, supply: Supply) -> Int {
+  claim result == Station.all.filter(station => @supply(station) == supply).sum(it => it.customers)
+
   Station.all.sum(station => @customers_at(station, supply))
 }
 

@@ -41,6 +41,11 @@ pub fn Job.is_overrunning(self, today: Day) -> Bool { @stage == :underway and @d
 // Whether the job has its lines out on a day that isn't in the past. Nobody knows when an overrun
 // will end, so it counts on every day until it's marked restored.
 pub fn Job.is_out_on(self, day: Int, today: Day) -> Bool {
+  // Only approved and underway work holds lines, and only an overrun holds them past its last day.
+  claim if result { @stage is :approved | :underway }
+  claim if result and @stage == :approved { @days.first <= day <= @days.last }
+  claim if day > @days.last { result == (@stage == :underway and today > @days.last) }
+
   match @stage {
     :approved => @days.has(day)
     :underway => day <= @days.last or @is_overrunning(today)
