@@ -1,5 +1,6 @@
 import test_tabs { css, open_tab }
 import ./helpers { lines_that_are, towns_that_are }
+import ./rules/network { Line }
 
 with test_tabs
 
@@ -30,4 +31,17 @@ test "the diagram doesn't go back before today" {
   for _ in 0..4 { tab.click("Show the day before") }
   expect tab.texts(css("#shown-day")) == ["Mon 1 Mar, today"]
   expect tab.is_disabled("Show the day before")
+}
+
+test "each town shows its customers, and each line runs between its own two stations" {
+  tab = open_tab("/")
+  expect tab.texts(css(".town .count"))
+    == ["1,240", "3,860", "2,150", "9,400", "7,320", "880", "2,610", "4,070", "530"]
+  for line in Line.all {
+    wire = css(".wire[data-line={line.name}] line")
+    for (end, station) in [(1, line.from), (2, line.to)] {
+      (x, y) = (tab.attribute(wire, "x{end}") else "", tab.attribute(wire, "y{end}") else "")
+      expect tab.texts(css("[transform='translate({x} {y})'] .name")) == [station.label]
+    }
+  }
 }

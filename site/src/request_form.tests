@@ -131,3 +131,10 @@ test "a job can be removed and brought back, but not while it's underway" {
   select(tab, 102)
   expect not tab.is_visible("Remove") and not tab.is_visible("Edit")
 }
+
+test "saving a form that hasn't changed isn't a step to undo" {
+  tab = open_tab("/")
+  tab.click("Edit")
+  tab.click("Save")
+  expect tab.is_disabled("Undo")
+}

@@ -129,3 +129,25 @@ test "a drag keeps to its own job, even if a key selects another meanwhile" {
   expect dates_on(tab, 104) == "L2 · 3–4 Mar"
   expect dates_on(tab, 107) != "L4 · 12–15 Mar"
 }
+
+test "a column's height follows its customers, and weekends are shaded" {
+  tab = open_wide()
+  expect tab.texts(css(".weekend b")) == ["27", "28", "6", "7", "13", "14", "20", "21"]
+  thin = tab.bounding_boxes(css(".risk .thin")).map(box => box.height)
+
+  // 1,240 customers are on one path on March 1, 3 and 4, and 3,490 on March 8.
+  expect columns_of(tab, ".column:has(.thin:not([style*=' 0%']))") == (3, 10)
+  drawn = thin.filter(height => height > 0.0)
+  expect drawn.map(height => (height / drawn[0] * 10.0).round()) == [10.0, 10.0, 10.0, 28.0]
+}
+
+test "a bar that began before today doesn't jump forward when it's pushed back" {
+  tab = open_wide()
+  tab.click("Next day")
+  tab.press_in(css("#bar-103"), "left")
+  tab.press("enter")
+  expect dates_on(tab, 103) == "L11 · 1–7 Mar"
+  tab.press("right")
+  tab.press("enter")
+  expect dates_on(tab, 103) == "L11 · 2–8 Mar"
+}

@@ -54,3 +54,10 @@ test "restored work and overruns can't be joined" {
   board.next_day()
   expect suggested(board, work([:l12], 5, 5)) == []
 }
+
+test "a request that can't be approved itself has no outage to offer" {
+  var board = Board(0)
+  add(edit board, :approved, [:l2], 4, 4)
+  add(edit board, :requested, [:l1], 4, 8)
+  expect suggested(board, work([:l1], 15, 16)) == []
+}

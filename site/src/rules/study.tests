@@ -76,3 +76,11 @@ test "taking back the cards that are named clears the conflict" (
   for other in found.conflicts { board.move(other.id, :studied) }
   expect board.schedule.has_room_for(job) == not found.fails_alone
 }
+
+test "the worst day has the most cut off, or else the most on one path" {
+  var board = Board(0)
+  add(edit board, :approved, [:l8], 2, 3)
+  add(edit board, :approved, [:l2], 6, 7)
+  expect study_of(board, work([:l1], 0, 5)).worst_day() == 2
+  expect study_of(board, work([:l1], 0, 9)).worst_day() == 6
+}
