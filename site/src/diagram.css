@@ -16,9 +16,24 @@
 [data-state=proposed] { --wire: var(--asked); }
 
 .wire line { stroke: var(--wire); stroke-width: 2.5; transition: stroke .25s; }
-.wire rect { fill: var(--wall); stroke: var(--wire); stroke-width: 1.2; transition: fill .25s, stroke .25s; }
+
+.wire rect {
+  fill: var(--wall);
+  stroke: var(--wire);
+  stroke-width: 1.2;
+  transition: fill .25s, stroke .25s;
+}
+
 .line-name { fill: var(--wire); font-size: 11.5px; font-weight: 650; }
-.holder { fill: #e6edf7; font-size: 11.5px; font-weight: 650; stroke: var(--wall); stroke-width: 5; paint-order: stroke; }
+
+.holder {
+  fill: #e6edf7;
+  font-size: 11.5px;
+  font-weight: 650;
+  stroke: var(--wall);
+  stroke-width: 5;
+  paint-order: stroke;
+}
 
 .wire[data-state=lifeline] line { stroke-width: 4.5; }
 .wire:is([data-state=out], [data-state=proposed]) {
@@ -36,7 +51,13 @@
 .intake rect { fill: var(--live); }
 .intake text { fill: #06231f; }
 
-.town .box { fill: #17384a; stroke: var(--tone, var(--live)); stroke-width: 1.5; transition: fill .25s, stroke .25s; }
+.town .box {
+  fill: #17384a;
+  stroke: var(--tone, var(--live));
+  stroke-width: 1.5;
+  transition: fill .25s, stroke .25s;
+}
+
 .town[data-supply=one_path] { --tone: var(--thin); .box { fill: #3d3320; } }
 .town[data-supply=cut_off] {
   --tone: var(--dead);
@@ -44,9 +65,27 @@
 }
 
 .flag { fill: var(--tone); }
-.flag-text { fill: #1c1204; font-size: 10px; font-weight: 750; text-transform: uppercase; letter-spacing: .03em; }
 
-.legend { display: flex; flex-wrap: wrap; justify-content: center; gap: 0 1rem; margin: 0; padding: 0; list-style: none; font-size: .75rem; color: #b4c2d6; }
+.flag-text {
+  fill: #1c1204;
+  font-size: 10px;
+  font-weight: 750;
+  text-transform: uppercase;
+  letter-spacing: .03em;
+}
+
+.legend {
+  display: flex;
+  flex-wrap: wrap;
+  justify-content: center;
+  gap: 0 1rem;
+  margin: 0;
+  padding: 0;
+  list-style: none;
+  font-size: .75rem;
+  color: #b4c2d6;
+}
+
 .legend li { display: flex; align-items: center; gap: .35rem; margin: 0; }
 .legend li::before { content: ""; width: 1.2rem; border-top: 2px solid var(--wire); }
 .legend :is([data-state=out], [data-state=proposed])::before { border-top-style: dashed; }

@@ -1,6 +1,13 @@
 .request { width: min(58rem, 100vw - 1.5rem); max-width: none; }
 
-form { display: grid; grid-template-columns: minmax(0, 2fr) minmax(0, 3fr); align-items: start; gap: 1rem 1.25rem; max-width: none; }
+form {
+  display: grid;
+  grid-template-columns: minmax(0, 2fr) minmax(0, 3fr);
+  align-items: start;
+  gap: 1rem 1.25rem;
+  max-width: none;
+}
+
 h2, footer { grid-column: 1 / -1; margin: 0; }
 footer { display: flex; flex-wrap: wrap; align-items: center; justify-content: end; gap: .5rem; }
 .mistake { flex: 1 1 14rem; margin: 0; font-weight: 600; color: var(--cut); }
@@ -10,7 +17,13 @@ footer { display: flex; flex-wrap: wrap; align-items: center; justify-content: e
 .dates { display: grid; grid-template-columns: repeat(2, minmax(0, 1fr)); gap: .6rem; }
 .dates input { width: 100%; min-width: 0; }
 
-.preview { padding: .65rem .85rem; border-radius: var(--radius); background: var(--wall); color: #f2f6fb; }
+.preview {
+  padding: .65rem .85rem;
+  border-radius: var(--radius);
+  background: var(--wall);
+  color: #f2f6fb;
+}
+
 .preview p { margin: 0; font-size: .84rem; line-height: 1.35; }
 .caption { color: #b4c2d6; }
 .caption b { color: #f2f6fb; }
