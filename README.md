@@ -17,8 +17,8 @@ whose pages are experimental, and it has been tried only in Chromium.
 - **Drag its bar** on the timeline, or use the arrow keys, to study other dates as you go.
 - **Press Next day** to move the board's calendar on. On the example board, #102 then overruns, and
   #104 loses its approval.
-- **New request** adds a job, and `?` opens the help. Undo takes back any change, until a reload or
-  a change in another tab.
+- **New request** adds a job, and `?` opens the help. Undo takes back the last 200 changes, until a
+  reload or a change in another tab.
 
 ## The rules
 Results show connection only. They say nothing about loading, protection or electrical safety.
