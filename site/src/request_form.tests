@@ -110,6 +110,22 @@ test "an edit costs a job its approval only if the outage changes" {
   expect cards_in(tab, "studied").has("#104")
 }
 
+test "every field of an edit is saved" {
+  tab = open_tab("/")
+  tab.click("Edit")
+  expect tab.value("Crew (optional)") == "Cables"
+  tab.type("Work", " Paint towers ")
+  tab.type("Crew (optional)", " Painters ")
+  tab.click(css(".target[data-line=l6]"))
+  tab.type("First day", "2027-04-01")
+  tab.type("Last day", "2027-04-03")
+  tab.click("Save")
+  tab.reload()
+  expect tab.texts(css("#title-106")) == ["Paint towers"]
+  expect tab.texts(css("#particulars"))
+    == ["Requested · 1–3 Apr · L6 Dunmore–Eastwick, L9 Highmoor–Fernlea · Painters"]
+}
+
 test "an edit isn't saved if the job has started in another tab" {
   (left, right) = (open_tab("/"), open_tab("/"))
   select(left, 103)

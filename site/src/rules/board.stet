@@ -26,11 +26,20 @@ pub fn Board.new(today: Day) -> Board {
   Board { schedule, next_id: first_id }
 }
 
+// The calendar hasn't moved, and no job but this one has been added, changed or removed.
+spec fn leaves_the_rest(now: Schedule, before: Schedule, id: Int) -> Bool {
+  now.today == before.today
+    and every other: Int { other == id or now.jobs.get(other) == before.jobs.get(other) }
+}
+
 // Adds the job as a new request, whatever id and stage it came with, and returns its id.
 pub fn Board.request(edit self, job: Job) -> Int {
   claim not (old @schedule.jobs).has(result)
   claim @schedule.jobs.get(result) == Job { ..job, id: result, stage: :requested }
-  claim every id, other in old @schedule.jobs { @schedule.jobs.get(id) == other }
+  claim leaves_the_rest(@schedule, old @schedule, result)
+
+  // An id isn't used twice, even if its first job has been removed.
+  claim result == old @next_id and @next_id > result
 
   id = @next_id
   spec before = @schedule
@@ -46,7 +55,26 @@ pub fn Board.revise(edit self, edited: Job) {
 
   claim succeeds == (before.jobs.get(edited.id) is some(job) and not job.has_started())
   claim if fails { identical(self, old self) }
-  claim every id, job in before.jobs { id == edited.id or @schedule.jobs.get(id) == job }
+  claim leaves_the_rest(@schedule, before, edited.id) and @next_id == old @next_id
+
+  // The edit is carried out in full.
+  claim if succeeds {
+    @schedule.jobs.get(edited.id) is some(now)
+      and (now.title, now.crew) == (edited.title, edited.crew)
+      and (now.lines, now.days) == (edited.lines, edited.days)
+  }
+
+  // New lines send it back to Requested, new days cost it its approval, and nothing else moves it.
+  claim if succeeds and before.jobs.get(edited.id) is some(was) {
+    @schedule.jobs[edited.id].stage
+      == if edited.lines != was.lines {
+        :requested
+      } else if edited.days != was.days and was.stage == :approved {
+        :studied
+      } else {
+        was.stage
+      }
+  }
 
   // An approval never carries over to other lines or days.
   claim if succeeds and @schedule.jobs[edited.id].stage == :approved {
@@ -65,7 +93,7 @@ pub fn Board.remove(edit self, id: Int) {
 
   claim succeeds == (before.jobs.get(id) is some(job) and job.stage != :underway)
   claim if fails { identical(self, old self) } else { not @schedule.jobs.has(id) }
-  claim every other, job in before.jobs { other == id or @schedule.jobs.get(other) == job }
+  claim leaves_the_rest(@schedule, before, id) and @next_id == old @next_id
 
   job = @schedule.jobs.get(id) else fail Refusal.missing
   if job.stage == :underway { fail Refusal.already_started }
@@ -92,15 +120,21 @@ pub fn Board.move(edit self, id: Int, to: Stage) {
       and is_step(was.stage, to)
       and @schedule.jobs.get(id) is some(now)
       and now.stage == to
-      and now.lines == was.lines
+      and (now.title, now.crew, now.lines) == (was.title, was.crew, was.lines)
+      and not now.failed_recheck
   }
 
-  claim if succeeds and to is not (:underway | :restored) {
-    @schedule.jobs[id].days == before.jobs[id].days
+  // A job that starts runs from today to the last day that it was approved for, and one that's
+  // restored ran from the day that it started to today. No other move changes a job's days.
+  claim if succeeds and before.jobs.get(id) is some(was) {
+    (@schedule.jobs[id].days.first, @schedule.jobs[id].days.last) == match to {
+      :underway => (before.today, was.days.last)
+      :restored => (min(was.days.first, before.today), before.today)
+      else => (was.days.first, was.days.last)
+    }
   }
 
-  claim every other, job in before.jobs { other == id or @schedule.jobs.get(other) == job }
-  claim @schedule.today == before.today and @next_id == old @next_id
+  claim leaves_the_rest(@schedule, before, id) and @next_id == old @next_id
 
   // A studied job is approved exactly when it has days left, and cuts nobody off on any of them.
   claim if to == :approved and before.jobs.get(id) is some(job) and job.stage == :studied {
@@ -115,6 +149,11 @@ pub fn Board.move(edit self, id: Int, to: Stage) {
   // A job that's underway can always be restored, and can go nowhere else.
   claim if before.jobs.get(id) is some(job) and job.stage == :underway {
     succeeds == (to == :restored)
+  }
+
+  // Nothing stops a study, or a step back.
+  claim if to is :requested | :studied and before.jobs.get(id) is some(job) {
+    succeeds == is_step(job.stage, to)
   }
 
   job = copy @schedule.jobs.get(id) else fail Refusal.missing

@@ -124,6 +124,25 @@ test "new days cost a job its approval, new lines its study, and a new title not
   expect stage_of(board, id) == :requested
 }
 
+test "an edit replaces the title, the crew, the lines and the days" {
+  var board = Board(0)
+  id = add(edit board, :requested, [:l1], 2, 3)
+  edited = Job { ..work([:l4, :l5], 6, 9), id, title: "Paint towers", crew: "Painters" }
+  board.revise(Job { ..edited, stage: :approved })
+  expect board.schedule.jobs[id] == edited
+}
+
+test "a withdrawn approval is remembered until the job's outage changes" {
+  var board = Board(0)
+  add(edit board, :underway, [:l1], 0, 0)
+  id = add(edit board, :approved, [:l2], 2, 3)
+  board.next_day()
+  board.revise(Job { ..work([:l2], 2, 3), id, title: "Renamed" })
+  expect board.schedule.jobs[id].failed_recheck
+  board.revise(Job { ..work([:l2], 2, 4), id })
+  expect not board.schedule.jobs[id].failed_recheck
+}
+
 test "a job whose lines are out can't be revised or removed" {
   var board = Board(0)
   id = add(edit board, :underway, [:l1], 0, 3)

@@ -20,6 +20,12 @@ pub table is_step(from: Stage, to: Stage) -> Bool {
   _          | _                       => false
 }
 
+// The board's claims share the table with its code, so this says the rule another way.
+claim every from: Stage, to: Stage {
+  is_step(from, to)
+    == (Int(to) == Int(from) + 1 or (Int(to) == Int(from) - 1 and from is :studied | :approved))
+}
+
 // Once a job has started, `days` begins on the day that it really did. Once it's restored, `days`
 // ends on the day that it really did too.
 pub data Job is Json {
