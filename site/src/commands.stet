@@ -5,7 +5,7 @@ import ./focus
 import ./rules/board { Refusal }
 import ./rules/days { Span }
 import ./rules/example { featured_id }
-import ./rules/job { Job, Stage }
+import ./rules/job { Job, Stage, longest_job }
 import ./words { code }
 
 // The button that takes a card on from each stage.
@@ -27,7 +27,7 @@ pub fn move(job: Job, to: Stage, before: Int? = none) {
 }
 
 pub fn request(job: Job) {
-  id = desk.request(job)
+  id = desk.request(job) catch refusal { return refuse(job.id, refusal) }
   focus.select(id)
   report(id, "{code(id)} is now requested.")
 }
@@ -110,17 +110,22 @@ fn refuse(id: Int, refusal: Refusal) {
 }
 
 fn explain(id: Int, refusal: Refusal) -> Text {
-  job = desk.schedule.jobs.get(id) else return "{code(id)} is no longer on the board."
+  gone = "{code(id)} is no longer on the board."
+  job: read Job? = desk.schedule.jobs.get(id)
   match refusal {
-    :missing => "{code(id)} is no longer on the board."
-    :out_of_order if job.stage == :restored =>
+    :missing => gone
+    :no_lines => "A job needs at least one line."
+    :too_long => "One request can cover {longest_job} days at most."
+    :starts_in_the_past => "The first day can't be before today, which is {words.day(desk.today)}."
+    :out_of_order if job?.stage == :restored =>
       "{code(id)} is finished. More work needs a new request."
-    :out_of_order | :already_started if job.stage == :underway =>
+    :out_of_order | :already_started if job?.stage == :underway =>
       "{code(id)} has its lines out, so it can only be restored."
     :already_started => "{code(id)} is finished, so it can't be changed."
-    :out_of_order => "{code(id)} is {job.stage.name}, and cards move one stage at a time."
+    :out_of_order =>
+      "{code(id)} is {job?.stage.name else return gone}, and cards move one stage at a time."
     :days_have_passed => "{code(id)} needs new dates, because its days have passed."
-    :too_early => "{code(id)} can't start until {words.day(job.days.first)}."
+    :too_early => "{code(id)} can't start until {words.day(job?.days.first else return gone)}."
     :cuts_customers_off => {
       cause = if desk.studies.get(id) is some(study) { " {words.cause_of_cut(study)}" } else { "" }
       "{code(id)} can't be approved.{cause}"

@@ -63,7 +63,7 @@ pub fn move(id: Int, to: Stage, before: Int?) fails Refusal {
   })
 }
 
-pub fn request(job: Job) -> Int {
+pub fn request(job: Job) -> Int fails Refusal {
   change(desk => {
     id = desk.board.request(job)
     desk.order.push(id)

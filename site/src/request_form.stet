@@ -6,8 +6,8 @@ import ./commands
 import ./desk
 import ./diagram { Diagram }
 import ./rules/days { Span }
-import ./rules/draft { Draft, Mistake, longest_job }
-import ./rules/job { Job }
+import ./rules/draft { Draft, Mistake }
+import ./rules/job { Job, longest_job }
 import ./rules/network { Line }
 import ./rules/study { Study, study }
 import ./words { code }

@@ -151,3 +151,12 @@ test "a bar that began before today doesn't jump forward when it's pushed back" 
   tab.press("enter")
   expect dates_on(tab, 103) == "L11 · 2–8 Mar"
 }
+
+test "dates that are being tried aren't kept if another tab has moved the calendar past them" {
+  (left, right) = (open_tab("/"), open_tab("/"))
+  for _ in 0..2 { left.press_in(css("#bar-104"), "left") }
+  right.click("Next day")
+  left.press_in(css("#bar-104"), "enter")
+  expect left.is_visible("The first day can't be before today, which is Tue 2 Mar.")
+  expect dates_on(left, 104) == "L2 · 3–4 Mar"
+}

@@ -2,7 +2,7 @@
 // prove that it cuts nobody off.
 import json { Json }
 import ./days { Day, Span, final_day }
-import ./job { Job, Stage, is_step }
+import ./job { Job, Stage, is_step, longest_job }
 import ./safety
 import ./schedule { Schedule, fits, is_safe }
 
@@ -11,6 +11,17 @@ pub const first_id = 101
 pub type Board { pub readonly schedule: Schedule, pub readonly next_id: Int }
   claim is_safe(@schedule)
   claim every id, job in @schedule.jobs { job.id == id and id < @next_id }
+  claim every _, job in @schedule.jobs { is_possible(job, @schedule.today) }
+
+// A job has a line, and its days suit its stage. Only one that's restored can be over the limit,
+// since its days then include any overrun.
+spec fn is_possible(job: Job, today: Day) -> Bool {
+  job.lines.size >= 1
+    and (job.stage == :restored or job.days.last - job.days.first < 180)
+    and (job.stage != :approved or today <= job.days.last)
+    and (job.stage != :underway or job.days.first <= today)
+    and (job.stage != :restored or job.days.last <= today)
+}
 
 pub type Refusal =
   | missing
@@ -19,6 +30,9 @@ pub type Refusal =
   | days_have_passed
   | too_early
   | already_started
+  | no_lines
+  | too_long
+  | starts_in_the_past
 
 pub fn Board.new(today: Day) -> Board {
   schedule = Schedule { today }
@@ -34,26 +48,46 @@ spec fn leaves_the_rest(now: Schedule, before: Schedule, id: Int) -> Bool {
 
 // Adds the job as a new request, whatever id and stage it came with, and returns its id.
 pub fn Board.request(edit self, job: Job) -> Int {
-  claim not (old @schedule.jobs).has(result)
-  claim @schedule.jobs.get(result) == Job { ..job, id: result, stage: :requested }
-  claim leaves_the_rest(@schedule, old @schedule, result)
+  spec before = old @schedule
+
+  claim succeeds
+    == (is_possible(Job { ..job, stage: :requested }, before.today)
+      and job.days.first >= before.today)
+  claim if fails { identical(self, old self) }
+  claim if succeeds {
+    not before.jobs.has(result)
+      and @schedule.jobs.get(result) == Job { ..job, id: result, stage: :requested }
+      and leaves_the_rest(@schedule, before, result)
+  }
 
   // An id isn't used twice, even if its first job has been removed.
-  claim result == old @next_id and @next_id > result
+  claim if succeeds { result == old @next_id and @next_id > result }
 
+  check_outage(job)
+  if job.days.first < @schedule.today { fail Refusal.starts_in_the_past }
   id = @next_id
-  spec before = @schedule
   @schedule.jobs[id] = Job { ..job, id, stage: :requested }
   @next_id += 1
   proof safety.less_work_is_safe(@schedule, before)
   id
 }
 
+fn check_outage(job: Job) {
+  if job.lines.is_empty() { fail Refusal.no_lines }
+  if job.days.length() > longest_job { fail Refusal.too_long }
+}
+
 // Gives the job that has this id the new title, crew, lines and days.
 pub fn Board.revise(edit self, edited: Job) {
   spec before = old @schedule
 
-  claim succeeds == (before.jobs.get(edited.id) is some(job) and not job.has_started())
+  // A job may keep a first day that has passed, but can't be given one.
+  claim succeeds
+    == (before.jobs.get(edited.id) is some(job)
+      and job.stage is not (:underway | :restored)
+      and is_possible(Job { ..edited, stage: :requested }, before.today)
+      and (edited.days.first >= before.today or edited.days.first == job.days.first))
+
   claim if fails { identical(self, old self) }
   claim leaves_the_rest(@schedule, before, edited.id) and @next_id == old @next_id
 
@@ -83,6 +117,11 @@ pub fn Board.revise(edit self, edited: Job) {
 
   job = copy @schedule.jobs.get(edited.id) else fail Refusal.missing
   if job.has_started() { fail Refusal.already_started }
+  check_outage(edited)
+  if edited.days.first < @schedule.today and edited.days.first != job.days.first {
+    fail Refusal.starts_in_the_past
+  }
+
   @schedule.jobs[edited.id] = job.revised(edited)
   proof safety.less_work_is_safe(@schedule, before)
 }
@@ -129,7 +168,7 @@ pub fn Board.move(edit self, id: Int, to: Stage) {
   claim if succeeds and before.jobs.get(id) is some(was) {
     (@schedule.jobs[id].days.first, @schedule.jobs[id].days.last) == match to {
       :underway => (before.today, was.days.last)
-      :restored => (min(was.days.first, before.today), before.today)
+      :restored => (was.days.first, before.today)
       else => (was.days.first, was.days.last)
     }
   }
@@ -171,7 +210,7 @@ pub fn Board.move(edit self, id: Int, to: Stage) {
 fn days_after_move(days: Span, to: Stage, today: Day) -> Span {
   match to {
     :underway => Span { first: today, last: days.last }
-    :restored => Span { first: min(days.first, today), last: today }
+    :restored => Span { first: days.first, last: today }
     :requested | :studied | :approved => days
   }
 }
@@ -250,10 +289,42 @@ pub Board is StandIn {
   }
 
   fn from_stand_in(take saved: Saved) -> Board? {
-    schedule = Schedule { today: saved.today, jobs: Map.of(saved.jobs, job => (job.id, job)) }
+    schedule = Schedule { today: saved.today, jobs: by_id(saved.jobs) }
     if schedule.jobs.size != saved.jobs.size { return none }
     if not schedule.jobs.all((id, job) => job.id == id and id < saved.next_id) { return none }
+    if not schedule.jobs.all((_, job) => could_be_reached(job, saved.today)) { return none }
     if not schedule.passes_every_check() { return none }
     Board { schedule, next_id: saved.next_id }
+  }
+}
+
+fn by_id(jobs: [Job]) -> Map<Int, Job> { Map.of(jobs, job => (job.id, job)) }
+
+// Whether the board's own methods could have left a job like this.
+fn could_be_reached(job: Job, today: Day) -> Bool {
+  claim result == is_possible(job, today)
+
+  if job.lines.is_empty() { return false }
+  is_short_enough = job.days.length() <= longest_job
+  match job.stage {
+    :requested | :studied => is_short_enough
+    :approved => is_short_enough and job.days.last >= today
+    :underway => is_short_enough and job.days.first <= today
+    :restored => job.days.last <= today
+  }
+}
+
+// The checks never turn away a board that the page saved, and nothing is lost on the way.
+pub proof fn loads_as_saved(board: Board) {
+  claim if Board.from_stand_in(board.stand_in()) returns loaded { loaded == board }
+
+  jobs = board.schedule.jobs
+  if by_id(jobs.values()) returns loaded {
+    prove jobs.values().all_distinct(job => job.id)
+    prove loaded.size == jobs.size
+    prove every id, job in loaded { jobs.get(id) == job }
+    prove every id, job in jobs { loaded.get(id) == job }
+    prove loaded == jobs
+    safety.less_work_is_safe(Schedule { today: board.schedule.today, jobs: loaded }, board.schedule)
   }
 }

@@ -51,13 +51,17 @@ test "a card can't skip a stage, start early, or go back once it has started" {
 }
 
 test "days that have passed can't be approved" {
-  var board = Board(6)
-  expect board.move(add(edit board, :studied, [:l1], 0, 5), :approved) fails :days_have_passed
+  var board = Board(0)
+  id = add(edit board, :studied, [:l1], 0, 5)
+  for _ in 0..6 { board.next_day() }
+  expect board.move(id, :approved) fails :days_have_passed
 }
 
 test "starting and restoring record the real days" {
-  var board = Board(3)
-  id = add(edit board, :underway, [:l1], 1, 5)
+  var board = Board(1)
+  id = add(edit board, :approved, [:l1], 1, 5)
+  for _ in 0..2 { board.next_day() }
+  board.move(id, :underway)
   expect board.schedule.jobs[id].days == Span { first: 3, last: 5 }
   board.move(id, :restored)
   expect board.schedule.jobs[id].days == Span { first: 3, last: 3 }
@@ -160,6 +164,69 @@ test "a saved board that cuts someone off, or repeats an id, isn't loaded" {
   expect Board.from_stand_in(Saved { today: 0, jobs: [first, first], next_id: 3 }) is none
   expect Board.from_stand_in(Saved { today: 0, jobs: [second], next_id: 2 }) is none
   expect Board.from_stand_in(Saved { today: 0, jobs: [second], next_id: 3 }) is not none
+}
+
+test "a job needs a line, has 180 days at most, and isn't given a first day that has passed" {
+  var board = Board(9)
+  id = add(edit board, :requested, [:l1], 9, 188)
+  board.next_day()
+  expect board.request(work([], 10, 10)) fails :no_lines
+  expect board.request(work([:l1], 10, 190)) fails :too_long
+  expect board.request(work([:l1], 9, 12)) fails :starts_in_the_past
+  expect board.revise(Job { ..work([], 10, 10), id }) fails :no_lines
+  expect board.revise(Job { ..work([:l1], 9, 189), id }) fails :too_long
+  expect board.revise(Job { ..work([:l1], 8, 12), id }) fails :starts_in_the_past
+  expect board.revise(Job { ..work([:l1], 9, 12), id }) succeeds
+  expect board.revise(Job { ..work([:l1], 10, 12), id }) succeeds
+}
+
+// Whether a board that's on day 10 is loaded with this job on it.
+fn is_loaded(stage: Stage, lines: [Line], first: Day, last: Day) -> Bool {
+  jobs: List<Job> = [Job { ..work(lines, first, last), stage }]
+  json.try_decode<Board>(json.encode(Saved { today: 10, jobs, next_id: 1 })) is not none
+}
+
+test is_loaded {
+  :requested, [], 10, 10        => false
+  :restored, [], 10, 10         => false
+  :requested, [:l1], 10, 1_009  => false
+  :studied, [:l1], 10, 190      => false
+  :studied, [:l1], 10, 189      => true
+  :studied, [:l1], 0, 9         => true
+  :approved, [:l1], 10, 190     => false
+  :approved, [:l1], 0, 9        => false
+  :approved, [:l1], 0, 10       => true
+  :underway, [:l1], 10, 190     => false
+  :underway, [:l1], 11, 12      => false
+  :underway, [:l1], 10, 12      => true
+  :underway, [:l1, :l2], 10, 12 => false
+  :restored, [:l1], 9, 11       => false
+  :restored, [:l1], 9, 10       => true
+}
+
+test "a job that overran past the limit can be restored, and its board still loads" {
+  var board = Board(0)
+  id = add(edit board, :underway, [:l1], 0, 179)
+  for _ in 0..200 { board.next_day() }
+  board.move(id, :restored)
+  expect board.schedule.jobs[id].days == Span { first: 0, last: 200 }
+  expect json.try_decode<Board>(json.encode(board)) == board
+}
+
+test "a board that the first release saved still loads" {
+  board = json.decode<Board>(
+    [
+      `{"today":20879,"next_id":110,"jobs":[`,
+      `{"id":101,"title":"A","crew":"","lines":["l7"],"days":{"first":20876,"last":20877},`,
+      `"stage":"restored","failed_recheck":false},`,
+      `{"id":102,"title":"B","crew":"West","lines":["l1"],"days":{"first":20876,"last":20878},`,
+      `"stage":"underway","failed_recheck":false},`,
+      `{"id":103,"title":"C","crew":"East","lines":["l11"],"days":{"first":20878,"last":20884},`,
+      `"stage":"approved","failed_recheck":false}]}`,
+    ].join("")
+  )
+  expect board.schedule.listed().map(job => job.stage) == [:restored, :underway, :approved]
+  expect board.schedule.lines_out(20_884) == [:l1, :l11]
 }
 
 // Few lines and days, so that jobs often meet.

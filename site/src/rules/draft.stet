@@ -2,11 +2,8 @@
 import time
 import unicode
 import ./days { Day, Span }
-import ./job { Job }
+import ./job { Job, longest_job }
 import ./network { Line }
-
-// The page studies a job one day at a time, so a mistyped year would make it crawl.
-pub const longest_job = 180
 
 pub data Draft {
   title: Text = "",

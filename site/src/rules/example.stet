@@ -31,7 +31,9 @@ pub fn example_board(today: Day) -> Board {
       crew: sample.crew,
       lines: copy sample.lines,
       days,
-    })
+    }) catch _ {
+      panic("the example breaks the board's rules")
+    }
 
     for stage in Stage.all[1..=Int(stage_on_first_day(sample.stage))] {
       play(edit board, id, stage)

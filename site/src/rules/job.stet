@@ -3,6 +3,9 @@ import json { Json }
 import ./days { Day, Span }
 import ./network { Line }
 
+// The page studies a job one day at a time, so a mistyped year would make it crawl.
+pub const longest_job = 180
+
 pub table Stage | label: Str {
   requested     | "Requested"
   studied       | "Studied"

@@ -13,7 +13,7 @@ test "a job in conflict is offered the nearest dates on each side" {
 
 test "no offer begins in the past, and one may be a long way ahead" {
   var board = Board(0)
-  add(edit board, :approved, [:l2], 1, 700)
+  for first in 1..700 by 175 { add(edit board, :approved, [:l2], first, first + 174) }
   expect offered(board, work([:l1], 6, 7)) == [(:later, 701, 1_240)]
 }
 

@@ -80,6 +80,20 @@ pub proof fn more_work_leaves_less_room(now: Schedule, before: Schedule, job: Jo
   }
 }
 
+pub proof fn approved_work_fits(schedule: Schedule, job: Job) {
+  require is_safe(schedule) and job.stage == :approved
+  require any _, other in schedule.jobs { other == job }
+  claim fits(schedule, job)
+
+  prove every day: Day {
+    if day >= schedule.today and job.days.has(day) {
+      all_have_paths(schedule.lines_out(day) + job.lines)
+    }
+  } by {
+    fewer_out_is_safe(schedule.lines_out(day) + job.lines, schedule.lines_out(day))
+  }
+}
+
 pub proof fn checked_work_is_safe(schedule: Schedule) {
   require all_have_paths(schedule.lines_out(schedule.today))
   require every _, job in schedule.jobs { job.stage != :approved or fits(schedule, job) }

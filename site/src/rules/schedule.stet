@@ -58,7 +58,13 @@ pub fn Schedule.has_room_for(self, job: Job) -> Bool {
 
 // A day that has no approved work has no more out than today, so these checks cover every day.
 pub fn Schedule.passes_every_check(self) -> Bool {
-  claim if result { is_safe(self) }
+  claim result == is_safe(self)
+
+  prove every _, job in @jobs {
+    if is_safe(self) and job.stage == :approved { fits(self, job) }
+  } by {
+    safety.approved_work_fits(self, job)
+  }
 
   if not connects_everyone(@lines_out(@today)) { return false }
   if not @jobs.all((_, job) => job.stage != :approved or @has_room_for(job)) { return false }
