@@ -216,7 +216,8 @@ fn days_after_move(days: Span, to: Stage, today: Day) -> Span {
 }
 
 // Moves on a day. Work that was due back and hasn't been restored now overruns, so every approval
-// is made again. Those that start soonest go first, and any that's refused is left as studied.
+// is made again. Those that start soonest go first, in the order that they were requested, and any
+// that's refused is left as studied.
 pub fn Board.next_day(edit self) {
   require @schedule.today < final_day
   spec before = old @schedule
@@ -226,13 +227,20 @@ pub fn Board.next_day(edit self) {
   // Nothing but an approval changes, so no job is restored just because its time is up.
   claim every id, job in before.jobs { job.stage == :approved or @schedule.jobs.get(id) == job }
 
+  claim @next_id == old @next_id and every id, _ in @schedule.jobs { before.jobs.has(id) }
+
+  // An approval gives way only to work that's underway, or to approvals that start no later.
+  claim every _, job in before.jobs {
+    if job.stage == :approved { keeps_its_turn(@schedule, job) }
+  }
+
   // An approval keeps its days and lines, and is withdrawn only if it couldn't be given now.
   claim every _, job in before.jobs {
     if job.stage == :approved { is_kept(@schedule, job) and is_settled(@schedule, job) }
   }
 
   var approvals = @schedule.jobs.values().filter(job => job.stage == :approved)
-  approvals.sort_by(job => job.days.first)
+  approvals.sort_by(job => (job.days.first, job.id))
   prove every job in approvals { job.stage == :approved and before.jobs.get(job.id) == job }
 
   @start_day_without_approvals()
@@ -242,12 +250,26 @@ pub fn Board.next_day(edit self) {
     }
 
     invariant every job in approvals[..at] { is_settled(@schedule, job) }
+    invariant every job in approvals[..at] { keeps_its_turn(@schedule, job) }
+    invariant every id, _ in @schedule.jobs { before.jobs.has(id) }
+    invariant every _, now in @schedule.jobs {
+      if now.stage == :approved {
+        every job in approvals[at..] { now.days.first <= job.days.first }
+      }
+    }
 
     spec earlier = @schedule
     _ = @move(approval.id, :approved) catch _ {}
     prove every job in approvals[..at] { is_settled(@schedule, job) } by {
       safety.more_work_leaves_less_room(@schedule, earlier, job)
     }
+
+    prove every job in approvals[..at] { keeps_its_turn(@schedule, job) } by {
+      safety.more_work_ahead_leaves_less_room(@schedule, earlier, job)
+    }
+
+    proof safety.all_work_is_ahead(earlier, approval)
+    proof safety.more_work_ahead_leaves_less_room(@schedule, earlier, approval)
   }
 }
 
@@ -264,12 +286,19 @@ spec fn is_settled(schedule: Schedule, job: Job) -> Bool {
     or not fits(schedule, job)
 }
 
+spec fn keeps_its_turn(schedule: Schedule, job: Job) -> Bool {
+  (schedule.jobs.get(job.id) is some(now) and now.stage == :approved)
+    or job.days.last < schedule.today
+    or not safety.fits_behind_sooner_work(schedule, job)
+}
+
 fn Board.start_day_without_approvals(edit self) {
   require @schedule.today < final_day
   spec before = old @schedule
 
   claim @schedule.today == before.today + 1
   claim every id, job in before.jobs { @schedule.jobs.get(id) == without_approval(job) }
+  claim @next_id == old @next_id and every id, _ in @schedule.jobs { before.jobs.has(id) }
 
   for _, edit job in @schedule.jobs { job = without_approval(job) }
   @schedule.today += 1

@@ -1,5 +1,7 @@
+import ./drawn { drawn_boards }
 import ./helpers { add, work }
 import ./network { Line }
+import ./plain
 
 test "jobs that are harmless alone can't both be approved if they share a day" {
   var board = Board(0)
@@ -97,6 +99,36 @@ test "if an overrun leaves room for one of two approvals, the sooner is kept" {
   sooner = add(edit board, :approved, [:l12], 3, 5)
   board.next_day()
   expect (stage_of(board, sooner), stage_of(board, later)) == (:approved, :studied)
+}
+
+test "a new day keeps each approval that can join those that start sooner" (seed: u32) {
+  var boards = drawn_boards(seed)
+  for edit board in boards {
+    var expected = copy board.schedule
+    expected.today += 1
+    approvals = expected.listed().filter(job => job.stage == :approved)
+    for job in approvals {
+      expected.jobs[job.id] = Job { ..job, stage: :studied, failed_recheck: true }
+    }
+
+    for job in approvals.sorted_by(job => (job.days.first, job.id)) {
+      if plain.can_be_approved(expected, job) { expected.jobs[job.id] = job }
+    }
+
+    board.next_day()
+    expect board.schedule == expected
+  }
+}
+
+test "of two approvals that start together, the earlier request is kept" {
+  var board = Board(0)
+  spare = add(edit board, :requested, [:l1], 0, 0)
+  add(edit board, :underway, [:l9], 0, 0)
+  first = add(edit board, :approved, [:l11], 4, 6)
+  second = add(edit board, :approved, [:l12], 4, 6)
+  board.remove(spare)
+  board.next_day()
+  expect (stage_of(board, first), stage_of(board, second)) == (:approved, :studied)
 }
 
 test "an approval that's never started lapses after its last day" {

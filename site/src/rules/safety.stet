@@ -80,6 +80,67 @@ pub proof fn more_work_leaves_less_room(now: Schedule, before: Schedule, job: Jo
   }
 }
 
+// Whether a line is held on a day by work that's underway, or approved to start no later than
+// `job`.
+pub spec fn is_held_ahead_of(job: Job, schedule: Schedule, line: Line, day: Int) -> Bool {
+  any _, other in schedule.jobs {
+    other.is_out_on(day, schedule.today)
+      and other.lines.has(line)
+      and (other.stage == :underway or other.days.first <= job.days.first)
+  }
+}
+
+pub spec fn lines_ahead_of(job: Job, schedule: Schedule, day: Int) -> [Line] {
+  Line.all.filter(line => is_held_ahead_of(job, schedule, line, day))
+}
+
+pub spec fn fits_behind_sooner_work(schedule: Schedule, job: Job) -> Bool {
+  every day: Day {
+    if day >= schedule.today and job.days.has(day) {
+      all_have_paths(lines_ahead_of(job, schedule, day) + job.lines)
+    }
+  }
+}
+
+pub proof fn more_work_ahead_leaves_less_room(now: Schedule, before: Schedule, job: Job) {
+  require now.today == before.today
+  require every id, other in before.jobs {
+    other.stage is not (:approved | :underway) or now.jobs.get(id) == other
+  }
+
+  claim if fits_behind_sooner_work(now, job) { fits_behind_sooner_work(before, job) }
+
+  prove every day: Day {
+    if all_have_paths(lines_ahead_of(job, now, day) + job.lines) {
+      all_have_paths(lines_ahead_of(job, before, day) + job.lines)
+    }
+  } by {
+    fewer_out_is_safe(
+      lines_ahead_of(job, before, day) + job.lines,
+      lines_ahead_of(job, now, day) + job.lines,
+    )
+  }
+}
+
+pub proof fn all_work_is_ahead(schedule: Schedule, job: Job) {
+  require every _, other in schedule.jobs {
+    other.stage != :approved or other.days.first <= job.days.first
+  }
+
+  claim if fits_behind_sooner_work(schedule, job) { fits(schedule, job) }
+
+  prove every day: Day {
+    if all_have_paths(lines_ahead_of(job, schedule, day) + job.lines) {
+      all_have_paths(schedule.lines_out(day) + job.lines)
+    }
+  } by {
+    fewer_out_is_safe(
+      schedule.lines_out(day) + job.lines,
+      lines_ahead_of(job, schedule, day) + job.lines,
+    )
+  }
+}
+
 pub proof fn approved_work_fits(schedule: Schedule, job: Job) {
   require is_safe(schedule) and job.stage == :approved
   require any _, other in schedule.jobs { other == job }

@@ -1,0 +1,36 @@
+// The rules as README.md words them, worked out one day at a time. Of the real code, this uses only
+// the search for towns that are cut off, which is proved.
+import ./days { Span }
+import ./impact { cut_off_by }
+import ./job { Job }
+import ./network { Line }
+import ./schedule { Schedule }
+
+pub fn ids(jobs: [Job]) -> List<Int> { jobs.map(job => job.id) }
+
+pub fn days_from(first: Int, last: Int) -> List<Int> {
+  List.filled_by(max(last - first + 1, 0), index => first + index)
+}
+
+// Those of the job's days that haven't passed.
+pub fn days_ahead(job: Job, today: Int) -> List<Int> {
+  days_from(max(job.days.first, today), job.days.last)
+}
+
+// The jobs that have their lines out on a day, in the order that they were requested.
+pub fn working(schedule: Schedule, day: Int) -> List<Job> {
+  schedule.jobs.values().sorted_by(job => job.id).filter(job => {
+    is_on_its_days = job.days.first <= day <= job.days.last
+    has_overrun = job.stage == :underway and job.days.last < schedule.today
+    has_overrun or (is_on_its_days and job.stage is :approved | :underway)
+  })
+}
+
+pub fn out_on(schedule: Schedule, day: Int) -> List<Line> {
+  working(schedule, day).flat_map(job => copy job.lines)
+}
+
+pub fn can_be_approved(schedule: Schedule, job: Job) -> Bool {
+  days = days_ahead(job, schedule.today)
+  not days.is_empty() and days.all(day => cut_off_by(out_on(schedule, day) + job.lines).is_empty())
+}
