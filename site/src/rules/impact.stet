@@ -13,6 +13,10 @@ pub spec fn is_one_fault_away(station: Station, out: [Line]) -> Bool {
   any fault: Line { not has_path(station, out + [fault]) }
 }
 
+pub spec fn has_two_paths(station: Station, out: [Line]) -> Bool {
+  has_path(station, out) and not is_one_fault_away(station, out)
+}
+
 // The worst that happens to each station during one or more outages.
 pub type Impact { cut_off: List<Station> = [], exposed: List<Station> = [] }
 
@@ -71,6 +75,10 @@ pub fn lifelines(out: [Line]) -> List<Line> {
 }
 
 pub fn Impact.towns(self, supply: Supply) -> List<Station> {
+  claim every town: Station {
+    result.has(town) == (town.customers > 0 and @supply(town) == supply)
+  }
+
   Station.all.filter(station => not station.is_intake and @supply(station) == supply)
 }
 

@@ -56,7 +56,7 @@ pub fn connects_everyone(out: [Line]) -> Bool {
   Station.all.all(station => connected.has(station))
 }
 
-proof fn starts_at(intake: Station, out: [Line]) {
+pub proof fn starts_at(intake: Station, out: [Line]) {
   require intake.is_intake
   claim has_path(intake, out)
 }

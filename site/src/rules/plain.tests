@@ -1,6 +1,5 @@
 // The rules as README.md words them, worked out one day at a time. Of the real code, this uses only
 // the search for towns that are cut off, which is proved.
-import ./days { Span }
 import ./impact { cut_off_by }
 import ./job { Job }
 import ./network { Line }

@@ -5,6 +5,7 @@ import ./job { Job }
 import ./network { Line, Station }
 import ./paths { all_have_paths, fewer_out_is_safe }
 import ./schedule { Schedule, fits, is_safe }
+import ./study { study }
 
 pub proof fn no_work_is_safe(schedule: Schedule) {
   require schedule.jobs.is_empty()
@@ -190,4 +191,18 @@ pub proof fn nobody_is_cut_off(board: Board, day: Day, out: [Line], town: Statio
   claim paths.has_path(town, out)
 
   fewer_out_is_safe(out, board.schedule.lines_out(day))
+}
+
+// The page studies each card against the board without it. For a studied card, that finds days left
+// and nobody cut off exactly when the board would approve it.
+pub proof fn study_agrees_with_approval(board: Board, job: Job) {
+  require board.schedule.jobs.get(job.id) == job and job.stage == :studied
+  claim if study(board.schedule.without(job.id), job) returns outcome {
+    (outcome is some(found) and not found.cuts_anyone_off())
+      == (board.objection(job, :approved) is none)
+  }
+
+  others = board.schedule.without(job.id)
+  more_work_leaves_less_room(board.schedule, others, job)
+  more_work_leaves_less_room(others, board.schedule, job)
 }

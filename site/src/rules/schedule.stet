@@ -27,6 +27,9 @@ pub fn Schedule.jobs_out(self, day: Int) -> List<Job> {
 pub fn Schedule.listed(self) -> List<Job> { @jobs.values().sorted_by(job => job.id) }
 
 pub fn Schedule.without(self, id: Int) -> Schedule {
+  claim result.today == @today and not result.jobs.has(id)
+  claim every other: Int { other == id or result.jobs.get(other) == @jobs.get(other) }
+
   Schedule { today: @today, jobs: @jobs.filter((other, _) => other != id) }
 }
 

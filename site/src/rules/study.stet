@@ -1,11 +1,11 @@
 // What would happen on a job's days, and which other cards have a part in it. In each function,
 // `others` is the schedule without the job itself.
 import ./days { Day, Span, final_day }
-import ./impact { Impact, cut_off_by, impact_of }
+import ./impact { Impact, cut_off_by, has_two_paths, impact_of }
 import ./job { Job }
 import ./network { Line, Station }
-import ./paths { connects_everyone, has_path }
-import ./schedule { Schedule }
+import ./paths { all_have_paths, connects_everyone, has_path }
+import ./schedule { Schedule, fits }
 
 pub data Study {
   impact: Impact,
@@ -18,8 +18,54 @@ pub data Study {
 // A run of days on which the same other jobs are out.
 pub data Period { days: Span, alongside: List<Job>, impact: Impact }
 
+// A study covers the job's days that haven't passed, and for an overrun, just today.
+pub spec fn is_studied_on(job: Job, today: Day, day: Int) -> Bool {
+  if job.stage == :underway and job.days.last < today {
+    day == today
+  } else {
+    job.stage != :restored and today <= day and job.days.first <= day <= job.days.last
+  }
+}
+
 // Returns none if the job is restored, or its days have passed.
 pub fn study(others: Schedule, job: Job) -> Study? {
+  claim (result is none)
+    == (job.stage == :restored or (job.stage != :underway and job.days.last < others.today))
+
+  // Each town is counted at its worst, with the job's lines out as well as all the other work's.
+  claim if result is some(found) {
+    every town: Station {
+      (found.impact.supply(town) == :cut_off) == any day: Day {
+        is_studied_on(job, others.today, day)
+          and not has_path(town, others.lines_out(day) + job.lines)
+      }
+    }
+  }
+
+  claim if result is some(found) {
+    every town: Station {
+      (found.impact.supply(town) == :two_paths) == every day: Day {
+        if is_studied_on(job, others.today, day) {
+          has_two_paths(town, others.lines_out(day) + job.lines)
+        }
+      }
+    }
+  }
+
+  // The verdict is the one that approval would give.
+  claim if result is some(found) and job.days.last >= others.today {
+    found.cuts_anyone_off() == not fits(others, job)
+  }
+
+  claim if result is some(found) { found.fails_alone == not all_have_paths(job.lines) }
+
+  // Only an intake has no customers, and that's never cut off.
+  prove every intake: Station, day: Day {
+    if intake.is_intake { has_path(intake, others.lines_out(day) + job.lines) }
+  } by {
+    paths.starts_at(intake, others.lines_out(day) + job.lines)
+  }
+
   days = try job.days_left(others.today)
 
   // An overrun may be in the way of a request on any day ahead.
@@ -33,7 +79,11 @@ pub fn study(others: Schedule, job: Job) -> Study? {
   }
 }
 
-pub fn Study.cuts_anyone_off(self) -> Bool { @impact.customers(:cut_off) > 0 }
+pub fn Study.cuts_anyone_off(self) -> Bool {
+  claim result == any town: Station { not town.is_intake and @impact.supply(town) == :cut_off }
+
+  @impact.customers(:cut_off) > 0
+}
 
 // The first day with the most customers cut off, or else with the most on one path.
 pub fn Study.worst_day(self) -> Day {
@@ -51,10 +101,8 @@ pub fn impact_during(others: Schedule, lines: [Line], days: Span) -> Impact {
   }
 
   claim every town: Station {
-    (result.supply(town) == :two_paths) == every day in days.first..=days.last {
-      has_path(town, others.lines_out(day) + lines)
-        and not impact.is_one_fault_away(town, others.lines_out(day) + lines)
-    }
+    (result.supply(town) == :two_paths)
+      == every day in days.first..=days.last { has_two_paths(town, others.lines_out(day) + lines) }
   }
 
   outages = days.each_day().map(day => others.lines_out(day) + copy lines)
