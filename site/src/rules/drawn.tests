@@ -5,6 +5,7 @@ import ./days { Span, final_day }
 import ./helpers { work }
 import ./job { Job }
 import ./network { Line }
+import ./schedule { Schedule }
 
 const days_played = 5
 
@@ -31,6 +32,13 @@ pub fn drawn_boards(seed: u32) -> List<Board> {
   }
 
   boards
+}
+
+// Each card of those boards, with the rest of its board.
+pub fn drawn_cards(seed: u32) -> List<(Schedule, Job)> {
+  drawn_boards(seed).flat_map(board => {
+    board.schedule.listed().map(job => (board.schedule.without(job.id), copy job))
+  })
 }
 
 fn draw_request(edit board: Board, edit rng: random.Rng, district: [Line]) {

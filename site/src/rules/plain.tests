@@ -33,3 +33,15 @@ pub fn can_be_approved(schedule: Schedule, job: Job) -> Bool {
   days = days_ahead(job, schedule.today)
   not days.is_empty() and days.all(day => cut_off_by(out_on(schedule, day) + job.lines).is_empty())
 }
+
+// The requests that would cut off a town along with these lines, though neither does alone.
+pub fn rivals(schedule: Schedule, lines: [Line], days: [Int]) -> List<Job> {
+  schedule.jobs.values().sorted_by(job => job.id).filter(other => {
+    other.stage is :requested | :studied and days_ahead(other, schedule.today).any(day => {
+      out = out_on(schedule, day)
+      days.has(day) and cut_off_by(out + lines + other.lines).any(town => {
+        not cut_off_by(out + lines).has(town) and not cut_off_by(out + other.lines).has(town)
+      })
+    })
+  })
+}

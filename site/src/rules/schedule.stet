@@ -20,6 +20,9 @@ pub fn Schedule.has_out(self, line: Line, day: Int) -> Bool {
 }
 
 pub fn Schedule.jobs_out(self, day: Int) -> List<Job> {
+  claim every job in result { @jobs.values().has(job) }
+  claim every _, job in @jobs { result.has(job) == job.is_out_on(day, @today) }
+
   @listed().filter(job => job.is_out_on(day, @today))
 }
 

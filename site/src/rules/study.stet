@@ -59,6 +59,28 @@ pub fn study(others: Schedule, job: Job) -> Study? {
 
   claim if result is some(found) { found.fails_alone == not all_have_paths(job.lines) }
 
+  claim if result is some(found) {
+    every day: Day {
+      is_studied_on(job, others.today, day)
+        == (found.periods[0].days.first <= day <= found.periods[found.periods.size - 1].days.last)
+    }
+  }
+
+  claim if result is some(found) { are_periods(found.periods, others) }
+
+  // A rival is a request that would cut a town off only together with this job.
+  claim if result is some(found) {
+    every _, other in others.jobs {
+      found.rivals.has(other)
+        == (other.stage is :requested | :studied and any day: Day {
+          (is_studied_on(job, others.today, day)
+              or (job.is_overrunning(others.today) and day > others.today))
+            and other.days.has(day)
+            and cut_only_together(others.lines_out(day), job.lines, other.lines)
+        })
+    }
+  }
+
   // Only an intake has no customers, and that's never cut off.
   prove every intake: Station, day: Day {
     if intake.is_intake { has_path(intake, others.lines_out(day) + job.lines) }
@@ -113,9 +135,37 @@ pub fn impact_during(others: Schedule, lines: [Line], days: Span) -> Impact {
   impact_of(outages)
 }
 
+// Periods follow one another with no gap, and a new one begins exactly where the other work
+// changes.
+pub spec fn are_periods(periods: [Period], others: Schedule) -> Bool {
+  (every period in periods {
+    every day in period.days.first..=period.days.last { period.alongside == others.jobs_out(day) }
+  })
+    and every at in 1..periods.size {
+      periods[at].days.first == periods[at - 1].days.last + 1
+        and periods[at].alongside != periods[at - 1].alongside
+    }
+}
+
+spec fn runs_from(periods: [Period], first: Int, last: Int) -> Bool {
+  periods.size > 0
+    and periods[0].days.first == first
+    and periods[periods.size - 1].days.last == last
+}
+
 fn periods(others: Schedule, lines: [Line], days: Span) -> List<Period> {
+  claim runs_from(result, days.first, days.last) and are_periods(result, others)
+
   var found = List<Period>()
-  for day in days.first..=days.last {
+  for day in days.first..days.last + 1 {
+    invariant if day == days.first {
+      found.is_empty()
+    } else {
+      runs_from(found, days.first, day - 1)
+    }
+
+    invariant are_periods(found, others)
+
     alongside = others.jobs_out(day)
     if edit found.last() is some(period) and period.alongside == alongside {
       period.days.last = day
@@ -144,15 +194,42 @@ fn conflicts(others: Schedule, lines: [Line], days: Span) -> List<Job> {
 
 // The pending requests that don't stand in the way yet, but can't be approved as well as this.
 pub fn rivals(others: Schedule, lines: [Line], days: Span) -> List<Job> {
-  others.listed().filter(other => {
-    shared = days.overlap(other.days) else return false
-    other.is_pending()
-      and shared.each_day().any(day => only_together(others.lines_out(day), lines, other.lines))
-  })
+  claim every other in result { others.jobs.values().has(other) }
+  claim every _, other in others.jobs {
+    result.has(other)
+      == (other.stage is :requested | :studied and any day in days.first..=days.last {
+        other.days.has(day) and cut_only_together(others.lines_out(day), lines, other.lines)
+      })
+  }
+
+  others.listed().filter(other => other.is_pending() and clashes(others, lines, days, other))
 }
 
-// Whether the two sets of lines cut off a town that neither does without the other.
+fn clashes(others: Schedule, lines: [Line], days: Span, other: Job) -> Bool {
+  claim result == any day in days.first..=days.last {
+    other.days.has(day) and cut_only_together(others.lines_out(day), lines, other.lines)
+  }
+
+  shared = days.overlap(other.days) else return false
+  for day in shared.first..=shared.last {
+    if only_together(others.lines_out(day), lines, other.lines) { return true }
+  }
+
+  false
+}
+
+// The two sets of lines cut off a town that neither does without the other.
+pub spec fn cut_only_together(already_out: [Line], one: [Line], another: [Line]) -> Bool {
+  any town: Station {
+    has_path(town, already_out + one)
+      and has_path(town, already_out + another)
+      and not has_path(town, already_out + one + another)
+  }
+}
+
 fn only_together(already_out: [Line], one: [Line], another: [Line]) -> Bool {
+  claim result == cut_only_together(already_out, one, another)
+
   apart = cut_off_by(already_out + one) + cut_off_by(already_out + another)
   cut_off_by(already_out + one + another).any(town => not apart.has(town))
 }

@@ -1,11 +1,11 @@
 import ./board { Board }
+import ./drawn { drawn_cards }
 import ./helpers { Sketch, add, board_of, work }
+import ./plain { ids }
 
 fn study_of(board: Board, job: Job) -> Study {
   study(board.schedule, job) else panic("the job has no days left")
 }
-
-fn ids(jobs: [Job]) -> List<Int> { jobs.map(job => job.id) }
 
 test "a study splits the days wherever other work begins or ends" {
   var board = Board(0)
@@ -47,6 +47,14 @@ test "a request that can't be approved as well is a rival" {
   expect ids(found.rivals) == [rival] and not found.cuts_anyone_off()
 }
 
+test "a request is a rival if other work completes the cut on any one of the days that they share" {
+  day = each(2..=6)
+  var board = Board(0)
+  add(edit board, :approved, [:l11], day, day)
+  rival = add(edit board, :requested, [:l12], 3, 5)
+  expect ids(study_of(board, work([:l9], 0, 9)).rivals) == if 3 <= day <= 5 { [rival] } else { [] }
+}
+
 test "days that have passed aren't studied" {
   var board = Board(0)
   add(edit board, :approved, [:l2], 0, 1)
@@ -83,4 +91,62 @@ test "the worst day has the most cut off, or else the most on one path" {
   add(edit board, :approved, [:l2], 6, 7)
   expect study_of(board, work([:l1], 0, 5)).worst_day() == 2
   expect study_of(board, work([:l1], 0, 9)).worst_day() == 6
+}
+
+// The customers who are cut off on any of these days, and those of the rest who are on one path.
+fn plain_figures(others: Schedule, job: Job, days: [Int]) -> (Int, Int) {
+  outages = days.map(day => plain.out_on(others, day) + job.lines)
+  dark = outages.flat_map(out => cut_off_by(out))
+  exposed = outages.flat_map(out => Line.all.flat_map(fault => cut_off_by(out + [fault])))
+  (
+    Station.all.filter(town => dark.has(town)).sum(town => town.customers),
+    Station.all
+      .filter(town => exposed.has(town) and not dark.has(town))
+      .sum(town => town.customers),
+  )
+}
+
+fn figures(impact: Impact) -> (Int, Int) {
+  (impact.customers(:cut_off), impact.customers(:one_path))
+}
+
+fn plain_days(job: Job, today: Int) -> List<Int> {
+  if job.stage == :restored { return [] }
+  if job.stage == :underway and job.days.last < today {
+    [today]
+  } else {
+    plain.days_ahead(job, today)
+  }
+}
+
+test "each card's figures, periods and worst day agree with a count of its days" (seed: u32) {
+  for (others, job) in drawn_cards(seed) {
+    days = plain_days(job, others.today)
+    found = study(others, job) else {
+      expect days.is_empty()
+      continue
+    }
+
+    expect figures(found.impact) == plain_figures(others, job, days)
+    expect found.periods.flat_map(period => period.days.each_day()) == days
+    for period in found.periods {
+      for day in period.days.each_day() {
+        expect period.alongside == plain.working(others, day)
+        expect figures(period.impact) == plain_figures(others, job, [day])
+      }
+    }
+
+    each_days = days.map(day => plain_figures(others, job, [day]))
+    expect some(found.worst_day() - days[0]) == each_days.find_where(it => it == each_days.max())
+  }
+}
+
+test "each card's rivals are the requests that it couldn't go with on some day" (seed: u32) {
+  for (others, job) in drawn_cards(seed) {
+    found = study(others, job) else continue
+    has_overrun = job.days.last < others.today
+    last = if has_overrun { others.today + 20 } else { job.days.last }
+    days = plain.days_from(max(job.days.first, others.today), last)
+    expect found.rivals == plain.rivals(others, job.lines, days)
+  }
 }
