@@ -99,6 +99,19 @@ pub proof fn fewer_out_is_safe(fewer: [Line], more: [Line]) {
   }
 }
 
+// Neither the order of the lines that are out nor any repeat makes a difference.
+pub proof fn same_lines_same_paths(one: [Line], another: [Line]) {
+  require every line: Line { one.has(line) == another.has(line) }
+  claim every station: Station { has_path(station, one) == has_path(station, another) }
+
+  prove every path: Path, station: Station {
+    leads_to(path.lines, station, one) == leads_to(path.lines, station, another)
+  } by {
+    stays_open(path.lines, station, one, another)
+    stays_open(path.lines, station, another, one)
+  }
+}
+
 proof fn stays_open(lines: [Line], station: Station, fewer: [Line], more: [Line]) {
   require every line in fewer { more.has(line) }
   claim if leads_to(lines, station, more) { leads_to(lines, station, fewer) }

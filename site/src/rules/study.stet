@@ -1,11 +1,14 @@
 // What would happen on a job's days, and which other cards have a part in it. In each function,
 // `others` is the schedule without the job itself.
+import ./blame { has_part_in_cut, is_to_blame }
 import ./days { Day, Span, final_day }
 import ./impact { Impact, cut_off_by, has_two_paths, impact_of }
 import ./job { Job }
 import ./network { Line, Station }
 import ./paths { all_have_paths, connects_everyone, has_path }
 import ./schedule { Schedule, fits }
+
+part proofs/study
 
 pub data Study {
   impact: Impact,
@@ -68,6 +71,15 @@ pub fn study(others: Schedule, job: Job) -> Study? {
 
   claim if result is some(found) { are_periods(found.periods, others) }
 
+  // A card is named exactly when it has a part in a cut, on one of those days.
+  claim if result is some(found) {
+    every _, other in others.jobs {
+      found.conflicts.has(other) == any day: Day {
+        is_studied_on(job, others.today, day) and is_in_the_way(others, job.lines, other, day)
+      }
+    }
+  }
+
   // A rival is a request that would cut a town off only together with this job.
   claim if result is some(found) {
     every _, other in others.jobs {
@@ -92,11 +104,13 @@ pub fn study(others: Schedule, job: Job) -> Study? {
 
   // An overrun may be in the way of a request on any day ahead.
   held = if job.is_overrunning(others.today) { Span { ..days, last: final_day } } else { days }
+  runs = periods(others, job.lines, days)
+  proof first_days_are_enough(others, job.lines, runs)
   Study {
     impact: impact_during(others, job.lines, days),
-    periods: periods(others, job.lines, days),
     fails_alone: not connects_everyone(job.lines),
-    conflicts: conflicts(others, job.lines, days),
+    conflicts: conflicts(others, job.lines, runs),
+    periods: runs,
     rivals: rivals(others, job.lines, held),
   }
 }
@@ -178,18 +192,29 @@ fn periods(others: Schedule, lines: [Line], days: Span) -> List<Period> {
   found
 }
 
-// The approved and underway jobs that hold another line into a town while it's cut off.
-fn conflicts(others: Schedule, lines: [Line], days: Span) -> List<Job> {
-  var ids = Set<Int>()
-  for day in days.first..=days.last {
-    dark = cut_off_by(others.lines_out(day) + copy lines)
-    feeders = Line.all.filter(line => not lines.has(line) and dark.any(town => line.touches(town)))
-    for other in others.jobs_out(day) {
-      if other.lines.any(line => feeders.has(line)) { ids.add(other.id) }
-    }
+// The approved and underway jobs that hold a line which has a part in cutting a town off.
+fn conflicts(others: Schedule, lines: [Line], periods: [Period]) -> List<Job> {
+  claim every other in result { others.jobs.values().has(other) }
+  claim every _, other in others.jobs {
+    result.has(other)
+      == any period in periods { is_in_the_way(others, lines, other, period.days.first) }
   }
 
-  others.listed().filter(other => ids.has(other.id))
+  others.listed()
+    .filter(other => periods.any(period => holds_up(others, lines, other, period.days.first)))
+}
+
+pub spec fn is_in_the_way(others: Schedule, lines: [Line], other: Job, day: Int) -> Bool {
+  other.is_out_on(day, others.today)
+    and any line in other.lines { has_part_in_cut(line, lines, others.lines_out(day)) }
+}
+
+fn holds_up(others: Schedule, lines: [Line], other: Job, day: Int) -> Bool {
+  claim result == is_in_the_way(others, lines, other, day)
+
+  if not other.is_out_on(day, others.today) { return false }
+  out = others.lines_out(day)
+  other.lines.any(line => is_to_blame(line, lines, out))
 }
 
 // The pending requests that don't stand in the way yet, but can't be approved as well as this.

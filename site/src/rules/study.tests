@@ -38,6 +38,24 @@ test "a job that cuts a town off by itself blames nobody" {
   expect found.fails_alone and found.conflicts.is_empty() and found.rivals.is_empty()
 }
 
+test "a card isn't named just because its line runs between towns that are cut off" {
+  var board = Board(0)
+  inside = add(edit board, :approved, [:l10], 0, 5)
+  expect study_of(board, work([:l9, :l11, :l12], 0, 5)).conflicts.is_empty()
+
+  // Here it has a part, since Fernlea would be cut off even if L12 were back.
+  edge = add(edit board, :approved, [:l12], 0, 5)
+  expect ids(study_of(board, work([:l9, :l11], 0, 5)).conflicts) == [inside, edge]
+}
+
+test "a card isn't named if the towns that are cut off have another way round its line" {
+  var board = Board(0)
+  add(edit board, :approved, [:l6], 0, 5)
+  culprit = add(edit board, :approved, [:l14], 0, 5)
+  found = study_of(board, work([:l5, :l7, :l8, :l10], 0, 5))
+  expect ids(found.conflicts) == [culprit] and not found.fails_alone
+}
+
 test "a request that can't be approved as well is a rival" {
   var board = Board(0)
   rival = add(edit board, :requested, [:l3], 5, 6)
@@ -148,5 +166,37 @@ test "each card's rivals are the requests that it couldn't go with on some day" 
     last = if has_overrun { others.today + 20 } else { job.days.last }
     days = plain.days_from(max(job.days.first, others.today), last)
     expect found.rivals == plain.rivals(others, job.lines, days)
+  }
+}
+
+// Tries the line with every choice of the others that are out, to see if it ever makes a
+// difference.
+fn ever_matters(line: Line, own: [Line], out: [Line]) -> Bool {
+  rest = Line.all.filter(other => out.has(other))
+  plain.days_from(0, (1 << rest.size) - 1).any(bits => {
+    chosen = own + rest.filter(other => ((bits >> (rest.find(other) else 0)) & 1) == 1)
+    cut_off_by(chosen + [line]).size > cut_off_by(chosen).size
+  })
+}
+
+test "a card is named exactly when one of its lines has a part in a cut" (seed: u32) {
+  for (others, job) in drawn_cards(seed) {
+    found = study(others, job) else continue
+    days = plain_days(job, others.today)
+    expect found.conflicts == others.listed().filter(other => days.any(day => {
+      plain.working(others, day).has(other)
+        and other.lines.any(line => ever_matters(line, job.lines, plain.out_on(others, day)))
+    }))
+  }
+}
+
+test "without the cards that are named, a job cuts off only what it does by itself" (seed: u32) {
+  for (others, job) in drawn_cards(seed) {
+    found = study(others, job) else continue
+    var rest = copy others
+    for other in found.conflicts { rest.jobs.swap_remove(other.id) }
+    for day in plain_days(job, others.today) {
+      expect cut_off_by(plain.out_on(rest, day) + job.lines) == cut_off_by(job.lines)
+    }
   }
 }
