@@ -1,5 +1,5 @@
 // Other dates for a job. In each function, `others` is the schedule without the job itself.
-import ./days { Span }
+import ./days { Day, Span }
 import ./job { Job }
 import ./schedule { Schedule, fits }
 import ./study { impact_during, rivals }
@@ -78,7 +78,7 @@ fn on_one_path(others: Schedule, job: Job, days: Span) -> Int {
 fn clear_spans(others: Schedule, job: Job) -> List<Span> {
   workable = starts_to_try(others, job)
     .filter_map(first => job.days.starting(first))
-    .filter(days => can_move_to(others, job, days))
+    .filter(days => days != job.days and can_move_to(others, job, days))
   unopposed = workable.filter(days => rivals(others, job.lines, days).is_empty())
   if unopposed.is_empty() { workable } else { unopposed }
 }
@@ -87,13 +87,25 @@ fn clear_spans(others: Schedule, job: Job) -> List<Span> {
 // those starts finds some if there are any, however far ahead they are.
 fn starts_to_try(others: Schedule, job: Job) -> List<Int> {
   var starts = Set<Int>()
-  starts.add(others.today)
+  for start in [others.today, job.days.first - 1, job.days.first + 1] { starts.add(start) }
   for _, other in others.jobs {
     starts.add(other.days.last + 1)
     starts.add(other.days.first - job.days.length())
+
+    // A request that this work already blocks is no rival, so a clash can stop at its edges too.
+    if other.stage is not (:approved | :underway) { continue }
+    if has_rival_on(others, job, other.days.first - 1) { starts.add(other.days.first) }
+    if has_rival_on(others, job, other.days.last + 1) {
+      starts.add(other.days.last + 1 - job.days.length())
+    }
   }
 
   var listed = List<Int>()
   for start in starts { listed.push(start) }
   listed.sorted_by(start => ((start - job.days.first).abs(), start))
+}
+
+fn has_rival_on(others: Schedule, job: Job, number: Int) -> Bool {
+  day = Day.of(number) else return false
+  not rivals(others, job.lines, Span { first: day, last: day }).is_empty()
 }

@@ -1,5 +1,8 @@
 import ./board { Board }
+import ./days { final_day }
+import ./drawn { drawn_cards }
 import ./helpers { Sketch, add, board_of, work }
+import ./plain
 
 fn offered(board: Board, job: Job) -> List<(OfferKind, Int, Int)> {
   offers(board.schedule, job).map(offer => (offer.kind, Int(offer.days.first), offer.on_one_path))
@@ -22,6 +25,22 @@ test "offers keep clear of other requests" {
   add(edit board, :approved, [:l2], 0, 4)
   add(edit board, :requested, [:l2], 5, 6)
   expect offered(board, work([:l1], 2, 3)) == [(:later, 7, 1_240)]
+}
+
+test "if all the dates that work clash with a request, they're offered anyway" {
+  today = final_day - 5
+  var board = Board(today)
+  add(edit board, :approved, [:l2], today, today + 1)
+  add(edit board, :requested, [:l2], today, final_day)
+  expect offered(board, work([:l1], today, today + 1)) == [(:later, today + 2, 1_240)]
+}
+
+test "the nearest dates may be inside other work, which already blocks the rival" {
+  var board = Board(0)
+  add(edit board, :approved, [:l1], 3, 4)
+  add(edit board, :requested, [:l2], 0, 9)
+  expect offered(board, work([:l1], 0, 0)) == [(:later, 3, 1_240)]
+  expect offered(board, work([:l1], 6, 6)) == [(:earlier, 4, 1_240), (:later, 10, 1_240)]
 }
 
 test "a job that's clear is offered other dates only if fewer would be on one path" {
@@ -52,4 +71,58 @@ test "a job in conflict gets an offer if any dates work" (sketches: List<Sketch>
   })
 
   expect offers(others, job).is_empty() == not any_work
+}
+
+// The job on every run of days that could be approved, nearest first. Nothing that's drawn goes on
+// for 20 days, so any later ones are like the last of these.
+fn every_workable_move(others: Schedule, job: Job) -> List<Job> {
+  extra_days = job.days.last - job.days.first
+  plain.days_from(others.today, min(others.today + 20, final_day - extra_days))
+    .sorted_by(first => (first - job.days.first).abs())
+    .map(first => work(job.lines, first, first + extra_days))
+    .filter(moved => plain.can_be_approved(others, moved))
+}
+
+fn has_rival(others: Schedule, job: Job) -> Bool {
+  not plain.rivals(others, job.lines, plain.days_ahead(job, others.today)).is_empty()
+}
+
+fn exposed(others: Schedule, job: Job) -> Int {
+  plain.figures(others, job, plain.days_ahead(job, others.today)).1
+}
+
+fn plain_offers(others: Schedule, job: Job) -> List<Offer> {
+  moves = every_workable_move(others, job).filter(moved => moved.days != job.days)
+  peaceful = moves.filter(moved => not has_rival(others, moved))
+  choices = if peaceful.is_empty() { moves } else { peaceful }
+  can_stay = plain.can_be_approved(others, job) and not has_rival(others, job)
+
+  var found = List<(OfferKind, Job)>()
+  if not can_stay {
+    if choices.first_where(it => it.days.first < job.days.first) is some(it) {
+      found.push((:earlier, copy it))
+    }
+
+    if choices.first_where(it => it.days.first > job.days.first) is some(it) {
+      found.push((:later, copy it))
+    }
+  }
+
+  to_beat = if can_stay { [exposed(others, job)] } else { found.map(it => exposed(others, it.1)) }
+  if choices.min_by(it => exposed(others, it)) is some(best)
+      and to_beat.all(it => exposed(others, best) < it) {
+    found.push((:quieter, copy best))
+  }
+
+  found.map(((kind, moved)) => Offer {
+    kind,
+    days: moved.days,
+    on_one_path: exposed(others, moved),
+  })
+}
+
+test "each card's offers are those that trying every start would find" (seed: u32) {
+  for (others, job) in drawn_cards(seed) {
+    if not job.has_started() { expect offers(others, job) == plain_offers(others, job) }
+  }
 }

@@ -2,7 +2,7 @@
 // the search for towns that are cut off, which is proved.
 import ./impact { cut_off_by }
 import ./job { Job }
-import ./network { Line }
+import ./network { Line, Station }
 import ./schedule { Schedule }
 
 pub fn ids(jobs: [Job]) -> List<Int> { jobs.map(job => job.id) }
@@ -44,4 +44,17 @@ pub fn rivals(schedule: Schedule, lines: [Line], days: [Int]) -> List<Job> {
       })
     })
   })
+}
+
+// The customers who are cut off on any of these days, and those of the rest who are on one path.
+pub fn figures(others: Schedule, job: Job, days: [Int]) -> (Int, Int) {
+  outages = days.map(day => out_on(others, day) + job.lines)
+  dark = outages.flat_map(out => cut_off_by(out))
+  exposed = outages.flat_map(out => Line.all.flat_map(fault => cut_off_by(out + [fault])))
+  (
+    Station.all.filter(town => dark.has(town)).sum(town => town.customers),
+    Station.all
+      .filter(town => exposed.has(town) and not dark.has(town))
+      .sum(town => town.customers),
+  )
 }

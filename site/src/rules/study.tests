@@ -111,19 +111,6 @@ test "the worst day has the most cut off, or else the most on one path" {
   expect study_of(board, work([:l1], 0, 9)).worst_day() == 6
 }
 
-// The customers who are cut off on any of these days, and those of the rest who are on one path.
-fn plain_figures(others: Schedule, job: Job, days: [Int]) -> (Int, Int) {
-  outages = days.map(day => plain.out_on(others, day) + job.lines)
-  dark = outages.flat_map(out => cut_off_by(out))
-  exposed = outages.flat_map(out => Line.all.flat_map(fault => cut_off_by(out + [fault])))
-  (
-    Station.all.filter(town => dark.has(town)).sum(town => town.customers),
-    Station.all
-      .filter(town => exposed.has(town) and not dark.has(town))
-      .sum(town => town.customers),
-  )
-}
-
 fn figures(impact: Impact) -> (Int, Int) {
   (impact.customers(:cut_off), impact.customers(:one_path))
 }
@@ -145,16 +132,16 @@ test "each card's figures, periods and worst day agree with a count of its days"
       continue
     }
 
-    expect figures(found.impact) == plain_figures(others, job, days)
+    expect figures(found.impact) == plain.figures(others, job, days)
     expect found.periods.flat_map(period => period.days.each_day()) == days
     for period in found.periods {
       for day in period.days.each_day() {
         expect period.alongside == plain.working(others, day)
-        expect figures(period.impact) == plain_figures(others, job, [day])
+        expect figures(period.impact) == plain.figures(others, job, [day])
       }
     }
 
-    each_days = days.map(day => plain_figures(others, job, [day]))
+    each_days = days.map(day => plain.figures(others, job, [day]))
     expect some(found.worst_day() - days[0]) == each_days.find_where(it => it == each_days.max())
   }
 }
