@@ -1,8 +1,11 @@
 // Other dates for a job. In each function, `others` is the schedule without the job itself.
 import ./days { Day, Span }
 import ./job { Job }
+import ./paths
 import ./schedule { Schedule, fits }
 import ./study { impact_during, rivals }
+
+part proofs/offers
 
 pub table OfferKind | label: Str {
   earlier           | "Earlier"
@@ -19,6 +22,10 @@ pub spec fn is_workable(others: Schedule, job: Job, days: Span) -> Bool {
     and fits(others, Job { ..job, days })
 }
 
+pub spec fn could_go_elsewhere(others: Schedule, job: Job) -> Bool {
+  any days: Span { days != job.days and is_workable(others, job, days) }
+}
+
 pub fn can_move_to(others: Schedule, job: Job, days: Span) -> Bool {
   claim result == is_workable(others, job, days)
 
@@ -30,12 +37,15 @@ pub fn can_move_to(others: Schedule, job: Job, days: Span) -> Bool {
 // If the job is in trouble, offers the nearest dates on each side. In any case, offers those that
 // leave the fewest customers on one path, if that's fewer than it could otherwise have.
 pub fn offers(others: Schedule, job: Job) -> List<Offer> {
-  claim every offer in result { is_workable(others, job, offer.days) }
+  claim every offer in result {
+    offer.days != job.days and is_workable(others, job, offer.days)
+  }
 
-  shortlist(others, job).filter(offer => can_move_to(others, job, offer.days))
-}
+  // A job that can't be approved is offered dates whenever any would work, however far ahead.
+  claim if job.days.last < others.today or not fits(others, job) {
+    if not job.has_started() { result.is_empty() == not could_go_elsewhere(others, job) }
+  }
 
-fn shortlist(others: Schedule, job: Job) -> List<Offer> {
   choices = clear_spans(others, job)
   var found = List<Offer>()
   var fewest = Int.max_value()
@@ -76,6 +86,15 @@ fn on_one_path(others: Schedule, job: Job, days: Span) -> Int {
 // The dates that are worth trying and that work, nearest first. Those that get in the way of
 // another request are left out, unless there are no others.
 fn clear_spans(others: Schedule, job: Job) -> List<Span> {
+  claim every days in result { days != job.days and is_workable(others, job, days) }
+  claim if could_go_elsewhere(others, job) { not result.is_empty() }
+
+  prove every days: Span {
+    if days != job.days and is_workable(others, job, days) { works_from_an_edge(others, job) }
+  } by {
+    slides_to_an_edge(others, job, days)
+  }
+
   workable = starts_to_try(others, job)
     .filter_map(first => job.days.starting(first))
     .filter(days => days != job.days and can_move_to(others, job, days))
@@ -86,9 +105,18 @@ fn clear_spans(others: Schedule, job: Job) -> List<Span> {
 // Dates that work can be slid earlier until they meet today or the end of another job. So trying
 // those starts finds some if there are any, however far ahead they are.
 fn starts_to_try(others: Schedule, job: Job) -> List<Int> {
+  claim every start: Day {
+    if is_edge(others, job, start) { result.has(start) }
+  }
+
   var starts = Set<Int>()
-  for start in [others.today, job.days.first - 1, job.days.first + 1] { starts.add(start) }
+  starts.add(others.today)
+  starts.add(job.days.first - 1)
+  starts.add(job.days.first + 1)
   for _, other in others.jobs {
+    invariant starts.has(others.today) and starts.has(job.days.first + 1)
+    invariant every id, done in others.jobs { _rest.has(id) or starts.has(done.days.last + 1) }
+
     starts.add(other.days.last + 1)
     starts.add(other.days.first - job.days.length())
 
@@ -101,7 +129,12 @@ fn starts_to_try(others: Schedule, job: Job) -> List<Int> {
   }
 
   var listed = List<Int>()
-  for start in starts { listed.push(start) }
+  for start in starts {
+    invariant every done in starts { _rest.has(done) or listed.has(done) }
+
+    listed.push(start)
+  }
+
   listed.sorted_by(start => ((start - job.days.first).abs(), start))
 }
 
