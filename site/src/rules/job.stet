@@ -64,6 +64,13 @@ pub fn Job.is_out_on(self, day: Int, today: Day) -> Bool {
 
 // The same, but as if a pending job were approved.
 pub fn Job.would_be_out_on(self, day: Int, today: Day) -> Bool {
+  claim if @stage is :requested | :studied | :approved {
+    result == (@days.first <= day <= @days.last)
+  }
+
+  claim if @stage == :underway { result == (day <= @days.last or @days.last < today) }
+  claim if @stage == :restored { not result }
+
   if @is_pending() { @days.has(day) } else { @is_out_on(day, today) }
 }
 

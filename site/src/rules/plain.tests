@@ -16,6 +16,12 @@ pub fn days_ahead(job: Job, today: Int) -> List<Int> {
   days_from(max(job.days.first, today), job.days.last)
 }
 
+// The same, but an overrun still has today, and a job that is restored has none.
+pub fn days_left(job: Job, today: Int) -> List<Int> {
+  if job.stage == :restored { return [] }
+  if job.stage == :underway and job.days.last < today { [today] } else { days_ahead(job, today) }
+}
+
 // The jobs that have their lines out on a day, in the order that they were requested.
 pub fn working(schedule: Schedule, day: Int) -> List<Job> {
   schedule.jobs.values().sorted_by(job => job.id).filter(job => {

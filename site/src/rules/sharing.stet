@@ -1,58 +1,125 @@
 // Jobs on the same line can be done during one outage. In each function, `others` is the schedule
 // without the job itself.
-import ./days { Span }
+import ./days { Day, Span }
 import ./job { Job }
 import ./network { Line }
 import ./offers { can_move_to, is_workable }
-import ./schedule { Schedule }
+import ./schedule { Schedule, fits }
 
 // Moving a job to `days` would put it in the partner's outage. A line-day is one line that's out
 // for one day.
 pub data Share { partner: Job, days: Span, line_days_saved: Int }
 
+// The line would be out on this day anyway, if every request that could be approved went ahead.
+pub spec fn is_out_anyway(others: Schedule, line: Line, day: Int) -> Bool {
+  any _, other in others.jobs {
+    other.lines.has(line)
+      and other.would_be_out_on(day, others.today)
+      and (not other.is_pending() or fits(others, other))
+  }
+}
+
+// The line-days that an outage adds from today on.
+pub spec fn added_line_days(others: Schedule, lines: [Line], days: Span) -> Int {
+  Line.all.filter(line => lines.has(line)).sum(line => added_days(others, line, days))
+}
+
+pub spec fn added_days(others: Schedule, line: Line, days: Span) -> Int {
+  days.each_day().count(day => day >= others.today and not is_out_anyway(others, line, day))
+}
+
+// The job could be approved on the share's days, and they save as much as it says.
+pub spec fn is_honest(others: Schedule, job: Job, share: Share) -> Bool {
+  is_workable(others, job, share.days)
+    and share.line_days_saved > 0
+    and share.line_days_saved
+      == added_line_days(others, job.lines, job.days)
+        - added_line_days(others, job.lines, share.days)
+}
+
 // The ways that a job which hasn't started could join another's outage, with the best first.
 pub fn shares(others: Schedule, job: Job) -> List<Share> {
-  claim every share in result { is_workable(others, job, share.days) }
+  claim every share in result { is_honest(others, job, share) }
+  claim every at in 1..result.size { result[at - 1].line_days_saved >= result[at].line_days_saved }
 
   if job.has_started() { return [] }
-  partners(others, job)
-    .filter_map(partner => best_share(others, job, partner))
-    .sorted_by(share => -share.line_days_saved)
-    .filter(share => can_move_to(others, job, share.days))
+  possible = possible_work(others, job)
+  var found = List<Share>()
+  for partner in possible {
+    invariant every share in found { is_honest(others, job, share) }
+
+    if not can_be_joined(partner, others.today) { continue }
+    share = best_share(others, possible, job, partner) else continue
+    if can_move_to(others, job, share.days) { found.push(share) }
+  }
+
+  found.sorted_by(share => -share.line_days_saved)
 }
 
 // The jobs that already have one of this job's lines out on one of its days.
 pub fn already_sharing(others: Schedule, job: Job) -> List<Job> {
   days = job.days_left(others.today) else return []
-  partners(others, job).filter(partner => partner.days.overlap(days) is not none)
+  on_its_lines(others, job)
+    .filter(other => can_be_joined(other, others.today) and other.days.overlap(days) is not none)
 }
 
 pub fn common_lines(job: Job, partner: Job) -> List<Line> {
   job.lines.filter(line => partner.lines.has(line))
 }
 
+fn on_its_lines(others: Schedule, job: Job) -> List<Job> {
+  others.listed().filter(other => other.lines.any(line => job.lines.has(line)))
+}
+
 // An overrun may end at any moment, so it's no outage to plan around.
-fn partners(others: Schedule, job: Job) -> List<Job> {
-  others.listed().filter(other => {
-    other.stage != :restored
-      and other.days.last >= others.today
-      and not common_lines(job, other).is_empty()
-  })
+fn can_be_joined(other: Job, today: Day) -> Bool {
+  other.stage != :restored and other.days.last >= today
+}
+
+// The work on the job's lines, apart from requests that couldn't be approved.
+fn possible_work(others: Schedule, job: Job) -> List<Job> {
+  claim covers(result, others, job.lines)
+
+  on_its_lines(others, job).filter(other => not other.is_pending() or others.has_room_for(other))
+}
+
+spec fn covers(possible: [Job], others: Schedule, lines: [Line]) -> Bool {
+  every line in lines {
+    every day: Int {
+      is_held(possible, line, day, others.today) == is_out_anyway(others, line, day)
+    }
+  }
 }
 
 // Tries each start that puts the shorter job wholly inside the longer, as if both were approved.
-fn best_share(others: Schedule, job: Job, partner: Job) -> Share? {
-  if not others.has_room_for(partner) { return none }
+fn best_share(others: Schedule, possible: [Job], job: Job, partner: Job) -> Share? {
+  proved require covers(possible, others, job.lines)
+  claim if result is some(share) {
+    share.line_days_saved > 0
+      and share.line_days_saved
+        == added_line_days(others, job.lines, job.days)
+          - added_line_days(others, job.lines, share.days)
+  }
+
   var with_partner = copy others
   with_partner.jobs[partner.id] = Job { ..partner, stage: :approved }
 
-  window = try partner.days_left(others.today)
+  today = others.today
+  window = try partner.days_left(today)
   (starts_together, ends_together) = (window.first, window.last - job.days.length() + 1)
+  common = common_lines(job, partner)
+  needed_now = line_days_alone(others, possible, job.lines, job.days)
   var found = List<Share>()
   for first in min(starts_together, ends_together)..=max(starts_together, ends_together) {
     days = job.days.starting(first) else continue
-    saved = line_days_alone(others, job, job.days) - line_days_alone(others, job, days)
-    if saved > 0 and can_move_to(with_partner, job, days) {
+    saved = needed_now - line_days_alone(others, possible, job.lines, days)
+    if saved <= 0 { continue }
+
+    // The saving mustn't all be on lines that the partner doesn't need.
+    spares_a_common_line = common.any(
+      line => days_alone(possible, line, days, today) < days_alone(possible, line, job.days, today)
+    )
+    if spares_a_common_line and can_move_to(with_partner, job, days) {
       found.push(Share { partner: copy partner, days, line_days_saved: saved })
     }
   }
@@ -60,11 +127,30 @@ fn best_share(others: Schedule, job: Job, partner: Job) -> Share? {
   found.min_by(share => (-share.line_days_saved, (share.days.first - job.days.first).abs()))
 }
 
-// How many line-days the job would need on these days that no other job has asked for.
-fn line_days_alone(others: Schedule, job: Job, days: Span) -> Int {
-  open = partners(others, job)
-  job.lines.sum(line => {
-    days.each_day()
-      .count(day => not open.any(other => other.lines.has(line) and other.days.has(day)))
-  })
+// How many line-days would be needed on these days that none of the possible work needs too.
+fn line_days_alone(others: Schedule, possible: [Job], lines: [Line], days: Span) -> Int {
+  proved require covers(possible, others, lines)
+  claim result == added_line_days(others, lines, days)
+
+  chosen = Line.all.filter(line => lines.has(line))
+  prove every line in chosen {
+    days_alone(possible, line, days, others.today) == added_days(others, line, days)
+  } by {
+    count_same(
+      days.each_day(),
+      day => day >= others.today and not is_held(possible, line, day, others.today),
+      day => day >= others.today and not is_out_anyway(others, line, day),
+    )
+  }
+
+  chosen.sum(line => days_alone(possible, line, days, others.today))
+}
+
+// A job that hasn't started had no line out on the days that have passed.
+fn days_alone(possible: [Job], line: Line, days: Span, today: Day) -> Int {
+  days.each_day().count(day => day >= today and not is_held(possible, line, day, today))
+}
+
+fn is_held(possible: [Job], line: Line, day: Int, today: Day) -> Bool {
+  possible.any(other => other.lines.has(line) and other.would_be_out_on(day, today))
 }

@@ -1,5 +1,8 @@
 import ./board { Board }
+import ./days { final_day }
+import ./drawn { drawn_cards }
 import ./helpers { add, work }
+import ./plain
 
 fn suggested(board: Board, job: Job) -> List<(Int, Int, Int)> {
   shares(board.schedule, job).map(it => (it.partner.id, Int(it.days.first), it.line_days_saved))
@@ -60,4 +63,117 @@ test "a request that can't be approved itself has no outage to offer" {
   add(edit board, :approved, [:l2], 4, 4)
   add(edit board, :requested, [:l1], 4, 8)
   expect suggested(board, work([:l1], 15, 16)) == []
+}
+
+test "the saving counts each of the job's lines" {
+  var board = Board(0)
+  both = add(edit board, :approved, [:l12, :l1], 4, 8)
+  second = add(edit board, :approved, [:l1], 10, 12)
+  expect suggested(board, work([:l12, :l1], 15, 16)) == [(both, 7, 4), (second, 11, 2)]
+}
+
+test "the largest saving comes first" {
+  var board = Board(0)
+  one = add(edit board, :approved, [:l12], 1, 1)
+  three = add(edit board, :requested, [:l12], 10, 12)
+  two = add(edit board, :approved, [:l12], 5, 6)
+  expect suggested(board, work([:l12], 20, 22)) == [(three, 10, 3), (two, 5, 2), (one, 1, 1)]
+}
+
+test "days that have passed aren't saved, since the line wasn't out on them" {
+  var board = Board(4)
+  id = add(edit board, :approved, [:l12], 10, 19)
+  expect suggested(board, work([:l12], 0, 5)) == [(id, 10, 2)]
+  expect suggested(board, work([:l12], 0, 3)) == []
+}
+
+test "a request that can't be approved adds nothing to a saving" {
+  var board = Board(0)
+  id = add(edit board, :approved, [:l12], 4, 4)
+  add(edit board, :requested, [:l12, :l1, :l2], 5, 8)
+  expect suggested(board, work([:l12], 20, 24)) == [(id, 4, 1)]
+}
+
+test "nothing is saved on a line that an overrun holds" {
+  var board = Board(0)
+  late = add(edit board, :underway, [:l12], 0, 0)
+  id = add(edit board, :approved, [:l12], 4, 8)
+  board.next_day()
+  expect suggested(board, work([:l12], 15, 16)) == []
+  board.move(late, :restored)
+  expect suggested(board, work([:l12], 15, 16)) == [(id, 7, 2)]
+}
+
+test "a partner isn't credited with a saving that's all on some other line" {
+  var board = Board(0)
+  add(edit board, :approved, [:l12], 0, 20)
+  id = add(edit board, :approved, [:l1], 4, 5)
+  expect suggested(board, work([:l12, :l1], 15, 16)) == [(id, 4, 2)]
+}
+
+// The days from today on that a line would be out, if the job and all of this work went ahead.
+// Nothing that's drawn or suggested goes on for 20 days.
+fn days_out(line: Line, going_ahead: Schedule, job: Job) -> Int {
+  plain.days_from(going_ahead.today, going_ahead.today + 20).count(day => {
+    plain.out_on(going_ahead, day).has(line) or (job.lines.has(line) and job.days.has(day))
+  })
+}
+
+fn with_approved(others: Schedule, jobs: [Job]) -> Schedule {
+  var schedule = copy others
+  for job in jobs {
+    if job.is_pending() { schedule.jobs[job.id] = Job { ..job, stage: :approved } }
+  }
+
+  schedule
+}
+
+// Tries every start with every other job.
+fn plain_shares(others: Schedule, job: Job) -> List<Share> {
+  possible =
+    others.listed().filter(it => it.stage != :restored and plain.can_be_approved(others, it))
+  going_ahead = with_approved(others, possible)
+  extra_days = job.days.last - job.days.first
+  starts = plain.days_from(others.today, min(others.today + 15, final_day - extra_days))
+  var best = List<Share>()
+  for partner in possible {
+    var found = List<Share>()
+    for first in starts.sorted_by(first => (first - job.days.first).abs()) {
+      moved = work(job.lines, first, first + extra_days)
+      (own, theirs) = (moved.days.each_day(), plain.days_ahead(partner, others.today))
+      if not own.all(day => theirs.has(day)) and not theirs.all(day => own.has(day)) { continue }
+      if not plain.can_be_approved(with_approved(others, [partner]), moved) { continue }
+      saved =
+        job.lines.map(line => days_out(line, going_ahead, job) - days_out(line, going_ahead, moved))
+      if saved.sum() > 0
+          and any at in 0..saved.size { saved[at] > 0 and partner.lines.has(job.lines[at]) } {
+        found.push(Share { partner: copy partner, days: moved.days, line_days_saved: saved.sum() })
+      }
+    }
+
+    best.push(found.min_by(share => -share.line_days_saved) else continue)
+  }
+
+  best.sorted_by(share => -share.line_days_saved)
+}
+
+test "each card's shares and savings agree with a count of the days that its lines are out" (
+  seed: u32,
+) {
+  for (others, job) in drawn_cards(seed) {
+    expect shares(others, job) == if job.has_started() { [] } else { plain_shares(others, job) }
+  }
+}
+
+test "a card already shares with those that want one of its lines on a day that it has left" (
+  seed: u32,
+) {
+  for (others, job) in drawn_cards(seed) {
+    days = plain.days_left(job, others.today)
+    expect already_sharing(others, job) == others.listed().filter(other => {
+      other.stage != :restored
+        and other.lines.any(line => job.lines.has(line))
+        and days.any(day => other.days.has(day))
+    })
+  }
 }

@@ -115,18 +115,9 @@ fn figures(impact: Impact) -> (Int, Int) {
   (impact.customers(:cut_off), impact.customers(:one_path))
 }
 
-fn plain_days(job: Job, today: Int) -> List<Int> {
-  if job.stage == :restored { return [] }
-  if job.stage == :underway and job.days.last < today {
-    [today]
-  } else {
-    plain.days_ahead(job, today)
-  }
-}
-
 test "each card's figures, periods and worst day agree with a count of its days" (seed: u32) {
   for (others, job) in drawn_cards(seed) {
-    days = plain_days(job, others.today)
+    days = plain.days_left(job, others.today)
     found = study(others, job) else {
       expect days.is_empty()
       continue
@@ -169,7 +160,7 @@ fn ever_matters(line: Line, own: [Line], out: [Line]) -> Bool {
 test "a card is named exactly when one of its lines has a part in a cut" (seed: u32) {
   for (others, job) in drawn_cards(seed) {
     found = study(others, job) else continue
-    days = plain_days(job, others.today)
+    days = plain.days_left(job, others.today)
     expect found.conflicts == others.listed().filter(other => days.any(day => {
       plain.working(others, day).has(other)
         and other.lines.any(line => ever_matters(line, job.lines, plain.out_on(others, day)))
@@ -182,7 +173,7 @@ test "without the cards that are named, a job cuts off only what it does by itse
     found = study(others, job) else continue
     var rest = copy others
     for other in found.conflicts { rest.jobs.swap_remove(other.id) }
-    for day in plain_days(job, others.today) {
+    for day in plain.days_left(job, others.today) {
       expect cut_off_by(plain.out_on(rest, day) + job.lines) == cut_off_by(job.lines)
     }
   }
