@@ -1,10 +1,14 @@
 import json
-import test_tabs { css, open_tab, role }
+import test_tabs { BrowserTab, css, open_tab, role }
 import ./desk { Desk }
-import ./helpers { cards_in, select, towns_that_are }
+import ./helpers { cards_in, marks_on, select, towns_that_are }
 import ./rules/board { Board }
+import ./rules/drawn { drawn_boards }
 import ./rules/helpers as boards
+import ./rules/job { Job }
 import ./rules/network { Line }
+import ./rules/plain
+import ./rules/schedule { Schedule }
 
 with test_tabs
 
@@ -80,4 +84,35 @@ test "a busy board can still be worked on" {
   for id in [101, 103, 102] { select(tab, id) }
   tab.click("Next day")
   expect tab.texts(css("#today")) == ["Tue 2 Mar"]
+}
+
+// Reads the selected card's marks, its lists of other cards, and the diagram's figures.
+fn expect_true_study(tab: BrowserTab, others: Schedule, job: Job) {
+  days = plain.days_left(job, others.today)
+  (cut_off, on_one_path) = plain.figures(others, job, days)
+  mark = if cut_off > 0 {
+    "Cuts off {cut_off.with_commas()} "
+  } else if on_one_path > 0 {
+    "{on_one_path.with_commas()} on one path"
+  } else {
+    "All keep two paths"
+  }
+
+  expect marks_on(tab, job.id).any(it => it.starts_with(mark)) == not days.is_empty()
+  worst = days.map(day => plain.figures(others, job, [day])).max() else return
+  expect tab.texts(css("#day-figures dd")) == [worst.0.with_commas(), worst.1.with_commas()]
+  if job.days.last < others.today { return }
+  expect tab.texts(css("#rivals button"))
+    == plain.rivals(others, job.lines, days).map(it => "#{it.id} Work")
+}
+
+test "on a board with a past, each card shows what a count of its days finds" {
+  set_time_limit(120s)
+  board = copy drawn_boards(u32(each(0..6)))[3]
+  tab = open_tab("/")
+  tab.store(:local, "outage-board", json.encode(Desk { board, order: [] }))
+  for job in board.schedule.listed() {
+    select(tab, job.id)
+    expect_true_study(tab, board.schedule.without(job.id), job)
+  }
 }

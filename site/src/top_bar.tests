@@ -77,6 +77,33 @@ test "a saved board that has been made unsafe by hand isn't used" {
   expect cards_in(tab, "approved") == ["#103", "#104", "#105"]
 }
 
+test "a saved board with a job that the board could never have had isn't used" {
+  (real, forged) = each(
+    (`"last":20896`, `"last":21894`),                              // #109 has 1,000 days.
+    (`["l3"]`, `[]`),                                              // #108 has no lines.
+    (`"first":20876,"last":20878`, `"first":20879,"last":20879`),  // #102 starts tomorrow.
+  )
+  tab = open_tab("/")
+  tab.click("Study #108")
+  tab.reload()
+  expect tab.count(css(".notice")) == 0
+  saved = tab.stored(:local, "outage-board") else panic("nothing was saved")
+  tab.store(:local, "outage-board", saved.replace(real, forged))
+  tab.reload()
+  expect tab.has_text(css(".notice"), "broke the rules")
+  expect cards_in(tab, "requested") == ["#108", "#109"]
+}
+
+test "Undo goes back 200 changes, and no further" {
+  set_time_limit(120s)
+  tab = open_tab("/")
+  tab.click("Start over")
+  tab.click("Start over with an empty board")
+  for _ in 0..201 { tab.press("d") }
+  for _ in 0..200 { tab.press("ctrl+z") }
+  expect tab.texts(css("#today")) == ["Tue 2 Mar"] and tab.is_disabled("Undo")
+}
+
 test "if the browser can't save, the page says so" {
   tab = open_tab("/")
   tab.set_storage_full(true)

@@ -48,6 +48,14 @@ pub fn Draft.days(self, today: Day, original: Job) -> Span fails Mistake {
 }
 
 pub fn Draft.finished(self, today: Day, original: Job) -> Job fails Mistake {
+  // The job has the lines and the dates that were entered.
+  claim if succeeds {
+    result.id == original.id
+      and result.lines == @lines
+      and @first?.day_number() == result.days.first
+      and @last?.day_number() == result.days.last
+  }
+
   title = unicode.trim(@title)
   if title.is_empty() { fail Mistake.no_title }
   if @lines.is_empty() { fail Mistake.no_lines }

@@ -29,6 +29,13 @@ test "a line between two towns that are cut off isn't a lifeline" {
 
 test "no outages affect nobody" { expect impact_of([]).customers(:two_paths) == 32_060 }
 
+test "a lifeline is a line that's on every route of some town" (out: List<Line>, line: Line) {
+  expect lifelines(out).has(line) == Station.all.any(town => {
+    found = routes(town, [], out)
+    not found.is_empty() and found.all(route => route.has(line))
+  })
+}
+
 // Lists every route from a station to an intake that visits no station twice.
 fn routes(from: Station, visited: [Station], out: [Line]) -> List<List<Line>> {
   if from.is_intake { return [[]] }
