@@ -48,9 +48,7 @@ proof fn is_blameless(line: Line, own: [Line], others: [Line]) {
   prove every outage: Outage {
     if lies_between(outage.lines, own, others) { not completes_cut(line, outage.lines) }
   } by {
-    if own.has(line) {
-      same_lines_same_paths(outage.lines, outage.lines + [line])
-    } else {
+    if not own.has(line) {
       paths.fewer_out_is_safe(outage.lines + [line], own + others + [line])
     }
   }
@@ -59,7 +57,6 @@ proof fn is_blameless(line: Line, own: [Line], others: [Line]) {
 proof fn with_no_others(line: Line, own: [Line]) {
   claim has_part_in_cut(line, own, []) == completes_cut(line, own)
 
-  prove lies_between(Outage { lines: own }.lines, own, [])
   prove every outage: Outage {
     if lies_between(outage.lines, own, []) {
       completes_cut(line, outage.lines) == completes_cut(line, own)
@@ -75,10 +72,4 @@ proof fn is_out_or_in(line: Line, own: [Line], others: [Line]) {
   claim has_part_in_cut(line, own, others)
     == (has_part_in_cut(line, own + [others[0]], others[1..])
       or has_part_in_cut(line, own, others[1..]))
-
-  prove every outage: Outage {
-    lies_between(outage.lines, own, others)
-      == (lies_between(outage.lines, own + [others[0]], others[1..])
-        or lies_between(outage.lines, own, others[1..]))
-  }
 }

@@ -56,7 +56,7 @@ pub fn connects_everyone(out: [Line]) -> Bool {
   Station.all.all(station => connected.has(station))
 }
 
-pub proof fn starts_at(intake: Station, out: [Line]) {
+proof fn starts_at(intake: Station, out: [Line]) {
   require intake.is_intake
   claim has_path(intake, out)
 }
@@ -107,6 +107,7 @@ pub proof fn same_lines_same_paths(one: [Line], another: [Line]) {
   prove every path: Path, station: Station {
     leads_to(path.lines, station, one) == leads_to(path.lines, station, another)
   } by {
+    // Each list has no more out than the other.
     stays_open(path.lines, station, one, another)
     stays_open(path.lines, station, another, one)
   }

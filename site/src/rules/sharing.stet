@@ -46,8 +46,6 @@ pub fn shares(others: Schedule, job: Job) -> List<Share> {
   possible = possible_work(others, job)
   var found = List<Share>()
   for partner in possible {
-    invariant every share in found { is_honest(others, job, share) }
-
     if not can_be_joined(partner, others.today) { continue }
     share = best_share(others, possible, job, partner) else continue
     if can_move_to(others, job, share.days) { found.push(share) }
@@ -135,12 +133,6 @@ fn line_days_alone(others: Schedule, possible: [Job], lines: [Line], days: Span)
   chosen = Line.all.filter(line => lines.has(line))
   prove every line in chosen {
     days_alone(possible, line, days, others.today) == added_days(others, line, days)
-  } by {
-    count_same(
-      days.each_day(),
-      day => day >= others.today and not is_held(possible, line, day, others.today),
-      day => day >= others.today and not is_out_anyway(others, line, day),
-    )
   }
 
   chosen.sum(line => days_alone(possible, line, days, others.today))

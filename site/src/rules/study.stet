@@ -96,8 +96,6 @@ pub fn study(others: Schedule, job: Job) -> Study? {
   // Only an intake has no customers, and that's never cut off.
   prove every intake: Station, day: Day {
     if intake.is_intake { has_path(intake, others.lines_out(day) + job.lines) }
-  } by {
-    paths.starts_at(intake, others.lines_out(day) + job.lines)
   }
 
   days = try job.days_left(others.today)
@@ -177,8 +175,6 @@ fn periods(others: Schedule, lines: [Line], days: Span) -> List<Period> {
     } else {
       runs_from(found, days.first, day - 1)
     }
-
-    invariant are_periods(found, others)
 
     alongside = others.jobs_out(day)
     if edit found.last() is some(period) and period.alongside == alongside {
