@@ -3,6 +3,7 @@ import test_tabs { BrowserTab, css, open_tab, role }
 import ./desk { Desk }
 import ./helpers { cards_in, marks_on, select, towns_that_are }
 import ./rules/board { Board }
+import ./rules/days { final_day }
 import ./rules/drawn { drawn_boards }
 import ./rules/helpers as boards
 import ./rules/job { Job }
@@ -115,4 +116,13 @@ test "on a board with a past, each card shows what a count of its days finds" {
     select(tab, job.id)
     expect_true_study(tab, board.schedule.without(job.id), job)
   }
+}
+
+test "on the calendar's last day, a request can be made but there's no next day" {
+  tab = open_tab("/")
+  tab.store(:local, "outage-board", json.encode(Desk { board: Board(final_day), order: [] }))
+  tab.click("Next day")
+  expect tab.is_visible("The calendar ends today.")
+  tab.click("New request")
+  expect (tab.value("First day"), tab.value("Last day")) == ("9999-12-31", "9999-12-31")
 }

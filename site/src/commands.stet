@@ -3,7 +3,7 @@ import widgets/toasts
 import ./desk
 import ./focus
 import ./rules/board { Refusal }
-import ./rules/days { Span }
+import ./rules/days { Span, final_day }
 import ./rules/example { featured_id }
 import ./rules/job { Job, Stage, longest_job }
 import ./words { code }
@@ -64,6 +64,7 @@ pub fn keep_trial() {
 }
 
 pub fn next_day() {
+  if desk.today == final_day { return toasts.show("The calendar ends today.", kind: :error) }
   approved = desk.jobs.filter(job => job.stage == :approved).map(job => job.id)
   desk.next_day()
   withdrawn = desk.jobs.filter(job => approved.has(job.id) and job.stage != :approved)

@@ -5,7 +5,7 @@ import widgets/dialog
 import ./commands
 import ./desk
 import ./diagram { Diagram }
-import ./rules/days { Span }
+import ./rules/days { Span, final_day }
 import ./rules/draft { Draft, Mistake }
 import ./rules/job { Job, longest_job }
 import ./rules/network { Line }
@@ -17,7 +17,7 @@ data Editing { job: Job, is_new: Bool }
 var editing: Editing? = none
 
 pub fn start_request() {
-  days = Span { first: desk.today + 1, last: desk.today + 2 }
+  days = Span { first: min(desk.today + 1, final_day), last: min(desk.today + 2, final_day) }
   job = Job { id: 0, title: "", crew: "", lines: [], days }
   @editing = Editing { job, is_new: true }
 }
