@@ -42,10 +42,11 @@ pub fn offers(others: Schedule, job: Job) -> List<Offer> {
   }
 
   // A job that can't be approved is offered dates whenever any would work, however far ahead.
-  claim if job.days.last < others.today or not fits(others, job) {
-    if not job.has_started() { result.is_empty() == not could_go_elsewhere(others, job) }
+  claim if not job.has_started() and (job.days.last < others.today or not fits(others, job)) {
+    result.is_empty() == not could_go_elsewhere(others, job)
   }
 
+  if job.has_started() { return [] }
   choices = clear_spans(others, job)
   var found = List<Offer>()
   var fewest = Int.max_value()

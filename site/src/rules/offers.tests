@@ -2,6 +2,7 @@ import ./board { Board }
 import ./days { final_day }
 import ./drawn { drawn_cards }
 import ./helpers { Sketch, add, board_of, work }
+import ./job { Stage }
 import ./plain
 
 fn offered(board: Board, job: Job) -> List<(OfferKind, Int, Int)> {
@@ -52,6 +53,11 @@ test "a job that's clear is offered other dates only if fewer would be on one pa
 
 test "a job whose days have passed is offered today" {
   expect offered(Board(9), work([:l1], 2, 3)) == [(:later, 9, 1_240)]
+}
+
+test "a job that has started is offered nothing" {
+  expect offered(Board(9), Job { ..work([:l1], 2, 3), stage: each(Stage.underway, :restored) })
+    == []
 }
 
 test "nothing is offered while an overrun is in the way, or if the job fails alone" {
@@ -123,6 +129,6 @@ fn plain_offers(others: Schedule, job: Job) -> List<Offer> {
 
 test "each card's offers are those that trying every start would find" (seed: u32) {
   for (others, job) in drawn_cards(seed) {
-    if not job.has_started() { expect offers(others, job) == plain_offers(others, job) }
+    expect offers(others, job) == if job.has_started() { [] } else { plain_offers(others, job) }
   }
 }
