@@ -28,51 +28,95 @@ Results show connection only. They say nothing about loading, protection or elec
 - A job can't be approved if anyone would be cut off on any of its days. One path is only a warning.
 - A job's figures cover the whole network on its days, with all other approved and underway work.
   Each customer is counted once, at their worst.
-- Outages take whole days, including the first and the last. A request covers 180 days at most, and
-  can't be given a first day that has passed.
+- A card *conflicts* with a job if one of its lines has a part in the cut: with the job's lines out,
+  and some, all or none of the rest, that line is the one that cuts a town off. A request *clashes*
+  with a job if together they would cut off a town that neither does without the other.
+- Outages take whole days, including the first and the last. A request needs a line, covers 180 days
+  at most, and can't be given a first day that has passed.
 - Cards move one stage at a time, and can go back until they start. A job starts only on one of its
-  days, and keeps its last day if it starts late.
+  days, and keeps its last day if it starts late. Its days then begin on the day that it started,
+  and end on the day that it's restored.
 - A job that's underway after its last day has overrun. Nobody knows when it will end, so it counts
   as out on every day ahead, until it's marked restored.
-- Each new day, every approval is checked again, soonest first. One that now fails, or whose days
-  have passed, goes back to Studied. It doesn't come back by itself when the overrun ends.
+- Each new day, every approval is checked again, soonest first, and then in the order requested. One
+  that now fails, or whose days have passed, goes back to Studied. It doesn't come back by itself
+  when the overrun ends.
 - New days cost a job its approval, and new lines send it back to Requested. A job that has started
   can't be edited, and one that's underway can't be removed.
+- A job that's blocked, has a clash or has run out of days is offered the nearest dates on each
+  side. Dates that clash with a request are offered only if there are no others.
 - Two jobs could share an outage if they need the same line, and moving one would leave that line
-  out for fewer days. A shared line stays out until both are restored.
-- The calendar starts at the real date, and then moves only with Next day.
+  out for fewer days. The shorter goes wholly inside the longer. A shared line stays out until both
+  are restored.
+- A share's saving counts all of the job's lines, from today on, so a job whose days have passed has
+  nothing to save. It supposes that overruns go on, and that every request which could be approved
+  now goes ahead, even two that clash.
+- The calendar starts at the real date, and then moves only with Next day. It ends with 9999.
+- Undo, Redo and Start over put a whole other board in place, so they can take back even a start.
 
 ## What's proved
 These hold for every board, and the claims are in site/src/rules/.
 
+**The board.** The first two are claims on the `Board` type, so every kind of change keeps them.
 - **Approved and underway work never leaves a town without a path,** today or on any later day,
-  overruns included. That's a claim on the `Board` type, so it holds after every kind of change. A
-  saved board is checked as it's loaded, and isn't used if it fails.
+  overruns included.
+- Every job has a line, and has at most 180 days unless it's restored. No approval has run out of
+  days, no underway job has its first day ahead, and no restored job has its last day ahead.
+- A request is added exactly when it has a line, has at most 180 days and doesn't start in the past.
+  An edit has the same limits, but may keep a first day that has passed.
+- An edit is carried out in full: title, crew, lines and days. It costs a job its approval or its
+  study just as the rules above say.
 - A studied job is approved exactly when it has days left and cuts nobody off on any of them. An
-  approved job can start on any of its days, and on no other. A refused move changes nothing.
+  approved job can start on any of its days, and on no other. Starting and restoring record today,
+  and no other move changes a job's days.
 - A job that's underway can go only to Restored, and can't be edited or removed. A new day never
   restores one.
-- A new day withdraws an approval only if it couldn't be given now. An edit never carries an
-  approval over to other days or lines.
-- The search finds a town connected exactly when it has a path. For given lines and days, each town
-  is rightly classed as cut off, on one path or neither, and each customer is in exactly one of
-  those three figures.
+- A request, edit, move or removal changes no other job, and one that's refused changes nothing.
+- A new day withdraws an approval only if its days have passed, or it can't go with the work that's
+  underway and the approvals that are kept and start no later.
+- The checks on a saved board accept every board that the page can make, and give it back unchanged.
+
+**A job's study,** given the job and the rest of the board.
+- The search finds a town connected exactly when it has a path. Over the days that the job has left,
+  which for an overrun is today, each town is rightly classed as cut off, on one path or neither,
+  and each customer is in exactly one of those three figures.
+- A studied card's study finds nobody cut off exactly when the board would approve it.
+- The cards that are named in a conflict or a clash are exactly those that the rules above describe.
+- The periods cover each of those days once, and change exactly where the other work does.
+
+**Advice.**
 - Dates that are offered, or suggested for sharing, are as long as the request, aren't in the past
-  and cut nobody off. That's because each goes through the proved check before it's shown.
+  and cut nobody off with the approved and underway work.
+- A job that can't be approved on its own days is offered others whenever any would work.
+- A suggested share saves just the line-days that it says, and at least one. The largest is first.
+
+The proofs stop at the rules' functions, and say nothing about a call that panics or never ends.
+They take the network in network.stet as given.
+
+## What's checked as it runs
+- A saved board is checked against the `Board` type's claims as it's loaded, and isn't used if it
+  fails.
+- Each suggested share goes through the proved approval check before it's shown.
 
 ## What's only tested
-- Which cards are named in a conflict or a clash, how a job's days are split into periods, and that
-  a job's study is given the right lines and days.
-- That dates are offered whenever some would work, which ones are chosen, and which jobs could
-  share and how much that saves.
-- That the soonest approval is the one that's kept, and that a saved board loads as it was.
+Most of these are compared with a plain model, on drawn boards that have requests, overruns,
+restored work, several jobs on one line, days that have passed and the end of the calendar.
+
+- Which dates are offered and their figures, and that a job which only clashes is offered any.
+- That every possible share is found, with the right partner and dates, that the two can both be
+  approved, and which jobs already share.
+- Each period's own figures, a job's worst day, and which lines are someone's only path.
+- Which of two approvals that start together is kept, and the mark on one that's withdrawn.
 - That "one path" agrees with a slow search for two routes that have no line in common.
-- All of the page: what it draws and says, dragging, the form, undo and saving.
+- Writing a board as JSON and reading it back, including one that the first release saved.
+- All of the page: that it gives the rules the right job and board, what it draws and says,
+  dragging, the form, undo, saving and two tabs.
 
 ## The code
-site/src/rules/ has the rules, with no page in them. Start at board.stet. In site/src/, desk.stet
-has the saved state, focus.stet has what's selected, commands.stet has what the planner can do, and
-the other files are views, each with its styles and tests beside it.
+site/src/rules/ has the rules, with no page in them. Start at board.stet. There, drawn.tests draws
+boards, and plain.tests has the slow model, which has to stay apart from the code that it checks. In
+site/src/, desk.stet has the saved state, focus.stet has what's selected, commands.stet has what the
+planner can do, and the other files are views, each with its styles and tests beside it.
 
 The page uses Stet's look, icons, sortable, undo, dialog, toasts, menus, tooltips, shortcuts and
 MultiSelect. It leaves out these parts:
