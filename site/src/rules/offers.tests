@@ -128,6 +128,7 @@ fn plain_offers(others: Schedule, job: Job) -> List<Offer> {
 }
 
 test "each card's offers are those that trying every start would find" (seed: u32) {
+  set_time_limit(120s)
   for (others, job) in drawn_cards(seed) {
     expect offers(others, job) == if job.has_started() { [] } else { plain_offers(others, job) }
   }
