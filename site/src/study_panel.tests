@@ -88,3 +88,11 @@ test "an overrun's study names the requests that it holds up" {
   ]
   expect tab.texts(css("#rivals button")) == ["#104 Cut back trees"]
 }
+
+test "a double click on Start doesn't also restore the job" {
+  tab = open_tab("/")
+  tab.resize(1440, 1000)
+  select(tab, 103)
+  tab.double_click("Start")
+  expect cards_in(tab, "underway") == ["#102", "#103"]
+}
