@@ -1,4 +1,4 @@
-import test_tabs { css, open_tab }
+import test_tabs { css, open_tab, wait }
 import ./helpers { cards_in, dates_on, marks_on, select, towns_that_are, verdicts }
 
 with test_tabs
@@ -95,4 +95,22 @@ test "a double click on Start doesn't also restore the job" {
   select(tab, 103)
   tab.double_click("Start")
   expect cards_in(tab, "underway") == ["#102", "#103"]
+}
+
+test "a double click on a study's step, offer or share makes one change at most" {
+  set_time_limit(120s)
+  tab = open_tab("/")
+  tab.resize(1440, 1000)
+  buttons = "#study :is(.actions button, .offer, .share button)"
+  for id in [102, 103, 106, 107, 108, 109] {
+    select(tab, id)
+    expect tab.count(css(buttons)) > 0
+    for label in tab.texts(css(buttons)) {
+      select(tab, id)
+      tab.double_click(css(buttons, text: label))
+      wait(1s)
+      tab.press("ctrl+z")
+      expect tab.is_disabled("Undo")
+    }
+  }
 }
