@@ -16,7 +16,7 @@ pub view Advice(job: Job) {
   if not @offered.is_empty() {
     <h3>"Other dates"</h3>
     <div class="offers">
-      for offer in @offered key offer.kind { <OfferButton job={job} offer={offer}/> }
+      for offer in @offered key offer.days.first { <OfferButton job={job} offer={offer}/> }
     </div>
   } else if focus.findings?.cuts_anyone_off() else true {
     <h3>"Other dates"</h3>

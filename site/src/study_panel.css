@@ -39,7 +39,7 @@ header p {
 }
 
 header b { color: var(--stage); }
-.actions { display: flex; flex-wrap: wrap; gap: .25rem; }
+.actions { display: flex; flex-wrap: wrap; gap: .25rem; outline: none; }
 .actions:empty { display: none; }
 .tools { display: flex; }
 

@@ -56,10 +56,13 @@ view Heading(job: Job) {
   </header>
 }
 
+// Each stage has its own buttons, so a double click or a second Enter can't take another step. The
+// row takes the focus from the one that goes.
 view Steps(job: Job) {
-  <div class="actions">
+  <div class="actions" tabindex="-1">
     if commands.next_step(job.stage) is some((verb, to)) {
       <button
+        key={job.stage}
         class="small"
         class.primary={desk.board.objection(job, to) is none}
         on.click={commands.move(job, to)}
@@ -69,7 +72,7 @@ view Steps(job: Job) {
     }
     if job.stage is :studied | :approved {
       earlier = Stage.all[Int(job.stage) - 1]
-      <button class="ghost small" on.click={commands.move(job, earlier)}>
+      <button key={job.stage} class="ghost small" on.click={commands.move(job, earlier)}>
         <Icon name={icons.corner_up_left}/>
         "Back to {earlier.label}"
       </button>

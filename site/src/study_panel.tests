@@ -114,3 +114,13 @@ test "a double click on a study's step, offer or share makes one change at most"
     }
   }
 }
+
+test "a second Enter takes no step, and Tab goes on to the next one" {
+  tab = open_tab("/")
+  select(tab, 103)
+  tab.press_in("Start", "enter")
+  tab.press("enter")
+  expect cards_in(tab, "underway") == ["#102", "#103"]
+  tab.press("tab")
+  expect tab.is_focused("Restore")
+}
