@@ -154,3 +154,15 @@ test "saving a form that hasn't changed isn't a step to undo" {
   tab.click("Save")
   expect tab.is_disabled("Undo")
 }
+
+test "a request that the board refuses stays in the form, and can be put right" {
+  (left, right) = (open_tab("/"), open_tab("/"))
+  fill_in(left, ["l6"], "2027-03-02", "2027-03-09")
+  for _ in 0..2 { right.click("Next day") }
+  left.click("Add request")
+  expect left.is_visible("The first day can't be before today, which is Wed 3 Mar.")
+  expect left.value("Work") == "Paint towers"
+  left.type("First day", "2027-03-03")
+  left.click("Add request")
+  expect dates_on(left, 110) == "L6 · 3–9 Mar"
+}
