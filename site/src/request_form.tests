@@ -166,3 +166,41 @@ test "a request that the board refuses stays in the form, and can be put right" 
   left.click("Add request")
   expect dates_on(left, 110) == "L6 · 3–9 Mar"
 }
+
+type Interruption = none_at_all | removed | started | emptied | days_pass | reload
+
+test "what's typed is saved, or kept in the form, or the planner is asked first" {
+  set_time_limit(120s)
+  (left, right) = (open_tab("/"), open_tab("/"))
+  for tab in [left, right] { select(tab, 103) }
+  left.click(each("Edit", "New request"))
+  left.type("Work", "Paint towers")
+  left.click(css(".target[data-line=l6]"))
+  match each(Interruption.all) {
+    :none_at_all => {}
+    :removed => right.click("Remove")
+    :started => right.click("Start")
+    :emptied => for label in ["Start over", "Start over with an empty board"] { right.click(label) }
+    :days_pass => for _ in 0..2 { right.click("Next day") }
+    :reload => {
+      left.reload()
+      expect left.browser_messages() == ["Leave site?"]
+      return
+    }
+  }
+
+  left.click(css("form .primary"))
+  is_saved = left.texts(css(".job .title")).has("Paint towers")
+  expect left.count(css("dialog")) == if is_saved { 0 } else { 1 }
+  if not is_saved { expect left.value("Work") == "Paint towers" }
+}
+
+test "a reload doesn't ask if there's nothing to lose" {
+  tab = open_tab("/")
+  tab.click("Edit")
+  tab.reload()
+  fill_in(tab, ["l6"], "2027-03-02", "2027-03-09")
+  tab.click("Add request")
+  tab.reload()
+  expect tab.browser_messages() == []
+}
