@@ -26,25 +26,36 @@ pub fn move(job: Job, to: Stage, before: Int? = none) {
   report(id, "{code(id)} {verb}.")
 }
 
-pub fn request(job: Job) {
-  id = desk.request(job) catch refusal { return refuse(job.id, refusal) }
+// These two return false if the board refused.
+pub fn request(job: Job) -> Bool {
+  id = desk.request(job) catch refusal {
+    refuse(job.id, refusal)
+    return false
+  }
+
   focus.select(id)
   report(id, "{code(id)} is now requested.")
+  true
 }
 
-pub fn revise(job: Job) { save(job, "{code(job.id)} is saved") }
+pub fn revise(job: Job) -> Bool { save(job, "{code(job.id)} is saved") }
 
 pub fn reschedule(job: Job, days: Span) {
-  save(Job { ..job, days }, "{code(job.id)} has moved to {words.dates(days)}")
+  _ = save(Job { ..job, days }, "{code(job.id)} has moved to {words.dates(days)}")
 }
 
-fn save(take edited: Job, take news: Text) {
+fn save(take edited: Job, take news: Text) -> Bool {
   id = edited.id
   had_approval = is_approved(id)
-  desk.revise(edited) catch refusal { return refuse(id, refusal) }
+  desk.revise(edited) catch refusal {
+    refuse(id, refusal)
+    return false
+  }
+
   focus.select(id)
   again = if had_approval and not is_approved(id) { ", and has to be approved again" } else { "" }
   report(id, "{news}{again}.")
+  true
 }
 
 fn is_approved(id: Int) -> Bool { desk.schedule.jobs.get(id)?.stage == :approved }

@@ -1,4 +1,5 @@
 // The form for a new request or a change to one, which studies the job as it's filled in.
+import router
 import text_search
 import widgets/combobox
 import widgets/dialog
@@ -49,18 +50,25 @@ view RequestForm(original: Job, is_new: Bool) {
 
   live heading = if is_new { "New request" } else { "Edit {code(original.id)}" }
   live mistake = mistake_in(@draft, original)
+  live has_changes = @draft != Draft.of(original)
+
+  task guard_the_draft {
+    run while @has_changes
+
+    await router.ask_before_leaving("Discard what you've entered?")
+  }
 
   fn send() {
     @was_sent = true
     job = @draft.finished(desk.today, original) catch _ { return }
-    if is_new { commands.request(job) } else { commands.revise(job) }
-    @editing = none
+    is_saved = if is_new { commands.request(job) } else { commands.revise(job) }
+    if is_saved { @editing = none }
   }
 
   action close() {
     skip if running
 
-    if @draft != Draft.of(original) {
+    if @has_changes {
       if not await dialog.confirm(
         "Discard what you've entered?",
         accept: "Discard",
