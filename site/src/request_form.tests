@@ -204,3 +204,14 @@ test "a reload doesn't ask if there's nothing to lose" {
   tab.reload()
   expect tab.browser_messages() == []
 }
+
+test "a new title doesn't put back the dates that another tab has changed" {
+  (left, right) = (open_tab("/"), open_tab("/"))
+  left.click("Edit")
+  left.type("Work", "Paint towers")
+  right.click(css(".offer b", text: "Move to 10–13 Mar"))
+  right.click("Approve")
+  left.click("Save")
+  expect dates_on(right, 106) == "L9 · 10–13 Mar"
+  expect cards_in(right, "approved").has("#106")
+}
