@@ -16,7 +16,7 @@ pub view Advice(job: Job) {
   if not @offered.is_empty() {
     <h3>"Other dates"</h3>
     <div class="offers">
-      for offer in @offered key offer.days.first { <OfferButton job={job} offer={offer}/> }
+      for offer in @offered key offer.days.first { <OfferButton offer={offer}/> }
     </div>
   } else if focus.findings?.cuts_anyone_off() else true {
     <h3>"Other dates"</h3>
@@ -41,8 +41,8 @@ fn why_no_dates(job: Job) -> Text {
   "No dates would work while {words.codes(overruns)} {verb} still out."
 }
 
-view OfferButton(job: Job, offer: Offer) {
-  <button class="plain offer" on.click={commands.reschedule(job, offer.days)}>
+view OfferButton(offer: Offer) {
+  <button class="plain offer" on.click={commands.reschedule(offer.days)}>
     <small>{offer.kind.label}</small>
     <b>"Move to {words.dates(offer.days)}"</b>
     <small class="exposure">
@@ -64,7 +64,7 @@ view ShareRow(job: Job, share: Share) {
       "{code(partner.id)} also needs {words.lines(common_lines(job, partner))}, on {words.dates(partner.days)}. "
       "Going together saves {share.line_days_saved.with_noun("day", "days")} of line outage."
     </p>
-    <button class="small" on.click={commands.reschedule(job, share.days)}>
+    <button class="small" on.click={commands.reschedule(share.days)}>
       "Share on {words.dates(share.days)}"
     </button>
   </div>

@@ -38,16 +38,18 @@ pub fn request(job: Job) -> Bool {
   true
 }
 
-pub fn revise(job: Job) -> Bool { save(job, "{code(job.id)} is saved") }
+pub fn revise(seen: Job, edited: Job) -> Bool { save(seen, edited, "{code(seen.id)} is saved") }
 
-pub fn reschedule(job: Job, days: Span) {
-  _ = save(Job { ..job, days }, "{code(job.id)} has moved to {words.dates(days)}")
+// Moves the selected job to these days.
+pub fn reschedule(days: Span) {
+  job = copy focus.saved_job else return
+  _ = save(job, Job { ..job, days }, "{code(job.id)} has moved to {words.dates(days)}")
 }
 
-fn save(take edited: Job, take news: Text) -> Bool {
+fn save(seen: Job, take edited: Job, take news: Text) -> Bool {
   id = edited.id
   had_approval = is_approved(id)
-  desk.revise(edited) catch refusal {
+  desk.revise(seen, edited) catch refusal {
     refuse(id, refusal)
     return false
   }
@@ -71,7 +73,7 @@ pub fn keep_trial() {
   tried = copy focus.job else return
   saved = copy focus.saved_job else return
   focus.end_trial()
-  if tried.days != saved.days { reschedule(saved, tried.days) }
+  if tried.days != saved.days { reschedule(tried.days) }
 }
 
 pub fn next_day() {

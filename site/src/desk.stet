@@ -78,7 +78,9 @@ pub fn remove(id: Int) fails Refusal {
   })
 }
 
-pub fn revise(edited: Job) fails Refusal { change(desk => desk.board.revise(edited)) }
+pub fn revise(seen: Job, edited: Job) fails Refusal {
+  change(desk => desk.board.revise(seen, edited))
+}
 
 pub fn next_day() { change(desk => desk.board.next_day()) }
 

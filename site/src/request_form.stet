@@ -61,7 +61,7 @@ view RequestForm(original: Job, is_new: Bool) {
   fn send() {
     @was_sent = true
     job = @draft.finished(desk.today, original) catch _ { return }
-    is_saved = if is_new { commands.request(job) } else { commands.revise(job) }
+    is_saved = if is_new { commands.request(job) } else { commands.revise(original, job) }
     if is_saved { @editing = none }
   }
 

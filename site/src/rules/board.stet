@@ -77,9 +77,17 @@ fn check_outage(job: Job) {
   if job.days.length() > longest_job { fail Refusal.too_long }
 }
 
-// Gives the job that has this id the new title, crew, lines and days.
-pub fn Board.revise(edit self, edited: Job) {
+// Gives the job that has this id the new title, crew, lines and days. `seen` is the job as it was
+// when the planner began the edit.
+pub fn Board.revise(edit self, seen: Job, edited: Job) {
   spec before = old @schedule
+
+  // An edit never replaces a title, a crew, lines or days that the planner hasn't seen.
+  claim if succeeds {
+    before.jobs.get(edited.id) is some(was)
+      and (was.title, was.crew) == (seen.title, seen.crew)
+      and (was.lines, was.days) == (seen.lines, seen.days)
+  }
 
   // A job may keep a first day that has passed, but can't be given one.
   claim succeeds

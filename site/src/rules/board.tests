@@ -149,14 +149,19 @@ test "a line that two jobs share stays out until both are restored" {
   expect board.schedule.lines_out(0) == []
 }
 
+// Edits a job that nobody has changed since the planner saw it.
+fn revise(edit board: Board, edited: Job) {
+  board.revise(copy board.schedule.jobs[edited.id], edited)
+}
+
 test "new days cost a job its approval, new lines its study, and a new title nothing" {
   var board = Board(0)
   id = add(edit board, :approved, [:l1], 2, 3)
-  board.revise(Job { ..work([:l1], 2, 3), id, title: "Renamed" })
+  revise(edit board, Job { ..work([:l1], 2, 3), id, title: "Renamed" })
   expect stage_of(board, id) == :approved and board.schedule.jobs[id].title == "Renamed"
-  board.revise(Job { ..work([:l1], 2, 4), id })
+  revise(edit board, Job { ..work([:l1], 2, 4), id })
   expect stage_of(board, id) == :studied
-  board.revise(Job { ..work([:l2], 2, 4), id })
+  revise(edit board, Job { ..work([:l2], 2, 4), id })
   expect stage_of(board, id) == :requested
 }
 
@@ -164,7 +169,7 @@ test "an edit replaces the title, the crew, the lines and the days" {
   var board = Board(0)
   id = add(edit board, :requested, [:l1], 2, 3)
   edited = Job { ..work([:l4, :l5], 6, 9), id, title: "Paint towers", crew: "Painters" }
-  board.revise(Job { ..edited, stage: :approved })
+  revise(edit board, Job { ..edited, stage: :approved })
   expect board.schedule.jobs[id] == edited
 }
 
@@ -173,16 +178,16 @@ test "a withdrawn approval is remembered until the job's outage changes" {
   add(edit board, :underway, [:l1], 0, 0)
   id = add(edit board, :approved, [:l2], 2, 3)
   board.next_day()
-  board.revise(Job { ..work([:l2], 2, 3), id, title: "Renamed" })
+  revise(edit board, Job { ..work([:l2], 2, 3), id, title: "Renamed" })
   expect board.schedule.jobs[id].failed_recheck
-  board.revise(Job { ..work([:l2], 2, 4), id })
+  revise(edit board, Job { ..work([:l2], 2, 4), id })
   expect not board.schedule.jobs[id].failed_recheck
 }
 
 test "a job whose lines are out can't be revised or removed" {
   var board = Board(0)
   id = add(edit board, :underway, [:l1], 0, 3)
-  expect board.revise(Job { ..work([:l2], 0, 3), id }) fails :already_started
+  expect revise(edit board, Job { ..work([:l2], 0, 3), id }) fails :already_started
   expect board.remove(id) fails :already_started
   board.move(id, :restored)
   board.remove(id)
@@ -205,11 +210,11 @@ test "a job needs a line, has 180 days at most, and isn't given a first day that
   expect board.request(work([], 10, 10)) fails :no_lines
   expect board.request(work([:l1], 10, 190)) fails :too_long
   expect board.request(work([:l1], 9, 12)) fails :starts_in_the_past
-  expect board.revise(Job { ..work([], 10, 10), id }) fails :no_lines
-  expect board.revise(Job { ..work([:l1], 9, 189), id }) fails :too_long
-  expect board.revise(Job { ..work([:l1], 8, 12), id }) fails :starts_in_the_past
-  expect board.revise(Job { ..work([:l1], 9, 12), id }) succeeds
-  expect board.revise(Job { ..work([:l1], 10, 12), id }) succeeds
+  expect revise(edit board, Job { ..work([], 10, 10), id }) fails :no_lines
+  expect revise(edit board, Job { ..work([:l1], 9, 189), id }) fails :too_long
+  expect revise(edit board, Job { ..work([:l1], 8, 12), id }) fails :starts_in_the_past
+  expect revise(edit board, Job { ..work([:l1], 9, 12), id }) succeeds
+  expect revise(edit board, Job { ..work([:l1], 10, 12), id }) succeeds
 }
 
 // Whether a board that's on day 10 is loaded with this job on it.
