@@ -128,6 +128,8 @@ fn explain(id: Int, refusal: Refusal) -> Text {
   job: read Job? = desk.schedule.jobs.get(id)
   match refusal {
     :missing => gone
+    :changed_meanwhile =>
+      "{code(id)} has been changed in another tab. Cancel, and then edit it as it is now."
     :no_lines => "A job needs at least one line."
     :too_long => "One request can cover {longest_job} days at most."
     :starts_in_the_past => "The first day can't be before today, which is {words.day(desk.today)}."

@@ -212,6 +212,20 @@ test "a new title doesn't put back the dates that another tab has changed" {
   right.click(css(".offer b", text: "Move to 10–13 Mar"))
   right.click("Approve")
   left.click("Save")
+  expect left.is_visible(
+    "#106 has been changed in another tab. Cancel, and then edit it as it is now."
+  )
+  expect left.value("Work") == "Paint towers"
   expect dates_on(right, 106) == "L9 · 10–13 Mar"
   expect cards_in(right, "approved").has("#106")
+}
+
+test "a new title is saved if another tab has only moved the card" {
+  (left, right) = (open_tab("/"), open_tab("/"))
+  select(left, 107)
+  left.click("Edit")
+  left.type("Work", "Paint towers")
+  right.click("Approve #107")
+  left.click("Save")
+  expect right.texts(css("#stage-approved #title-107")) == ["Paint towers"]
 }

@@ -30,6 +30,7 @@ pub type Refusal =
   | days_have_passed
   | too_early
   | already_started
+  | changed_meanwhile
   | no_lines
   | too_long
   | starts_in_the_past
@@ -93,6 +94,7 @@ pub fn Board.revise(edit self, seen: Job, edited: Job) {
   claim succeeds
     == (before.jobs.get(edited.id) is some(job)
       and job.stage is not (:underway | :restored)
+      and job.asks_the_same_as(seen)
       and is_possible(Job { ..edited, stage: :requested }, before.today)
       and (edited.days.first >= before.today or edited.days.first == job.days.first))
 
@@ -125,6 +127,7 @@ pub fn Board.revise(edit self, seen: Job, edited: Job) {
 
   job = copy @schedule.jobs.get(edited.id) else fail Refusal.missing
   if job.has_started() { fail Refusal.already_started }
+  if not job.asks_the_same_as(seen) { fail Refusal.changed_meanwhile }
   check_outage(edited)
   if edited.days.first < @schedule.today and edited.days.first != job.days.first {
     fail Refusal.starts_in_the_past

@@ -81,6 +81,11 @@ pub fn Job.days_left(self, today: Day) -> Span? {
   Span { first: max(@days.first, today), last: @days.last }
 }
 
+// Compares all that an edit can change, and so not the stage.
+pub fn Job.asks_the_same_as(self, other: Job) -> Bool {
+  @title == other.title and @crew == other.crew and @lines == other.lines and @days == other.days
+}
+
 // New lines need a new study, and new days need a new approval.
 pub fn Job.revised(self, edited: Job) -> Job {
   is_same_outage = edited.lines == @lines and edited.days == @days
