@@ -160,3 +160,30 @@ test "dates that are being tried aren't kept if another tab has moved the calend
   expect left.is_visible("The first day can't be before today, which is Tue 2 Mar.")
   expect dates_on(left, 104) == "L2 · 3–4 Mar"
 }
+
+test "Undo, while the keys are trying dates, takes back only those dates" {
+  tab = open_tab("/")
+  tab.click("Start #103")
+  tab.press_in(css("#bar-106"), "right")
+  tab.press("ctrl+z")
+  expect tab.name_of(css("#bar-106")) == "#106, studied, 5–8 Mar"
+  expect cards_in(tab, "underway") == ["#102", "#103"]
+}
+
+test "dates that were tried for a job that has gone don't carry over to the next bar" {
+  (left, right) = (open_tab("/"), open_tab("/"))
+  for _ in 0..3 { left.press_in(css("#bar-106"), "right") }
+  right.click("Remove")
+  left.press_in(css("#bar-107"), "right")
+  left.press("enter")
+  expect dates_on(left, 107) == "L4 · 13–16 Mar"
+}
+
+test "in weeks that have all passed, the keys don't send a bar off the chart to today" {
+  tab = open_tab("/")
+  for _ in 0..25 { tab.press("d") }
+  select(tab, 106)
+  for _ in 0..4 { tab.click("Earlier week") }
+  tab.press_in(css("#bar-106"), "right")
+  expect tab.is_focused(css("#bar-106"))
+}
