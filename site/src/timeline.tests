@@ -187,3 +187,28 @@ test "in weeks that have all passed, the keys don't send a bar off the chart to 
   tab.press_in(css("#bar-106"), "right")
   expect tab.is_focused(css("#bar-106"))
 }
+
+type Ending = escape | undo | removed | started | emptied
+
+test "however a trial is dropped, no card has changed and the next begins afresh" {
+  (left, right) = (open_tab("/"), open_tab("/"))
+  left.click("Study #108")
+  select(right, 103)
+  for _ in 0..2 { left.press_in(css("#bar-103"), "right") }
+  expect left.has_text(css(".timeline header"), "Trying 3–9 Mar")
+  ending = each(Ending.all)
+  match ending {
+    :escape => left.press("escape")
+    :undo => left.press("ctrl+z")
+    :removed => right.click("Remove")
+    :started => right.click("Start")
+    :emptied => for label in ["Start over", "Start over with an empty board"] { right.click(label) }
+  }
+
+  expect not left.has_text(css(".timeline header"), "Trying")
+  if ending is :removed | :emptied { right.click("Undo") }
+  expect dates_on(left, 103) == "L11 · 1–7 Mar" and cards_in(left, "studied").has("#108")
+  left.press_in(css("#bar-107"), "right")
+  expect left.has_text(css(".timeline header"), "Trying 13–16 Mar")
+  expect dates_on(left, 103) == "L11 · 1–7 Mar"
+}
