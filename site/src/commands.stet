@@ -96,9 +96,9 @@ fn why_withdrawn(job: Job) -> Text {
   "{code(job.id)} has lost its approval. {reason}"
 }
 
+// Dates that are being tried are the latest thing to take back.
 pub fn undo() {
-  focus.end_trial()
-  desk.undo()
+  if focus.is_trying_dates { focus.end_trial() } else { desk.undo() }
 }
 
 pub fn redo() {

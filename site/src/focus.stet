@@ -71,3 +71,10 @@ pub fn try_shift(days: Int) {
 }
 
 pub fn end_trial() { @shift = 0 }
+
+// Another tab may remove or start the job while its dates are being tried.
+task end_trial_with_its_job {
+  run while @is_trying_dates and (@saved_job?.has_started() else true)
+
+  end_trial()
+}

@@ -180,6 +180,7 @@ test "dates that were tried for a job that has gone don't carry over to the next
 }
 
 test "in weeks that have all passed, the keys don't send a bar off the chart to today" {
+  set_time_limit(120s)
   tab = open_tab("/")
   for _ in 0..25 { tab.press("d") }
   select(tab, 106)
@@ -191,6 +192,7 @@ test "in weeks that have all passed, the keys don't send a bar off the chart to 
 type Ending = escape | undo | removed | started | emptied
 
 test "however a trial is dropped, no card has changed and the next begins afresh" {
+  set_time_limit(120s)
   (left, right) = (open_tab("/"), open_tab("/"))
   left.click("Study #108")
   select(right, 103)

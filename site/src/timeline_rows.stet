@@ -51,9 +51,11 @@ pub view Rows(shown: Span) {
 }
 
 // Some of the bar always stays on the chart, where the pointer or the keys still have hold of it.
+// So in weeks that have all passed, it has nowhere to go.
 fn shift_within(shown: Span, id: Int, by: Int) {
   if focus.job?.id != id { focus.select(id) }
   days = focus.saved_job?.days else return
+  if shown.last < desk.today { return }
   focus.try_shift(min(max(by, shown.first - days.last), shown.last - days.first))
 }
 
