@@ -1,5 +1,9 @@
+import json
 import test_tabs { css, open_tab, wait }
+import ./desk { Desk }
 import ./helpers { cards_in, dates_on, marks_on, select, towns_that_are, verdicts }
+import ./rules/board { Board }
+import ./rules/helpers as boards
 
 with test_tabs
 
@@ -123,4 +127,19 @@ test "a second Enter takes no step, and Tab goes on to the next one" {
   expect cards_in(tab, "underway") == ["#102", "#103"]
   tab.press("tab")
   expect tab.is_focused("Restore")
+}
+
+test "an overrun doesn't say that all keep two paths, if that's only so today" {
+  today = 20_878
+  var board = Board(today - 1)
+  late = boards.add(edit board, :underway, [:l11], today - 1, today - 1)
+  next = boards.add(edit board, :approved, [:l12], today + 1, today + 2)
+  board.next_day()
+  tab = open_tab("/")
+  tab.store(:local, "outage-board", json.encode(Desk { board, order: [] }))
+  select(tab, late)
+  expect marks_on(tab, next) == ["3,490 on one path"]
+  expect marks_on(tab, late) == ["Overrun by 1 day", "All keep two paths today"]
+  expect verdicts(tab)[1] == "Nobody is cut off. Today, every customer keeps two paths."
+  expect tab.texts(css("#study h3")) == ["Today's overlap"]
 }
