@@ -100,6 +100,14 @@ fn expect_true_study(tab: BrowserTab, others: Schedule, job: Job) {
   }
 
   expect marks_on(tab, job.id).any(it => it.starts_with(mark)) == not days.is_empty()
+
+  // Unless a figure says that it's today's, it holds for all the days that the lines would be out.
+  if marks_on(tab, job.id).any(it => it.starts_with(mark) and not it.ends_with(" today")) {
+    has_overrun = job.stage == :underway and job.days.last < others.today
+    held = if has_overrun { plain.days_from(others.today, others.today + 20) } else { days }
+    expect plain.figures(others, job, held) == (cut_off, on_one_path)
+  }
+
   worst = days.map(day => plain.figures(others, job, [day])).max() else return
   expect tab.texts(css("#day-figures dd")) == [worst.0.with_commas(), worst.1.with_commas()]
   if job.days.last < others.today { return }
