@@ -48,6 +48,7 @@ fn timing_mark(job: Job) -> Mark? {
 fn supply_mark(job: Job) -> Mark? {
   study = try desk.studies.get(job.id)
   (cut_off, on_one_path) = (study.impact.customers(:cut_off), study.impact.customers(:one_path))
+  when = if job.is_overrunning(desk.today) { " today" } else { "" }
   if cut_off > 0 {
     company = if study.conflicts.is_empty() {
       "by itself"
@@ -57,9 +58,9 @@ fn supply_mark(job: Job) -> Mark? {
 
     Mark { tone: :cut, text: "Cuts off {cut_off.with_commas()} {company}" }
   } else if on_one_path > 0 {
-    Mark { tone: :thin, text: "{on_one_path.with_commas()} on one path" }
+    Mark { tone: :thin, text: "{on_one_path.with_commas()} on one path{when}" }
   } else {
-    Mark { tone: :clear, text: "All keep two paths" }
+    Mark { tone: :clear, text: "All keep two paths{when}" }
   }
 }
 

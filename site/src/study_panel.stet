@@ -27,7 +27,7 @@ pub view StudyPanel() {
           <p class="verdict" data-tone="cut">"Its days have passed, so it needs new dates."</p>
         }
         if not job.has_started() { <Advice job={job}/> }
-        if focus.findings is some(found) { <Periods periods={found.periods}/> }
+        if focus.findings is some(found) { <Periods job={job} periods={found.periods}/> }
       </div>
     } else {
       <p class="nothing">"Select a card to see who it affects, and what it overlaps."</p>
@@ -107,7 +107,8 @@ view Verdict(job: Job, found: Study) {
   } else {
     <p class="verdict" data-tone="clear">
       <strong>"Nobody is cut off. "</strong>
-      "Every customer keeps two paths."
+      if job.is_overrunning(desk.today) { "Today, every" } else { "Every" }
+      " customer keeps two paths."
     </p>
   }
 }
@@ -139,8 +140,10 @@ view JobLinks(jobs: [Job], ...ul) {
   </ul>
 }
 
-view Periods(periods: [Period]) {
-  <h3>"Every period of overlap"</h3>
+view Periods(job: Job, periods: [Period]) {
+  <h3>
+    if job.is_overrunning(desk.today) { "Today's overlap" } else { "Every period of overlap" }
+  </h3>
   <ol class="periods">
     for period in periods key period.days.first {
       <li><PeriodButton period={period}/></li>
