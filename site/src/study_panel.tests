@@ -4,6 +4,7 @@ import ./desk { Desk }
 import ./helpers { cards_in, dates_on, marks_on, select, towns_that_are, verdicts }
 import ./rules/board { Board }
 import ./rules/helpers as boards
+import ./rules/network { Line }
 
 with test_tabs
 
@@ -142,4 +143,19 @@ test "an overrun doesn't say that all keep two paths, if that's only so today" {
   expect marks_on(tab, late) == ["Overrun by 1 day", "All keep two paths today"]
   expect verdicts(tab)[1] == "Nobody is cut off. Today, every customer keeps two paths."
   expect tab.texts(css("#study h3")) == ["Today's overlap"]
+}
+
+test "a job that no dates would suit names only the overrun that's in its way" {
+  today = 20_878
+  var board = Board(today - 1)
+  for line in [Line.l1, :l14] {
+    boards.add(edit board, :underway, [line], today - 1, today - 1)
+  }
+
+  lapsed = boards.add(edit board, :studied, [:l2], today - 1, today - 1)
+  board.next_day()
+  tab = open_tab("/")
+  tab.store(:local, "outage-board", json.encode(Desk { board, order: [] }))
+  select(tab, lapsed)
+  expect tab.texts(css("#no-dates")) == ["No dates would work while #101 is still out."]
 }
