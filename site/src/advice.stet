@@ -1,12 +1,12 @@
 // Other dates for the selected job, and outages that it could share.
 import icons { Icon }
 import ./commands
-import ./desk
 import ./focus
 import ./rules/job { Job }
 import ./rules/offers { Offer, offers }
 import ./rules/paths { connects_everyone }
 import ./rules/sharing { Share, common_lines, shares }
+import ./rules/study { lasting_conflicts }
 import ./words { code }
 
 pub view Advice(job: Job) {
@@ -34,8 +34,7 @@ fn why_no_dates(job: Job) -> Text {
     return "No dates would work. Ask the crew to take fewer lines out at a time."
   }
 
-  suspects = if focus.findings is some(found) { found.conflicts } else { desk.jobs }
-  overruns = suspects.filter(other => other.is_overrunning(desk.today))
+  overruns = lasting_conflicts(focus.others, job)
   if overruns.is_empty() { return "No dates would work." }
   verb = if overruns.size == 1 { "is" } else { "are" }
   "No dates would work while {words.codes(overruns)} {verb} still out."

@@ -213,6 +213,22 @@ fn holds_up(others: Schedule, lines: [Line], other: Job, day: Int) -> Bool {
   other.lines.any(line => is_to_blame(line, lines, out))
 }
 
+// By this day all other work has ended, and only the overruns have lines out.
+const after_all_work = final_day + 1
+
+// The overruns that would have a part in a cut whichever dates the job had.
+pub fn lasting_conflicts(others: Schedule, job: Job) -> List<Job> {
+  claim every other in result { others.jobs.values().has(other) }
+  claim every _, other in others.jobs {
+    result.has(other)
+      == (other.is_overrunning(others.today)
+        and is_in_the_way(others, job.lines, other, after_all_work))
+  }
+
+  suspects = if study(others, job) is some(found) { copy found.conflicts } else { others.listed() }
+  suspects.filter(other => other.is_overrunning(others.today))
+}
+
 // The pending requests that don't stand in the way yet, but can't be approved as well as this.
 pub fn rivals(others: Schedule, lines: [Line], days: Span) -> List<Job> {
   claim every other in result { others.jobs.values().has(other) }
