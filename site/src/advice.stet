@@ -34,7 +34,7 @@ fn why_no_dates(job: Job) -> Text {
     return "No dates would work. Ask the crew to take fewer lines out at a time."
   }
 
-  overruns = lasting_conflicts(focus.others, job)
+  overruns = lasting_conflicts(focus.others, job.lines)
   if overruns.is_empty() { return "No dates would work." }
   verb = if overruns.size == 1 { "is" } else { "are" }
   "No dates would work while {words.codes(overruns)} {verb} still out."

@@ -216,17 +216,16 @@ fn holds_up(others: Schedule, lines: [Line], other: Job, day: Int) -> Bool {
 // By this day all other work has ended, and only the overruns have lines out.
 const after_all_work = final_day + 1
 
-// The overruns that would have a part in a cut whichever dates the job had.
-pub fn lasting_conflicts(others: Schedule, job: Job) -> List<Job> {
+// The overruns that would have a part in a cut whichever dates these lines were out on.
+pub fn lasting_conflicts(others: Schedule, lines: [Line]) -> List<Job> {
   claim every other in result { others.jobs.values().has(other) }
   claim every _, other in others.jobs {
     result.has(other)
       == (other.is_overrunning(others.today)
-        and is_in_the_way(others, job.lines, other, after_all_work))
+        and is_in_the_way(others, lines, other, after_all_work))
   }
 
-  suspects = if study(others, job) is some(found) { copy found.conflicts } else { others.listed() }
-  suspects.filter(other => other.is_overrunning(others.today))
+  others.listed().filter(other => holds_up(others, lines, other, after_all_work))
 }
 
 // The pending requests that don't stand in the way yet, but can't be approved as well as this.
