@@ -2,6 +2,7 @@ import ./board { Board }
 import ./days { final_day }
 import ./drawn { drawn_cards }
 import ./helpers { add, work }
+import ./job { Stage }
 import ./plain
 
 fn suggested(board: Board, job: Job) -> List<(Int, Int, Int)> {
@@ -109,6 +110,26 @@ test "a partner isn't credited with a saving that's all on some other line" {
   add(edit board, :approved, [:l12], 0, 20)
   id = add(edit board, :approved, [:l1], 4, 5)
   expect suggested(board, work([:l12, :l1], 15, 16)) == [(id, 4, 2)]
+}
+
+test "two jobs that would cut a town off together aren't said to share" {
+  var board = Board(0)
+  add(edit board, each(Stage.requested, :approved), [:l12, :l1], 4, 8)
+  expect already_sharing(board.schedule, work([:l12, :l2], 5, 6)) == []
+}
+
+test "a request that would clash with the job adds nothing to its saving" {
+  var board = Board(0)
+  id = add(edit board, :approved, [:l12], 4, 4)
+  add(edit board, :requested, [:l12, :l1], 5, 8)
+  expect suggested(board, work([:l12, :l2], 20, 24)) == [(id, 4, 1)]
+}
+
+test "a job that lies inside a request that it clashes with still has days to save" {
+  var board = Board(0)
+  add(edit board, :requested, [:l12, :l1], 4, 8)
+  id = add(edit board, :approved, [:l12], 10, 14)
+  expect suggested(board, work([:l12, :l2], 5, 6)) == [(id, 10, 2)]
 }
 
 // The days from today on that a line would be out, if the job and all of this work went ahead.
