@@ -5,27 +5,47 @@ import ./job { Job }
 import ./network { Line }
 import ./offers { can_move_to, is_workable }
 import ./schedule { Schedule, fits }
+import ./study { cut_only_together }
 
 // Moving a job to `days` would put it in the partner's outage. A line-day is one line that's out
 // for one day.
 pub data Share { partner: Job, days: Span, line_days_saved: Int }
 
-// The line would be out on this day anyway, if every request that could be approved went ahead.
-pub spec fn is_out_anyway(others: Schedule, line: Line, day: Int) -> Bool {
+// Work can go ahead beside an outage, unless it's a request that can't be approved, or that clashes
+// with the outage.
+pub spec fn can_go_beside(others: Schedule, lines: [Line], days: Span, other: Job) -> Bool {
+  not other.is_pending() or (fits(others, other) and not has_clash(others, lines, days, other))
+}
+
+spec fn has_clash(others: Schedule, lines: [Line], days: Span, other: Job) -> Bool {
+  any day in max(days.first, others.today)..=days.last {
+    other.days.has(day) and cut_only_together(others.lines_out(day), lines, other.lines)
+  }
+}
+
+// The line would be out on this day anyway, if all the work that can go beside the outage did.
+pub spec fn is_out_anyway(
+  others: Schedule,
+  lines: [Line],
+  days: Span,
+  line: Line,
+  day: Int,
+) -> Bool {
   any _, other in others.jobs {
     other.lines.has(line)
       and other.would_be_out_on(day, others.today)
-      and (not other.is_pending() or fits(others, other))
+      and can_go_beside(others, lines, days, other)
   }
 }
 
 // The line-days that an outage adds from today on.
 pub spec fn added_line_days(others: Schedule, lines: [Line], days: Span) -> Int {
-  Line.all.filter(line => lines.has(line)).sum(line => added_days(others, line, days))
+  Line.all.filter(line => lines.has(line)).sum(line => added_days(others, lines, days, line))
 }
 
-pub spec fn added_days(others: Schedule, line: Line, days: Span) -> Int {
-  days.each_day().count(day => day >= others.today and not is_out_anyway(others, line, day))
+pub spec fn added_days(others: Schedule, lines: [Line], days: Span, line: Line) -> Int {
+  days.each_day()
+    .count(day => day >= others.today and not is_out_anyway(others, lines, days, line, day))
 }
 
 // The job could be approved on the share's days, and they save as much as it says.
@@ -83,8 +103,8 @@ fn possible_work(others: Schedule, job: Job) -> List<Job> {
 
 spec fn covers(possible: [Job], others: Schedule, lines: [Line]) -> Bool {
   every line in lines {
-    every day: Int {
-      is_held(possible, line, day, others.today) == is_out_anyway(others, line, day)
+    every days: Span, day: Int {
+      is_held(possible, line, day, others.today) == is_out_anyway(others, lines, days, line, day)
     }
   }
 }
@@ -132,7 +152,7 @@ fn line_days_alone(others: Schedule, possible: [Job], lines: [Line], days: Span)
 
   chosen = Line.all.filter(line => lines.has(line))
   prove every line in chosen {
-    days_alone(possible, line, days, others.today) == added_days(others, line, days)
+    days_alone(possible, line, days, others.today) == added_days(others, lines, days, line)
   }
 
   chosen.sum(line => days_alone(possible, line, days, others.today))

@@ -132,12 +132,13 @@ test "a job that lies inside a request that it clashes with still has days to sa
   expect suggested(board, work([:l12, :l2], 5, 6)) == [(id, 10, 2)]
 }
 
-// The days from today on that a line would be out, if the job and all of this work went ahead.
-// Nothing that's drawn or suggested goes on for 20 days.
-fn days_out(line: Line, going_ahead: Schedule, job: Job) -> Int {
-  plain.days_from(going_ahead.today, going_ahead.today + 20).count(day => {
-    plain.out_on(going_ahead, day).has(line) or (job.lines.has(line) and job.days.has(day))
-  })
+// The days from today on that only this job would have a line out, if all the possible work went
+// ahead but for its rivals.
+fn days_added(line: Line, others: Schedule, possible: [Job], job: Job) -> Int {
+  days = plain.days_ahead(job, others.today)
+  rivals = plain.rivals(others, job.lines, days)
+  going_ahead = with_approved(others, possible.filter(other => not rivals.has(other)))
+  days.count(day => not plain.out_on(going_ahead, day).has(line))
 }
 
 fn with_approved(others: Schedule, jobs: [Job]) -> Schedule {
@@ -153,7 +154,6 @@ fn with_approved(others: Schedule, jobs: [Job]) -> Schedule {
 fn plain_shares(others: Schedule, job: Job) -> List<Share> {
   possible =
     others.listed().filter(it => it.stage != :restored and plain.can_be_approved(others, it))
-  going_ahead = with_approved(others, possible)
   extra_days = job.days.last - job.days.first
   starts = plain.days_from(others.today, min(others.today + 15, final_day - extra_days))
   var best = List<Share>()
@@ -164,8 +164,10 @@ fn plain_shares(others: Schedule, job: Job) -> List<Share> {
       (own, theirs) = (moved.days.each_day(), plain.days_ahead(partner, others.today))
       if not own.all(day => theirs.has(day)) and not theirs.all(day => own.has(day)) { continue }
       if not plain.can_be_approved(with_approved(others, [partner]), moved) { continue }
-      saved =
-        job.lines.map(line => days_out(line, going_ahead, job) - days_out(line, going_ahead, moved))
+      saved = job.lines.map(line => {
+        days_added(line, others, possible, job) - days_added(line, others, possible, moved)
+      })
+
       if saved.sum() > 0
           and any at in 0..saved.size { saved[at] > 0 and partner.lines.has(job.lines[at]) } {
         found.push(Share { partner: copy partner, days: moved.days, line_days_saved: saved.sum() })
@@ -186,7 +188,15 @@ test "each card's shares and savings agree with a count of the days that its lin
   }
 }
 
-test "a card already shares with those that want one of its lines on a day that it has left" (
+// With both of them on the board and approved, nobody is cut off on the days of either.
+fn can_both_go_ahead(others: Schedule, job: Job, other: Job) -> Bool {
+  var whole = copy others
+  whole.jobs[job.id] = job
+  both = with_approved(whole, [job, other])
+  [job, other].all(it => it.has_started() or plain.can_be_approved(both, it))
+}
+
+test "a card already shares with those that can go ahead with it, on one of its lines and days" (
   seed: u32,
 ) {
   for (others, job) in drawn_cards(seed) {
@@ -195,6 +205,7 @@ test "a card already shares with those that want one of its lines on a day that 
       other.stage != :restored
         and other.lines.any(line => job.lines.has(line))
         and days.any(day => other.days.has(day))
+        and can_both_go_ahead(others, job, other)
     })
   }
 }
