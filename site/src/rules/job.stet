@@ -1,6 +1,6 @@
 // A crew's request, and the stages that its card goes through.
 import json { Json }
-import ./days { Day, Span }
+import ./days { Day, Span, final_day }
 import ./network { Line }
 
 // The page studies a job one day at a time, so a mistyped year would make it crawl.
@@ -79,6 +79,11 @@ pub fn Job.days_left(self, today: Day) -> Span? {
   if @is_overrunning(today) { return Span { first: today, last: today } }
   if @stage == :restored or @days.last < today { return none }
   Span { first: max(@days.first, today), last: @days.last }
+}
+
+// The days on which it may be in a request's way. For an overrun, that's every day ahead.
+pub fn Job.days_held(self, today: Day) -> Span? {
+  if @is_overrunning(today) { Span { first: today, last: final_day } } else { @days_left(today) }
 }
 
 // Compares all that an edit can change, and so not the stage.

@@ -1,11 +1,11 @@
 // Jobs on the same line can be done during one outage. In each function, `others` is the schedule
 // without the job itself.
-import ./days { Day, Span }
+import ./days { Day, Span, final_day }
 import ./job { Job }
 import ./network { Line }
 import ./offers { can_move_to, is_workable }
 import ./schedule { Schedule, fits }
-import ./study { cut_only_together }
+import ./study { clashes, cut_only_together }
 
 // Moving a job to `days` would put it in the partner's outage. A line-day is one line that's out
 // for one day.
@@ -74,19 +74,17 @@ pub fn shares(others: Schedule, job: Job) -> List<Share> {
   found.sorted_by(share => -share.line_days_saved)
 }
 
-// The jobs that already have one of this job's lines out on one of its days.
+// The jobs that can go ahead with this one, and already want one of its lines on one of its days.
 pub fn already_sharing(others: Schedule, job: Job) -> List<Job> {
   days = job.days_left(others.today) else return []
-  on_its_lines(others, job)
+  held = job.days_held(others.today) else return []
+  if job.is_pending() and not others.has_room_for(job) { return [] }
+  work_beside(others, possible_work(others, job), job.lines, held)
     .filter(other => can_be_joined(other, others.today) and other.days.overlap(days) is not none)
 }
 
 pub fn common_lines(job: Job, partner: Job) -> List<Line> {
   job.lines.filter(line => partner.lines.has(line))
-}
-
-fn on_its_lines(others: Schedule, job: Job) -> List<Job> {
-  others.listed().filter(other => other.lines.any(line => job.lines.has(line)))
 }
 
 // An overrun may end at any moment, so it's no outage to plan around.
@@ -96,22 +94,48 @@ fn can_be_joined(other: Job, today: Day) -> Bool {
 
 // The work on the job's lines, apart from requests that couldn't be approved.
 fn possible_work(others: Schedule, job: Job) -> List<Job> {
-  claim covers(result, others, job.lines)
+  claim is_possible_work(result, others, job.lines)
 
-  on_its_lines(others, job).filter(other => not other.is_pending() or others.has_room_for(other))
+  others.listed().filter(other => {
+    other.lines.any(line => job.lines.has(line))
+      and (not other.is_pending() or others.has_room_for(other))
+  })
 }
 
-spec fn covers(possible: [Job], others: Schedule, lines: [Line]) -> Bool {
+spec fn is_possible_work(possible: [Job], others: Schedule, lines: [Line]) -> Bool {
+  (every other in possible { others.jobs.values().has(other) }) and every _, other in others.jobs {
+    possible.has(other)
+      == (other.lines.any(line => lines.has(line))
+        and (not other.is_pending() or fits(others, other)))
+  }
+}
+
+// The possible work, apart from requests that would clash with an outage on these days.
+fn work_beside(others: Schedule, possible: [Job], lines: [Line], days: Span) -> List<Job> {
+  proved require is_possible_work(possible, others, lines)
+  claim covers(result, others, lines, days)
+
+  possible.filter(other => not other.is_pending() or not is_rival(others, lines, days, other))
+}
+
+fn is_rival(others: Schedule, lines: [Line], days: Span, other: Job) -> Bool {
+  claim result == has_clash(others, lines, days, other)
+
+  ahead = days.overlap(Span { first: others.today, last: final_day }) else return false
+  clashes(others, lines, ahead, other)
+}
+
+spec fn covers(beside: [Job], others: Schedule, lines: [Line], days: Span) -> Bool {
   every line in lines {
-    every days: Span, day: Int {
-      is_held(possible, line, day, others.today) == is_out_anyway(others, lines, days, line, day)
+    every day: Int {
+      is_held(beside, line, day, others.today) == is_out_anyway(others, lines, days, line, day)
     }
   }
 }
 
 // Tries each start that puts the shorter job wholly inside the longer, as if both were approved.
 fn best_share(others: Schedule, possible: [Job], job: Job, partner: Job) -> Share? {
-  proved require covers(possible, others, job.lines)
+  proved require is_possible_work(possible, others, job.lines)
   claim if result is some(share) {
     share.line_days_saved > 0
       and share.line_days_saved
@@ -126,16 +150,18 @@ fn best_share(others: Schedule, possible: [Job], job: Job, partner: Job) -> Shar
   window = try partner.days_left(today)
   (starts_together, ends_together) = (window.first, window.last - job.days.length() + 1)
   common = common_lines(job, partner)
-  needed_now = line_days_alone(others, possible, job.lines, job.days)
+  beside_now = work_beside(others, possible, job.lines, job.days)
+  needed_now = line_days_alone(others, beside_now, job.lines, job.days)
   var found = List<Share>()
   for first in min(starts_together, ends_together)..=max(starts_together, ends_together) {
     days = job.days.starting(first) else continue
-    saved = needed_now - line_days_alone(others, possible, job.lines, days)
+    beside = work_beside(others, possible, job.lines, days)
+    saved = needed_now - line_days_alone(others, beside, job.lines, days)
     if saved <= 0 { continue }
 
     // The saving mustn't all be on lines that the partner doesn't need.
     spares_a_common_line = common.any(
-      line => days_alone(possible, line, days, today) < days_alone(possible, line, job.days, today)
+      line => days_alone(beside, line, days, today) < days_alone(beside_now, line, job.days, today)
     )
     if spares_a_common_line and can_move_to(with_partner, job, days) {
       found.push(Share { partner: copy partner, days, line_days_saved: saved })
@@ -145,24 +171,24 @@ fn best_share(others: Schedule, possible: [Job], job: Job, partner: Job) -> Shar
   found.min_by(share => (-share.line_days_saved, (share.days.first - job.days.first).abs()))
 }
 
-// How many line-days would be needed on these days that none of the possible work needs too.
-fn line_days_alone(others: Schedule, possible: [Job], lines: [Line], days: Span) -> Int {
-  proved require covers(possible, others, lines)
+// How many line-days would be needed on these days that none of the work beside them needs too.
+fn line_days_alone(others: Schedule, beside: [Job], lines: [Line], days: Span) -> Int {
+  proved require covers(beside, others, lines, days)
   claim result == added_line_days(others, lines, days)
 
   chosen = Line.all.filter(line => lines.has(line))
   prove every line in chosen {
-    days_alone(possible, line, days, others.today) == added_days(others, lines, days, line)
+    days_alone(beside, line, days, others.today) == added_days(others, lines, days, line)
   }
 
-  chosen.sum(line => days_alone(possible, line, days, others.today))
+  chosen.sum(line => days_alone(beside, line, days, others.today))
 }
 
 // A job that hasn't started had no line out on the days that have passed.
-fn days_alone(possible: [Job], line: Line, days: Span, today: Day) -> Int {
-  days.each_day().count(day => day >= today and not is_held(possible, line, day, today))
+fn days_alone(beside: [Job], line: Line, days: Span, today: Day) -> Int {
+  days.each_day().count(day => day >= today and not is_held(beside, line, day, today))
 }
 
-fn is_held(possible: [Job], line: Line, day: Int, today: Day) -> Bool {
-  possible.any(other => other.lines.has(line) and other.would_be_out_on(day, today))
+fn is_held(beside: [Job], line: Line, day: Int, today: Day) -> Bool {
+  beside.any(other => other.lines.has(line) and other.would_be_out_on(day, today))
 }

@@ -99,9 +99,7 @@ pub fn study(others: Schedule, job: Job) -> Study? {
   }
 
   days = try job.days_left(others.today)
-
-  // An overrun may be in the way of a request on any day ahead.
-  held = if job.is_overrunning(others.today) { Span { ..days, last: final_day } } else { days }
+  held = try job.days_held(others.today)
   runs = periods(others, job.lines, days)
   proof first_days_are_enough(others, job.lines, runs)
   Study {
@@ -241,7 +239,7 @@ pub fn rivals(others: Schedule, lines: [Line], days: Span) -> List<Job> {
   others.listed().filter(other => other.is_pending() and clashes(others, lines, days, other))
 }
 
-fn clashes(others: Schedule, lines: [Line], days: Span, other: Job) -> Bool {
+pub fn clashes(others: Schedule, lines: [Line], days: Span, other: Job) -> Bool {
   claim result == any day in days.first..=days.last {
     other.days.has(day) and cut_only_together(others.lines_out(day), lines, other.lines)
   }
