@@ -38,3 +38,17 @@ pub fn board_of(sketches: [Sketch]) -> Board {
 
   board
 }
+
+// Two hundred short jobs over a year, of which about two in three are approved.
+pub fn year_of_work() -> Board {
+  var board = Board(0)
+  for number in 0..200 {
+    first = number * 37 % 365
+    id = add(edit board, :studied, [Line.all[number * 7 % 15]], first, first + number % 9)
+    if number % 3 > 0 {
+      board.move(id, :approved) catch _ { continue }
+    }
+  }
+
+  board
+}

@@ -4,6 +4,7 @@ import ./days { Day, Span, final_day }
 import ./job { Job }
 import ./network { Line }
 import ./offers { can_move_to, is_workable }
+import ./paths { connects_everyone }
 import ./schedule { Schedule, fits }
 import ./study { clashes, cut_only_together }
 
@@ -143,18 +144,19 @@ fn best_share(others: Schedule, possible: [Job], job: Job, partner: Job) -> Shar
           - added_line_days(others, job.lines, share.days)
   }
 
-  var with_partner = copy others
-  with_partner.jobs[partner.id] = Job { ..partner, stage: :approved }
-
   today = others.today
   window = try partner.days_left(today)
   (starts_together, ends_together) = (window.first, window.last - job.days.length() + 1)
+  soonest = max(today, min(starts_together, ends_together))
+  latest = max(starts_together, ends_together)
+  blocked = days_blocked(others, job, partner, soonest, latest + job.days.length() - 1)
   common = common_lines(job, partner)
   beside_now = work_beside(others, possible, job.lines, job.days)
   needed_now = line_days_alone(others, beside_now, job.lines, job.days)
   var found = List<Share>()
-  for first in min(starts_together, ends_together)..=max(starts_together, ends_together) {
+  for first in soonest..=latest {
     days = job.days.starting(first) else continue
+    if blocked.any(day => days.has(day)) { continue }
     beside = work_beside(others, possible, job.lines, days)
     saved = needed_now - line_days_alone(others, beside, job.lines, days)
     if saved <= 0 { continue }
@@ -163,12 +165,26 @@ fn best_share(others: Schedule, possible: [Job], job: Job, partner: Job) -> Shar
     spares_a_common_line = common.any(
       line => days_alone(beside, line, days, today) < days_alone(beside_now, line, job.days, today)
     )
-    if spares_a_common_line and can_move_to(with_partner, job, days) {
+    if spares_a_common_line {
       found.push(Share { partner: copy partner, days, line_days_saved: saved })
     }
   }
 
   found.min_by(share => (-share.line_days_saved, (share.days.first - job.days.first).abs()))
+}
+
+// The days on which the job would cut someone off, if its partner were approved. A long job has
+// many starts that cover the same days, so these are found once for them all.
+fn days_blocked(others: Schedule, job: Job, partner: Job, first: Int, last: Int) -> List<Int> {
+  var with_partner = copy others
+  with_partner.jobs[partner.id] = Job { ..partner, stage: :approved }
+
+  var blocked = List<Int>()
+  for day in first..=last {
+    if not connects_everyone(with_partner.lines_out(day) + copy job.lines) { blocked.push(day) }
+  }
+
+  blocked
 }
 
 // How many line-days would be needed on these days that none of the work beside them needs too.

@@ -1,7 +1,7 @@
 import ./board { Board }
 import ./days { final_day }
 import ./drawn { drawn_cards }
-import ./helpers { add, work }
+import ./helpers { add, work, year_of_work }
 import ./job { Stage }
 import ./plain
 
@@ -208,4 +208,10 @@ test "a card already shares with those that can go ahead with it, on one of its 
         and can_both_go_ahead(others, job, other)
     })
   }
+}
+
+test "the longest job finds its shares on a board that has a full year's work" {
+  others = copy year_of_work().schedule
+  expect shares(others, work([:l6], 0, 179)).size == 12
+  expect shares(others, work([:l8], 0, 179)) == []
 }
