@@ -159,3 +159,17 @@ test "a job that no dates would suit names only the overrun that's in its way" {
   select(tab, lapsed)
   expect tab.texts(css("#no-dates")) == ["No dates would work while #101 is still out."]
 }
+
+test "a long title doesn't push a conflicting card's dates out of the study" {
+  tab = open_tab("/")
+  tab.resize(1440, 1000)
+  select(tab, 103)
+  tab.click("Edit")
+  tab.type(
+    "Work",
+    "Renew the rotten poles between Dunmore and Gorsey, and refit all of their stays",
+  )
+  tab.click("Save")
+  select(tab, 106)
+  expect not tab.overflows_horizontally(css("#study .scrolls"))
+}
