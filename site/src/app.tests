@@ -5,6 +5,7 @@ import ./helpers { cards_in, marks_on, select, towns_that_are }
 import ./rules/board { Board }
 import ./rules/days { final_day }
 import ./rules/drawn { drawn_boards }
+import ./rules/example { example_board }
 import ./rules/helpers as boards
 import ./rules/job { Job }
 import ./rules/network { Line }
@@ -59,6 +60,25 @@ test "the page fits a phone, a tablet and a laptop" {
   }
 
   expect not tab.overflows_horizontally(css(".stages"))
+}
+
+test "the longest titles and crews, and a job on every line, fit each card and study" {
+  set_time_limit(120s)
+  var board = example_board(20_878)
+  boards.add(edit board, :studied, Line.all, 20_880, 20_890)
+  for job in board.schedule.listed().filter(job => not job.has_started()) {
+    board.revise(job, Job { ..job, title: "W".repeat(80), crew: "W".repeat(40) })
+  }
+
+  tab = open_tab("/")
+  tab.resize(each(360, 1280), 800)
+  tab.store(:local, "outage-board", json.encode(Desk { board, order: [] }))
+  for id in [103, 106, 109, 110] {
+    select(tab, id)
+    for part in ["html", ".job", "#study .scrolls"] {
+      expect not tab.overflows_horizontally(css(part))
+    }
+  }
 }
 
 // Sixty jobs over three months, and two that are as long as a request can be.
