@@ -69,6 +69,8 @@ header b { color: var(--stage); }
 }
 
 .links button {
+  flex: 0 1 auto;
+  height: auto;
   font-size: inherit;
   text-align: start;
   white-space: normal;
