@@ -245,7 +245,7 @@ pub fn Board.next_day(edit self) {
     if job.stage == :approved { keeps_its_turn(@schedule, job) }
   }
 
-  // An approval keeps its days and lines, and is withdrawn only if it couldn't be given now.
+  // An approval keeps all that was asked for, and is withdrawn only if it couldn't be given now.
   claim every _, job in before.jobs {
     if job.stage == :approved { is_kept(@schedule, job) and is_settled(@schedule, job) }
   }
@@ -288,8 +288,8 @@ pub fn Board.next_day(edit self) {
 spec fn is_kept(schedule: Schedule, job: Job) -> Bool {
   schedule.jobs.get(job.id) is some(now)
     and now.stage is :studied | :approved
-    and now.days == job.days
-    and now.lines == job.lines
+    and (now.title, now.crew) == (job.title, job.crew)
+    and (now.lines, now.days) == (job.lines, job.days)
 }
 
 spec fn is_settled(schedule: Schedule, job: Job) -> Bool {

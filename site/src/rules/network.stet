@@ -40,3 +40,10 @@ pub fn Line.touches(self, station: Station) -> Bool { @from == station or @to ==
 pub fn Line.other_end(self, station: Station) -> Station {
   if station == @from { @to } else { @from }
 }
+
+// What the claims mean by a path rests on these two methods, which the search uses too.
+claim every line: Line, station: Station {
+  line.touches(station) == [line.from, line.to].has(station)
+    and line.other_end(line.from) == line.to
+    and line.other_end(line.to) == line.from
+}

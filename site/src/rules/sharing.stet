@@ -58,15 +58,26 @@ pub spec fn is_honest(others: Schedule, job: Job, share: Share) -> Bool {
         - added_line_days(others, job.lines, share.days)
 }
 
+// It's a card on the board that needs one of the job's lines, and that could go ahead.
+spec fn is_partner(others: Schedule, job: Job, partner: Job) -> Bool {
+  others.jobs.values().has(partner)
+    and partner.lines.any(line => job.lines.has(line))
+    and partner.stage != :restored
+    and (not partner.is_pending() or fits(others, partner))
+}
+
 // The ways that a job which hasn't started could join another's outage, with the best first.
 pub fn shares(others: Schedule, job: Job) -> List<Share> {
   claim every share in result { is_honest(others, job, share) }
   claim every at in 1..result.size { result[at - 1].line_days_saved >= result[at].line_days_saved }
+  claim every share in result { is_partner(others, job, share.partner) }
 
   if job.has_started() { return [] }
   possible = possible_work(others, job)
   var found = List<Share>()
   for partner in possible {
+    invariant every share in found { is_partner(others, job, share.partner) }
+
     if not can_be_joined(partner, others.today) { continue }
     share = best_share(others, possible, job, partner) else continue
     if can_move_to(others, job, share.days) { found.push(share) }
@@ -138,7 +149,8 @@ spec fn covers(beside: [Job], others: Schedule, lines: [Line], days: Span) -> Bo
 fn best_share(others: Schedule, possible: [Job], job: Job, partner: Job) -> Share? {
   proved require is_possible_work(possible, others, job.lines)
   claim if result is some(share) {
-    share.line_days_saved > 0
+    identical(share.partner, partner)
+      and share.line_days_saved > 0
       and share.line_days_saved
         == added_line_days(others, job.lines, job.days)
           - added_line_days(others, job.lines, share.days)

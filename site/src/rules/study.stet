@@ -71,6 +71,12 @@ pub fn study(others: Schedule, job: Job) -> Study? {
 
   claim if result is some(found) { are_periods(found.periods, others) }
 
+  // Only the board's other cards are ever named.
+  claim if result is some(found) {
+    (every other in found.conflicts { others.jobs.values().has(other) })
+      and every other in found.rivals { others.jobs.values().has(other) }
+  }
+
   // A card is named exactly when it has a part in a cut, on one of those days.
   claim if result is some(found) {
     every _, other in others.jobs {
