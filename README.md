@@ -9,12 +9,35 @@ whose pages are experimental, and it has been tried only in Chromium.
     stet test
     stet prove
 
+## Questions for the owner
+The spec leaves these open. Each says what the page does now, and then what it could do.
+
+1. **Should the calendar follow the real date?** A board that's opened a week later still shows the
+   old day as today, so no overrun is noticed until Next day is pressed. It could catch up, or warn.
+2. **Should Undo and Start over be able to drop work that's underway?** Both can, so the board may
+   call a line in service though nobody marked it restored. Start over doesn't ask first, and after
+   a reload the old board is gone. They could ask, or refuse.
+3. **Should requests be checked three or more at a time?** Requests for L9, L11 and L12 on one day
+   show no clash, though together they cut off two towns. The third is refused at approval.
+4. **Should an overrun's own study look ahead?** It covers today, and says so. Customers whom it
+   leaves on one path later show on the later jobs' cards and the timeline, and Next day doesn't
+   announce them.
+5. **How far should a share allow for other requests?** Its dates may clash with one, which shows
+   only after the move. And its saving counts two other requests even if they clash with each
+   other, so it can be too high. It could keep clear of them, or count approved work alone.
+6. **Should a job whose days have all passed be offered a share?** It gets one only once it has new
+   dates, because until then it has no days to save.
+7. **How large can a board get?** With 200 jobs ahead, a change takes about 2 seconds, and finding
+   dates for a 180-day job about 6. With 60 jobs, each takes half a second or less.
+
 ## Using it
 - **Move a card** through Requested, Studied, Approved, Underway and Restored, by dragging it or
-  with its button. Each move says who would be cut off, or left on one path.
+  with its button. If the job has days left, the move says who would be cut off, or left on one
+  path. Otherwise the diagram shows today.
 - **Select a card** to see its worst day on the diagram, the cards that it conflicts with, other
   dates, and outages that it could share.
-- **Drag its bar** on the timeline, or use the arrow keys, to study other dates as you go.
+- **Drag its bar** on the timeline, or use the arrow keys, to study other dates as you go. Escape
+  or Undo drops the dates that are being tried.
 - **Press Next day** to move the board's calendar on. On the example board, #102 then overruns, and
   #104 loses its approval.
 - **New request** adds a job, and `?` opens the help. Undo takes back the last 200 changes, until a
@@ -27,7 +50,7 @@ Results show connection only. They say nothing about loading, protection or elec
   one more line would cut it off, so two routes that share a line count as one.
 - A job can't be approved if anyone would be cut off on any of its days. One path is only a warning.
 - A job's figures cover the whole network on its days, with all other approved and underway work.
-  Each customer is counted once, at their worst.
+  Each customer is counted once, at their worst. An overrun's figures are today's.
 - A card *conflicts* with a job if one of its lines has a part in the cut: with the job's lines out,
   and some, all or none of the rest, that line is the one that cuts a town off. A request *clashes*
   with a job if together they would cut off a town that neither does without the other.
@@ -43,14 +66,16 @@ Results show connection only. They say nothing about loading, protection or elec
   when the overrun ends.
 - New days cost a job its approval, and new lines send it back to Requested. A job that has started
   can't be edited, and one that's underway can't be removed.
+- An edit is refused if another tab has changed the job's title, crew, lines or days since its form
+  was opened. A form that's refused stays open, and one that has changes asks before a reload.
 - A job that's blocked, has a clash or has run out of days is offered the nearest dates on each
   side. Dates that clash with a request are offered only if there are no others.
 - Two jobs could share an outage if they need the same line, and moving one would leave that line
   out for fewer days. The shorter goes wholly inside the longer. A shared line stays out until both
-  are restored.
-- A share's saving counts all of the job's lines, from today on, so a job whose days have passed has
-  nothing to save. It supposes that overruns go on, and that every request which could be approved
-  now goes ahead, even two that clash.
+  are restored. Two cards are said to share only if both could go ahead.
+- A share's saving counts all of the job's lines, from today on. It supposes that overruns go on,
+  and that every request which could be approved now goes ahead, unless it clashes with the job on
+  the days that are being counted.
 - The calendar starts at the real date, and then moves only with Next day. It ends with 9999.
 - Undo, Redo and Start over put a whole other board in place, so they can take back even a start.
 
@@ -63,7 +88,8 @@ These hold for every board, and the claims are in site/src/rules/.
 - Every job has a line, and has at most 180 days unless it's restored. No approval has run out of
   days, no underway job has its first day ahead, and no restored job has its last day ahead.
 - A request is added exactly when it has a line, has at most 180 days and doesn't start in the past.
-  An edit has the same limits, but may keep a first day that has passed.
+  An edit has the same limits, but may keep a first day that has passed. It's refused if the job no
+  longer has the title, crew, lines and days that the planner began from.
 - An edit is carried out in full: title, crew, lines and days. It costs a job its approval or its
   study just as the rules above say.
 - A studied job is approved exactly when it has days left and cuts nobody off on any of them. An
@@ -73,7 +99,8 @@ These hold for every board, and the claims are in site/src/rules/.
   restores one.
 - A request, edit, move or removal changes no other job, and one that's refused changes nothing.
 - A new day withdraws an approval only if its days have passed, or it can't go with the work that's
-  underway and the approvals that are kept and start no later.
+  underway and the approvals that are kept and start no later. It changes no job's title, crew,
+  lines or days.
 - The checks on a saved board accept every board that the page can make, and give it back unchanged.
 
 **A job's study,** given the job and the rest of the board.
@@ -88,7 +115,11 @@ These hold for every board, and the claims are in site/src/rules/.
 - Dates that are offered, or suggested for sharing, are as long as the request, aren't in the past
   and cut nobody off with the approved and underway work.
 - A job that can't be approved on its own days is offered others whenever any would work.
-- A suggested share saves just the line-days that it says, and at least one. The largest is first.
+- The overruns that are blamed for a lack of dates are exactly those that would have a part in a cut
+  with no other work going on.
+- A suggested share saves just the line-days that it says, as the rules above count them, and at
+  least one. The largest is first. Its partner needs one of the job's lines, and is approved,
+  underway or a request that would cut nobody off. This would also hold if none were suggested.
 
 The proofs stop at the rules' functions, and say nothing about a call that panics or never ends.
 They take the network in network.stet as given.
@@ -110,7 +141,7 @@ restored work, several jobs on one line, days that have passed and the end of th
 - That "one path" agrees with a slow search for two routes that have no line in common.
 - Writing a board as JSON and reading it back, including one that the first release saved.
 - All of the page: that it gives the rules the right job and board, what it draws and says,
-  dragging, the form, undo, saving and two tabs.
+  dragging, double clicks, the form, undo, saving and two tabs.
 
 ## The code
 site/src/rules/ has the rules, with no page in them. Start at board.stet. There, drawn.tests draws
