@@ -1,5 +1,20 @@
 // The tests' clock starts on Monday, March 1, 2027.
-import test_tabs { BrowserTab, css }
+import json
+import test_tabs { BrowserTab, css, open_blank_tab, wait }
+import ./desk { Desk }
+import ./rules/board { Board }
+import ./rules/days { Day }
+
+pub fn march(day: Int) -> Day { 20_877 + day }
+
+// Opens the page with this board saved, once some days have gone by.
+pub fn open_board(board: Board, days_later: Int = 0) -> BrowserTab {
+  tab = open_blank_tab()
+  tab.store(:local, "outage-board", json.encode(Desk { board, order: board.schedule.jobs.keys() }))
+  wait(24h * days_later)
+  tab.visit("/")
+  tab
+}
 
 pub fn cards_in(tab: BrowserTab, stage: Str) -> List<Text> {
   tab.texts(css("#stage-{stage} .code"))
