@@ -90,7 +90,7 @@ fn busy_board() -> Board {
     first = today + number * 37 % 90
     id = boards.add(edit board, :studied, [Line.all[number * 7 % 15]], first, first + number % 9)
     if number % 3 > 0 {
-      board.move(id, :approved) catch _ { continue }
+      boards.move(edit board, id, :approved) catch _ { continue }
     }
   }
 

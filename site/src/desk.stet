@@ -55,9 +55,10 @@ fn change<R: Owned, E>(make_change: pure fn(edit Desk) -> R fails E) -> R fails 
 
 // Moves a card to a stage, and puts it in front of the card `before`, or else last.
 pub fn move(id: Int, to: Stage, before: Int?) fails Refusal {
+  date = real_today()
   change(desk => {
     job = desk.board.schedule.jobs.get(id) else fail Refusal.missing
-    if job.stage != to { desk.board.move(id, to) }
+    if job.stage != to { desk.board.move(id, to, date) }
     desk.order.retain(other => other != id)
     desk.order.insert(desk.order.find_where(other => other == before) else desk.order.size, id)
   })

@@ -161,8 +161,15 @@ pub fn Board.objection(self, job: Job, to: Stage) -> Refusal? {
   none
 }
 
-pub fn Board.move(edit self, id: Int, to: Stage) {
+pub fn Board.move(edit self, id: Int, to: Stage, real_today: Day) {
   spec before = old @schedule
+
+  // A board that's behind can't know what has overrun since, so it approves nothing.
+  claim if before.today < real_today {
+    every other, job in @schedule.jobs {
+      if job.stage == :approved { before.jobs.get(other) == job }
+    }
+  }
 
   claim if fails { identical(self, old self) }
   claim if succeeds {
@@ -186,9 +193,10 @@ pub fn Board.move(edit self, id: Int, to: Stage) {
 
   claim leaves_the_rest(@schedule, before, id) and @next_id == old @next_id
 
-  // A studied job is approved exactly when it has days left, and cuts nobody off on any of them.
+  // A studied job is approved exactly when the board isn't behind, and the job has days left and
+  // cuts nobody off on any of them.
   claim if to == :approved and before.jobs.get(id) is some(job) and job.stage == :studied {
-    succeeds == (job.days.last >= before.today and fits(before, job))
+    succeeds == (before.today >= real_today and job.days.last >= before.today and fits(before, job))
   }
 
   // An approved job can start on any of its days, and on no other.
@@ -272,7 +280,9 @@ pub fn Board.next_day(edit self) {
     }
 
     spec earlier = @schedule
-    _ = @move(approval.id, :approved) catch _ {}
+
+    // A recheck is made as of the new day, even if the real date is later still.
+    _ = @move(approval.id, :approved, @schedule.today) catch _ {}
     prove every job in approvals[..at] { is_settled(@schedule, job) } by {
       safety.more_work_leaves_less_room(@schedule, earlier, job)
     }

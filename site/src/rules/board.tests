@@ -1,5 +1,5 @@
 import ./drawn { drawn_boards }
-import ./helpers { add, work }
+import ./helpers { add, move, work }
 import ./network { Line }
 import ./plain
 
@@ -8,7 +8,7 @@ test "jobs that are harmless alone can't both be approved if they share a day" {
   add(edit board, :approved, [:l1], 3, 5)
   for (first, last) in [(5, 7), (1, 3), (4, 4), (0, 9)] {
     id = add(edit board, :studied, [:l2], first, last)
-    expect board.move(id, :approved) fails :cuts_customers_off
+    expect move(edit board, id, :approved) fails :cuts_customers_off
   }
 
   add(edit board, :approved, [:l2], 6, 8)
@@ -20,7 +20,7 @@ test "approval finds the one day on which three jobs meet" {
   add(edit board, :approved, [:l11], 0, 5)
   add(edit board, :approved, [:l12], 5, 9)
   id = add(edit board, :studied, [:l9], 2, 8)
-  expect board.move(id, :approved) fails :cuts_customers_off
+  expect move(edit board, id, :approved) fails :cuts_customers_off
 }
 
 test "jobs that overlap this one on different days aren't added together" {
@@ -33,39 +33,39 @@ test "jobs that overlap this one on different days aren't added together" {
 test "a job that cuts customers off by itself is refused" {
   var board = Board(0)
   id = add(edit board, :studied, [:l1, :l2], 2, 2)
-  expect board.move(id, :approved) fails :cuts_customers_off
+  expect move(edit board, id, :approved) fails :cuts_customers_off
 }
 
 test "work that's pending, taken back or restored doesn't stand in the way" {
   var board = Board(0)
   add(edit board, :requested, [:l1], 0, 5)
   add(edit board, :restored, [:l1], 0, 5)
-  board.move(add(edit board, :approved, [:l1], 0, 5), :studied)
+  move(edit board, add(edit board, :approved, [:l1], 0, 5), :studied)
   add(edit board, :approved, [:l2], 0, 5)
 }
 
 test "a card can't skip a stage, start early, or go back once it has started" {
   var board = Board(0)
-  expect board.move(add(edit board, :requested, [:l1], 0, 5), :approved) fails :out_of_order
-  expect board.move(add(edit board, :approved, [:l1], 1, 5), :underway) fails :too_early
-  expect board.move(add(edit board, :underway, [:l1], 0, 5), :approved) fails :out_of_order
-  expect board.move(7, :studied) fails :missing
+  expect move(edit board, add(edit board, :requested, [:l1], 0, 5), :approved) fails :out_of_order
+  expect move(edit board, add(edit board, :approved, [:l1], 1, 5), :underway) fails :too_early
+  expect move(edit board, add(edit board, :underway, [:l1], 0, 5), :approved) fails :out_of_order
+  expect move(edit board, 7, :studied) fails :missing
 }
 
 test "days that have passed can't be approved" {
   var board = Board(0)
   id = add(edit board, :studied, [:l1], 0, 5)
   for _ in 0..6 { board.next_day() }
-  expect board.move(id, :approved) fails :days_have_passed
+  expect move(edit board, id, :approved) fails :days_have_passed
 }
 
 test "starting and restoring record the real days" {
   var board = Board(1)
   id = add(edit board, :approved, [:l1], 1, 5)
   for _ in 0..2 { board.next_day() }
-  board.move(id, :underway)
+  move(edit board, id, :underway)
   expect board.schedule.jobs[id].days == Span { first: 3, last: 5 }
-  board.move(id, :restored)
+  move(edit board, id, :restored)
   expect board.schedule.jobs[id].days == Span { first: 3, last: 3 }
 }
 
@@ -85,10 +85,10 @@ test "an overrun stays out until it's restored, and withdraws the approvals that
   expect stage_of(board, spoiled) == :studied and board.schedule.jobs[spoiled].failed_recheck
   expect stage_of(board, unrelated) == :approved
   expect not board.schedule.jobs[unrelated].failed_recheck
-  expect board.move(spoiled, :approved) fails :cuts_customers_off
+  expect move(edit board, spoiled, :approved) fails :cuts_customers_off
 
-  board.move(late, :restored)
-  board.move(spoiled, :approved)
+  move(edit board, late, :restored)
+  move(edit board, spoiled, :approved)
   expect not board.schedule.jobs[spoiled].failed_recheck
 }
 
@@ -143,9 +143,9 @@ test "an approval that's never started lapses after its last day" {
 test "a line that two jobs share stays out until both are restored" {
   var board = Board(0)
   ids = [add(edit board, :underway, [:l1], 0, 1), add(edit board, :underway, [:l1], 0, 1)]
-  board.move(ids[0], :restored)
+  move(edit board, ids[0], :restored)
   expect board.schedule.lines_out(0) == [:l1]
-  board.move(ids[1], :restored)
+  move(edit board, ids[1], :restored)
   expect board.schedule.lines_out(0) == []
 }
 
@@ -189,7 +189,7 @@ test "a job whose lines are out can't be revised or removed" {
   id = add(edit board, :underway, [:l1], 0, 3)
   expect revise(edit board, Job { ..work([:l2], 0, 3), id }) fails :already_started
   expect board.remove(id) fails :already_started
-  board.move(id, :restored)
+  move(edit board, id, :restored)
   board.remove(id)
   expect board.request(work([:l1], 0, 3)) == id + 1
 }
@@ -245,7 +245,7 @@ test "a job that overran past the limit can be restored, and its board still loa
   var board = Board(0)
   id = add(edit board, :underway, [:l1], 0, 179)
   for _ in 0..200 { board.next_day() }
-  board.move(id, :restored)
+  move(edit board, id, :restored)
   expect board.schedule.jobs[id].days == Span { first: 0, last: 200 }
   expect json.try_decode<Board>(json.encode(board)) == board
 }
@@ -278,11 +278,13 @@ test "every board that a planner can reach is loaded as it was saved" (steps: Li
       :book(line, after, extra) => {
         first = board.schedule.today + after
         id = add(edit board, :studied, [busy_lines[line]], first, first + extra)
-        board.move(id, :approved) catch _ { continue }
+        move(edit board, id, :approved) catch _ { continue }
       }
       :advance(card) => {
         job = copy board.schedule.jobs.get(first_id + card) else continue
-        board.move(job.id, Stage.all.get(Int(job.stage) + 1) else continue) catch _ { continue }
+        move(edit board, job.id, Stage.all.get(Int(job.stage) + 1) else continue) catch _ {
+          continue
+        }
       }
       :sleep => board.next_day()
     }

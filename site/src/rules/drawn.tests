@@ -2,7 +2,7 @@
 import random
 import ./board { Board }
 import ./days { Span, final_day }
-import ./helpers { work }
+import ./helpers { move, work }
 import ./job { Job }
 import ./network { Line }
 import ./schedule { Schedule }
@@ -48,18 +48,18 @@ fn draw_request(edit board: Board, edit rng: random.Rng, district: [Line]) {
   first = min(board.schedule.today + rng.below(2) * rng.below(9), final_day)
   id = board.request(work(lines, first, min(first + rng.below(5), final_day)))
   if rng.below(4) == 0 { return }
-  board.move(id, :studied)
+  move(edit board, id, :studied)
   if rng.below(4) == 0 { return }
-  board.move(id, :approved) catch _ { return }
+  move(edit board, id, :approved) catch _ { return }
 }
 
 fn draw_move(edit board: Board, edit rng: random.Rng, job: Job) {
   if job.stage == :approved and job.days.has(board.schedule.today) and rng.below(2) == 0 {
-    board.move(job.id, :underway)
+    move(edit board, job.id, :underway)
   }
 
   if board.schedule.jobs[job.id].stage == :underway and rng.below(5) == 0 {
-    board.move(job.id, :restored)
+    move(edit board, job.id, :restored)
   }
 }
 

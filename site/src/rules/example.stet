@@ -54,7 +54,7 @@ fn stage_on_first_day(stage: Stage) -> Stage {
 }
 
 fn play(edit board: Board, id: Int, to: Stage) {
-  board.move(id, to) catch _ { panic("the example breaks the board's rules") }
+  board.move(id, to, board.schedule.today) catch _ { panic("the example breaks the board's rules") }
 }
 
 test "each job in the example ends up at its stage" {

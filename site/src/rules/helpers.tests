@@ -7,10 +7,13 @@ pub fn work(lines: [Line], first: Day, last: Day) -> Job {
   Job { id: 0, title: "Work", crew: "Crew", lines, days: Span { first, last } }
 }
 
+// Moves a card on a board whose day is the real date.
+pub fn move(edit board: Board, id: Int, to: Stage) { board.move(id, to, board.schedule.today) }
+
 // Requests a job, moves it along as far as `stage`, and returns its id.
 pub fn add(edit board: Board, stage: Stage, lines: [Line], first: Day, last: Day) -> ignorable Int {
   id = board.request(work(lines, first, last))
-  for next in Stage.all[1..=Int(stage)] { board.move(id, next) }
+  for next in Stage.all[1..=Int(stage)] { move(edit board, id, next) }
   id
 }
 
@@ -32,8 +35,8 @@ pub fn board_of(sketches: [Sketch]) -> Board {
   var board = Board(0)
   for sketch in sketches {
     id = board.request(sketch.job())
-    board.move(id, :studied)
-    board.move(id, :approved) catch _ { continue }
+    move(edit board, id, :studied)
+    move(edit board, id, :approved) catch _ { continue }
   }
 
   board
@@ -46,7 +49,7 @@ pub fn year_of_work() -> Board {
     first = number * 37 % 365
     id = add(edit board, :studied, [Line.all[number * 7 % 15]], first, first + number % 9)
     if number % 3 > 0 {
-      board.move(id, :approved) catch _ { continue }
+      move(edit board, id, :approved) catch _ { continue }
     }
   }
 

@@ -1,7 +1,7 @@
 import ./board { Board }
 import ./days { final_day }
 import ./drawn { drawn_cards }
-import ./helpers { add, work, year_of_work }
+import ./helpers { add, move, work, year_of_work }
 import ./job { Stage }
 import ./plain
 
@@ -101,7 +101,7 @@ test "nothing is saved on a line that an overrun holds" {
   id = add(edit board, :approved, [:l12], 4, 8)
   board.next_day()
   expect suggested(board, work([:l12], 15, 16)) == []
-  board.move(late, :restored)
+  move(edit board, late, :restored)
   expect suggested(board, work([:l12], 15, 16)) == [(id, 7, 2)]
 }
 

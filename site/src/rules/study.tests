@@ -1,6 +1,6 @@
 import ./board { Board }
 import ./drawn { drawn_cards }
-import ./helpers { Sketch, add, board_of, work }
+import ./helpers { Sketch, add, board_of, move, work }
 import ./plain { ids }
 
 fn study_of(board: Board, job: Job) -> Study {
@@ -99,7 +99,7 @@ test "taking back the cards that are named clears the conflict" (
   var board = board_of(sketches)
   job = sketch.job()
   found = study_of(board, job)
-  for other in found.conflicts { board.move(other.id, :studied) }
+  for other in found.conflicts { move(edit board, other.id, :studied) }
   expect board.schedule.has_room_for(job) == not found.fails_alone
 }
 
