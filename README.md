@@ -77,6 +77,9 @@ Results show connection only. They say nothing about loading, protection or elec
   and that every request which could be approved now goes ahead, unless it clashes with the job on
   the days that are being counted.
 - The calendar starts at the real date, and then moves only with Next day. It ends with 9999.
+- While the board's day is before the device's date, a notice gives both, and no card can move from
+  Studied to Approved. All else works as usual, so the missed days can be entered one by one. An
+  open page looks at the clock twice a minute, and at each move. A board that's ahead has no notice.
 - Undo, Redo and Start over put a whole other board in place, so they can take back even a start.
 
 ## What's proved
@@ -92,9 +95,11 @@ These hold for every board, and the claims are in site/src/rules/.
   longer has the title, crew, lines and days that the planner began from.
 - An edit is carried out in full: title, crew, lines and days. It costs a job its approval or its
   study just as the rules above say.
-- A studied job is approved exactly when it has days left and cuts nobody off on any of them. An
-  approved job can start on any of its days, and on no other. Starting and restoring record today,
-  and no other move changes a job's days.
+- **No move approves a job while the board is behind the real date.** Otherwise, a studied job is
+  approved exactly when it has days left and cuts nobody off on any of them. Reading that date from
+  the device is only tested.
+- An approved job can start on any of its days, and on no other. Starting and restoring record
+  today, and no other move changes a job's days.
 - A job that's underway can go only to Restored, and can't be edited or removed. A new day never
   restores one.
 - A request, edit, move or removal changes no other job, and one that's refused changes nothing.
@@ -107,7 +112,8 @@ These hold for every board, and the claims are in site/src/rules/.
 - The search finds a town connected exactly when it has a path. Over the days that the job has left,
   which for an overrun is today, each town is rightly classed as cut off, on one path or neither,
   and each customer is in exactly one of those three figures.
-- A studied card's study finds nobody cut off exactly when the board would approve it.
+- A studied card's study finds nobody cut off exactly when the board would approve it, if it
+  weren't behind.
 - The cards that are named in a conflict or a clash are exactly those that the rules above describe.
 - The periods cover each of those days once, and change exactly where the other work does.
 

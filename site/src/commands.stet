@@ -140,6 +140,8 @@ fn explain(id: Int, refusal: Refusal) -> Text {
     :already_started => "{code(id)} is finished, so it can't be changed."
     :out_of_order =>
       "{code(id)} is {job?.stage.name else return gone}, and cards move one stage at a time."
+    :board_is_behind =>
+      "{code(id)} can't be approved, because the board is behind the real date. Catch up first."
     :days_have_passed => "{code(id)} needs new dates, because its days have passed."
     :too_early => "{code(id)} can't start until {words.day(job?.days.first else return gone)}."
     :cuts_customers_off => {

@@ -13,7 +13,17 @@ import ./rules/study { Study, study }
 pub data Desk is Json { board: Board, order: List<Int> }
 
 // The board has a calendar of its own, which starts at the real date.
-var opened_on = real_today()
+var opened_on = read_real_date()
+
+pub var real_today = read_real_date()
+
+// One long sleep until midnight would miss a device that has slept, or whose clock has been set.
+task follow_the_real_date {
+  loop {
+    await sleep(30s)
+    @real_today = read_real_date()
+  }
+}
 
 var history = History<Desk>.new(max_steps: 200)
 
@@ -31,12 +41,13 @@ pub live can_redo = @history.can_redo()
 pub live board = @store.value.board
 pub live schedule = @board.schedule
 pub live today = @schedule.today
+pub live is_behind = @today < @real_today
 pub live jobs = @schedule.listed()
 
 pub live studies: Map<Int, Study> =
   Map.of_pairs(@jobs.filter_map(job => { (job.id, try study(@schedule.without(job.id), job)) }))
 
-fn real_today() -> Day {
+fn read_real_date() -> Day {
   date = locale.local_date(Clock.now()) else panic("the device's clock is off the calendar")
   date.day_number()
 }
@@ -55,7 +66,9 @@ fn change<R: Owned, E>(make_change: pure fn(edit Desk) -> R fails E) -> R fails 
 
 // Moves a card to a stage, and puts it in front of the card `before`, or else last.
 pub fn move(id: Int, to: Stage, before: Int?) fails Refusal {
-  date = real_today()
+  // Midnight may have passed since the page last looked.
+  date = read_real_date()
+  @real_today = date
   change(desk => {
     job = desk.board.schedule.jobs.get(id) else fail Refusal.missing
     if job.stage != to { desk.board.move(id, to, date) }
@@ -87,7 +100,8 @@ pub fn next_day() { change(desk => desk.board.next_day()) }
 
 // Both kinds of fresh board begin at the real date.
 pub fn start_over(with_example: Bool) {
-  fresh = desk_for(if with_example { example_board(real_today()) } else { Board(real_today()) })
+  date = read_real_date()
+  fresh = desk_for(if with_example { example_board(date) } else { Board(date) })
   change(desk => desk = copy fresh)
 }
 

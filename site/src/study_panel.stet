@@ -64,7 +64,7 @@ view Steps(job: Job) {
       <button
         key={job.stage}
         class="small"
-        class.primary={desk.board.objection(job, to) is none}
+        class.primary={desk.board.objection(job, to, desk.real_today) is none}
         on.click={commands.move(job, to)}
       >
         {verb}

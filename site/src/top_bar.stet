@@ -57,6 +57,16 @@ pub view Notices() {
       "The saved board was damaged or broke the rules, so this is the example board."
     </p>
   }
+  if desk.is_behind {
+    <p class="notice" id="behind" role="alert">
+      <Icon name={icons.calendar_clock}/>
+      <span>
+        <b>"The board is behind. "</b>
+        "It's on {words.day(desk.today)}, but the real date is {words.day(desk.real_today)}. "
+        "Nothing can be approved until it catches up."
+      </span>
+    </p>
+  }
   for job in desk.jobs key job.id {
     if not job.is_overrunning(desk.today) { continue }
     <p class="notice" role="alert">

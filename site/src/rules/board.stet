@@ -26,6 +26,7 @@ spec fn is_possible(job: Job, today: Day) -> Bool {
 pub type Refusal =
   | missing
   | out_of_order
+  | board_is_behind
   | cuts_customers_off
   | days_have_passed
   | too_early
@@ -152,9 +153,10 @@ pub fn Board.remove(edit self, id: Int) {
 }
 
 // Says why the job can't go to this stage, or none if it can.
-pub fn Board.objection(self, job: Job, to: Stage) -> Refusal? {
+pub fn Board.objection(self, job: Job, to: Stage, real_today: Day) -> Refusal? {
   today = @schedule.today
   if not is_step(job.stage, to) { return :out_of_order }
+  if to == :approved and today < real_today { return :board_is_behind }
   if to is :approved | :underway and job.days.last < today { return :days_have_passed }
   if to == :underway and today < job.days.first { return :too_early }
   if to == :approved and not @schedule.has_room_for(job) { return :cuts_customers_off }
@@ -215,7 +217,7 @@ pub fn Board.move(edit self, id: Int, to: Stage, real_today: Day) {
   }
 
   job = copy @schedule.jobs.get(id) else fail Refusal.missing
-  if @objection(job, to) is some(refusal) { fail refusal }
+  if @objection(job, to, real_today) is some(refusal) { fail refusal }
   days = days_after_move(job.days, to, @schedule.today)
   @schedule.jobs[id] = Job { ..job, stage: to, days, failed_recheck: false }
   proof if to == :approved {

@@ -59,6 +59,15 @@ test "days that have passed can't be approved" {
   expect move(edit board, id, :approved) fails :days_have_passed
 }
 
+test "a board approves nothing while it's behind the real date, and gives that as the reason" {
+  var board = Board(5)
+  blocked = add(edit board, :studied, [:l1, :l2], 8, 9)
+  id = add(edit board, :studied, [:l1], 8, 9)
+  expect board.move(blocked, :approved, 6) fails :board_is_behind
+  expect board.move(id, :approved, 6) fails :board_is_behind
+  expect board.move(id, :approved, each(4, 5)) succeeds
+}
+
 test "starting and restoring record the real days" {
   var board = Board(1)
   id = add(edit board, :approved, [:l1], 1, 5)

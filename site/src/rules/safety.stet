@@ -194,12 +194,12 @@ pub proof fn nobody_is_cut_off(board: Board, day: Day, out: [Line], town: Statio
 }
 
 // The page studies each card against the board without it. For a studied card, that finds days left
-// and nobody cut off exactly when the board would approve it.
+// and nobody cut off exactly when a board that isn't behind would approve it.
 pub proof fn study_agrees_with_approval(board: Board, job: Job) {
   require board.schedule.jobs.get(job.id) == job and job.stage == :studied
   claim if study(board.schedule.without(job.id), job) returns outcome {
     (outcome is some(found) and not found.cuts_anyone_off())
-      == (board.objection(job, :approved) is none)
+      == (board.objection(job, :approved, board.schedule.today) is none)
   }
 
   others = board.schedule.without(job.id)
