@@ -39,7 +39,8 @@ The spec leaves these open. Each says what the page does now, and then what it c
 - **Drag its bar** on the timeline, or use the arrow keys, to study other dates as you go. Escape
   or Undo drops the dates that are being tried.
 - **Press Next day** to move the board's calendar on. On the example board, #102 then overruns, and
-  #104 loses its approval.
+  #104 loses its approval. If the board has fallen behind the real date, **Catch up** takes it
+  there.
 - **New request** adds a job, and `?` opens the help. Undo takes back the last 200 changes, until a
   reload or a change in another tab.
 
@@ -76,10 +77,13 @@ Results show connection only. They say nothing about loading, protection or elec
 - A share's saving counts all of the job's lines, from today on. It supposes that overruns go on,
   and that every request which could be approved now goes ahead, unless it clashes with the job on
   the days that are being counted.
-- The calendar starts at the real date, and then moves only with Next day. It ends with 9999.
+- The calendar starts at the real date, and then moves only with Next day or Catch up. It ends with
+  9999.
 - While the board's day is before the device's date, a notice gives both, and no card can move from
   Studied to Approved. All else works as usual, so the missed days can be entered one by one. An
   open page looks at the clock twice a minute, and at each move. A board that's ahead has no notice.
+- Catch up is Next day for each missed day, as one step for Undo. It names the approvals that were
+  lost, in a message that stays until it's dismissed.
 - Undo, Redo and Start over put a whole other board in place, so they can take back even a start.
 
 ## What's proved
@@ -106,6 +110,8 @@ These hold for every board, and the claims are in site/src/rules/.
 - A new day withdraws an approval only if its days have passed, or it can't go with the work that's
   underway and the approvals that are kept and start no later. It changes no job's title, crew,
   lines or days.
+- Catching up ends on the real date, and leaves a board that isn't behind as it is. It can withdraw
+  approvals, but never restores, starts, approves, adds or removes a job.
 - The checks on a saved board accept every board that the page can make, and give it back unchanged.
 
 **A job's study,** given the job and the rest of the board.
@@ -144,6 +150,7 @@ restored work, several jobs on one line, days that have passed and the end of th
   approved, and which jobs already share.
 - Each period's own figures, a job's worst day, and which lines are someone's only path.
 - Which of two approvals that start together is kept, and the mark on one that's withdrawn.
+- That catching up leaves the same board as going day by day. It's a loop of Next day's own code.
 - That "one path" agrees with a slow search for two routes that have no line in common.
 - Writing a board as JSON and reading it back, including one that the first release saved.
 - All of the page: that it gives the rules the right job and board, what it draws and says,

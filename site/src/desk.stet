@@ -21,7 +21,7 @@ pub var real_today = read_real_date()
 task follow_the_real_date {
   loop {
     await sleep(30s)
-    @real_today = read_real_date()
+    update_real_today()
   }
 }
 
@@ -52,6 +52,12 @@ fn read_real_date() -> Day {
   date.day_number()
 }
 
+// A change that depends on the date calls this first, since midnight may just have passed.
+fn update_real_today() -> ignorable Day {
+  @real_today = read_real_date()
+  @real_today
+}
+
 fn desk_for(board: Board) -> Desk { Desk { board, order: board.schedule.jobs.keys() } }
 
 pub fn cards_at(stage: Stage) -> List<Job> {
@@ -66,9 +72,7 @@ fn change<R: Owned, E>(make_change: pure fn(edit Desk) -> R fails E) -> R fails 
 
 // Moves a card to a stage, and puts it in front of the card `before`, or else last.
 pub fn move(id: Int, to: Stage, before: Int?) fails Refusal {
-  // Midnight may have passed since the page last looked.
-  date = read_real_date()
-  @real_today = date
+  date = update_real_today()
   change(desk => {
     job = desk.board.schedule.jobs.get(id) else fail Refusal.missing
     if job.stage != to { desk.board.move(id, to, date) }
@@ -98,9 +102,19 @@ pub fn revise(seen: Job, edited: Job) fails Refusal {
 
 pub fn next_day() { change(desk => desk.board.next_day()) }
 
+// Returns the jobs that lost their approval on the way.
+pub fn catch_up() -> List<Job> {
+  date = update_real_today()
+  change(desk => {
+    approved = desk.board.schedule.listed().filter(job => job.stage == :approved)
+    desk.board.catch_up(date)
+    approved.filter(job => desk.board.schedule.jobs[job.id].stage != :approved)
+  })
+}
+
 // Both kinds of fresh board begin at the real date.
 pub fn start_over(with_example: Bool) {
-  date = read_real_date()
+  date = update_real_today()
   fresh = desk_for(if with_example { example_board(date) } else { Board(date) })
   change(desk => desk = copy fresh)
 }

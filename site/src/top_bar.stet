@@ -65,6 +65,7 @@ pub view Notices() {
         "It's on {words.day(desk.today)}, but the real date is {words.day(desk.real_today)}. "
         "Nothing can be approved until it catches up."
       </span>
+      <button class="small" on.click={commands.catch_up()}>"Catch up"</button>
     </p>
   }
   for job in desk.jobs key job.id {

@@ -297,6 +297,25 @@ pub fn Board.next_day(edit self) {
   }
 }
 
+// Goes through each missed day in turn, since an approval that's lost on one of them stays lost.
+pub fn Board.catch_up(edit self, real_today: Day) {
+  spec before = old @schedule
+
+  claim @schedule.today == max(before.today, real_today)
+  claim if before.today >= real_today { identical(self, old self) }
+
+  // Nothing but an approval changes, so no job is restored, started or newly approved.
+  claim changes_only_approvals(@schedule, before) and @next_id == old @next_id
+
+  while @schedule.today < real_today { @next_day() }
+}
+
+spec fn changes_only_approvals(now: Schedule, before: Schedule) -> Bool {
+  (every id, _ in now.jobs { before.jobs.has(id) }) and every id, job in before.jobs {
+    if job.stage == :approved { is_kept(now, job) } else { now.jobs.get(id) == job }
+  }
+}
+
 spec fn is_kept(schedule: Schedule, job: Job) -> Bool {
   schedule.jobs.get(job.id) is some(now)
     and now.stage is :studied | :approved

@@ -129,6 +129,28 @@ test "a new day keeps each approval that can join those that start sooner" (seed
   }
 }
 
+test "catching up gives the board that going day by day does" (seed: u32) {
+  for start in drawn_boards(seed) {
+    var stepped = copy start
+    for date in start.schedule.today..=min(start.schedule.today + 14, final_day) {
+      if date > start.schedule.today { stepped.next_day() }
+      var caught_up = copy start
+      caught_up.catch_up(date)
+      expect caught_up == stepped
+    }
+  }
+}
+
+test "an approval that's lost on a missed day stays lost, though it would fit by the last" {
+  var board = Board(0)
+  add(edit board, :underway, [:l9], 0, 0)
+  add(edit board, :approved, [:l11], 2, 3)
+  id = add(edit board, :approved, [:l12], 3, 9)
+  board.catch_up(5)
+  expect stage_of(board, id) == :studied
+  expect move(edit board, id, :approved) succeeds
+}
+
 test "of two approvals that start together, the earlier request is kept" {
   var board = Board(0)
   spare = add(edit board, :requested, [:l1], 0, 0)
