@@ -4,12 +4,16 @@ import widgets/dialog
 import widgets/toasts
 import widgets/tooltips
 import ./cards { Cards }
+import ./desk
 import ./help { HelpDialog, press_shortcut }
 import ./network_panel { NetworkPanel }
 import ./request_form { RequestDialog }
 import ./study_panel { StudyPanel }
 import ./timeline { Timeline }
 import ./top_bar { Notices, TopBar }
+
+// Whichever control leads there, Start over drops no card without a yes.
+claim before desk.start_over(_, going) { going.is_empty() or dialog.confirm returned true }
 
 view Page() {
   <div class="app" on.keydown={press_shortcut(event)}>

@@ -118,7 +118,7 @@ pub fn redo() {
 }
 
 pub fn start_over(with_example: Bool) {
-  desk.start_over(with_example)
+  desk.start_over(with_example, copy desk.jobs)
   focus.select(if with_example { featured_id } else { none })
   toasts.show("This is a fresh board. Undo brings back the last one.")
 }

@@ -112,8 +112,9 @@ pub fn catch_up() -> List<Job> {
   })
 }
 
-// Both kinds of fresh board begin at the real date.
-pub fn start_over(with_example: Bool) {
+// Both kinds of fresh board begin at the real date. `going` has the cards that the planner has
+// agreed to lose.
+pub fn start_over(with_example: Bool, going: [Job]) {
   date = update_real_today()
   fresh = desk_for(if with_example { example_board(date) } else { Board(date) })
   change(desk => desk = copy fresh)
