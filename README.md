@@ -84,7 +84,11 @@ Results show connection only. They say nothing about loading, protection or elec
   open page looks at the clock twice a minute, and at each move. A board that's ahead has no notice.
 - Catch up is Next day for each missed day, as one step for Undo. It names the approvals that were
   lost, in a message that stays until it's dismissed.
-- Undo, Redo and Start over put a whole other board in place, so they can take back even a start.
+- Undo, Redo and Start over put a whole other board in place, so they can take back even a start,
+  or bring back an approval while the board is behind. Undo and Redo name each job that stops or
+  starts being underway.
+- If the board has any card, Start over first says how many would go, names the underway jobs and
+  their lines, and asks. It's refused if another tab has changed the cards meanwhile.
 
 ## What's proved
 These hold for every board, and the claims are in site/src/rules/.
@@ -133,8 +137,12 @@ These hold for every board, and the claims are in site/src/rules/.
   least one. The largest is first. Its partner needs one of the job's lines, and is approved,
   underway or a request that would cut nobody off. This would also hold if none were suggested.
 
-The proofs stop at the rules' functions, and say nothing about a call that panics or never ends.
-They take the network in network.stet as given.
+**Start over** is never asked to drop a card unless the planner has said yes. That claim is in
+site/src/app.stet. What the question says, and that just those cards go, are only tested.
+
+The other proofs stop at the rules' functions. None says anything about a call that panics or never
+ends, or about the board that Undo or Redo brings back. They take the network in network.stet as
+given.
 
 ## What's checked as it runs
 - A saved board is checked against the `Board` type's claims as it's loaded, and isn't used if it

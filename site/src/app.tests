@@ -1,7 +1,7 @@
 import json
 import test_tabs { BrowserTab, css, open_tab, role }
 import ./desk { Desk }
-import ./helpers { cards_in, marks_on, select, towns_that_are }
+import ./helpers { cards_in, marks_on, select, start_over, towns_that_are }
 import ./rules/board { Board }
 import ./rules/days { final_day }
 import ./rules/drawn { drawn_boards }
@@ -34,14 +34,12 @@ test "the keys do what the help says" {
 test "the board can be emptied, brought back, and reset to the example" {
   tab = open_tab("/")
   tab.click("Next day")
-  tab.click("Start over")
-  tab.click("Start over with an empty board")
+  start_over(tab, "an empty board")
   expect tab.texts(css(".tally")) == ["0", "0", "0", "0", "0"]
   expect tab.is_visible("No crew is waiting.") and towns_that_are(tab, "two_paths").size == 9
   tab.click("Undo")
   expect tab.texts(css("#today")) == ["Tue 2 Mar"]
-  tab.click("Start over")
-  tab.click("Start over with the example")
+  start_over(tab, "the example")
   expect tab.texts(css("#today")) == ["Mon 1 Mar"]
   expect cards_in(tab, "approved") == ["#103", "#104", "#105"]
 }

@@ -1,4 +1,5 @@
 // What the planner can do. Each command says what came of it.
+import widgets/dialog
 import widgets/toasts
 import ./desk
 import ./focus
@@ -109,16 +110,55 @@ pub fn catch_up() {
 
 // Dates that are being tried are the latest thing to take back.
 pub fn undo() {
-  if focus.is_trying_dates { focus.end_trial() } else { desk.undo() }
+  if focus.is_trying_dates { return focus.end_trial() }
+  before = copy desk.underway
+  desk.undo()
+  report_underway(before)
 }
 
 pub fn redo() {
   focus.end_trial()
+  before = copy desk.underway
   desk.redo()
+  report_underway(before)
 }
 
-pub fn start_over(with_example: Bool) {
-  desk.start_over(with_example, copy desk.jobs)
+// Compares whole jobs, since the boards on each side of a Start over use the same ids.
+fn report_underway(before: [Job]) {
+  news = [
+    say_of(before.filter(job => not desk.underway.has(job)), "no longer underway"),
+    say_of(desk.underway.filter(job => not before.has(job)), "underway again"),
+  ].filter_map(sentence => sentence)
+  if not news.is_empty() { toasts.show(news.join(" "), kind: :warning, duration: 10s) }
+}
+
+// Such as "#102 (L9) is still underway.", or none if there are no jobs.
+fn say_of(jobs: [Job], state: Str) -> Text? {
+  if jobs.is_empty() { return none }
+  names = words.listed(jobs.map(job => "{code(job.id)} ({words.lines(job.lines)})"))
+  "{names} {if jobs.size == 1 { "is" } else { "are" }} {state}."
+}
+
+pub action start_over(with_example: Bool) {
+  skip if running
+
+  going = copy desk.jobs
+  if not going.is_empty() {
+    underway = say_of(desk.underway, "still underway") else "None is underway."
+    is_agreed = await dialog.confirm(
+      "Start over?",
+      detail: "{going.size.with_noun("card", "cards")} would go. {underway}",
+      accept: "Discard the board",
+      decline: "Cancel",
+      is_destructive: true,
+    )
+    if not is_agreed { return }
+  }
+
+  if not desk.start_over(with_example, going) {
+    return toasts.show("The cards have changed in another tab, so they're kept.", kind: :error)
+  }
+
   focus.select(if with_example { featured_id } else { none })
   toasts.show("This is a fresh board. Undo brings back the last one.")
 }

@@ -43,6 +43,7 @@ pub live schedule = @board.schedule
 pub live today = @schedule.today
 pub live is_behind = @today < @real_today
 pub live jobs = @schedule.listed()
+pub live underway = @jobs.filter(job => job.stage == :underway)
 
 pub live studies: Map<Int, Study> =
   Map.of_pairs(@jobs.filter_map(job => { (job.id, try study(@schedule.without(job.id), job)) }))
@@ -113,11 +114,15 @@ pub fn catch_up() -> List<Job> {
 }
 
 // Both kinds of fresh board begin at the real date. `going` has the cards that the planner has
-// agreed to lose.
-pub fn start_over(with_example: Bool, going: [Job]) {
+// agreed to lose, and this returns false if they're no longer the board's.
+pub fn start_over(with_example: Bool, going: [Job]) -> Bool {
   date = update_real_today()
   fresh = desk_for(if with_example { example_board(date) } else { Board(date) })
-  change(desk => desk = copy fresh)
+  change(desk => {
+    is_as_agreed = desk.board.schedule.listed() == going
+    if is_as_agreed { desk = copy fresh }
+    is_as_agreed
+  })
 }
 
 pub fn undo() {

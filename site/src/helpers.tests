@@ -24,6 +24,11 @@ pub fn marks_on(tab: BrowserTab, id: Int) -> List<Text> { tab.texts(css("#card-{
 
 pub fn select(tab: BrowserTab, id: Int) { tab.click(css("#title-{id}")) }
 
+// Starts over on a board that has cards, and says yes to the question.
+pub fn start_over(tab: BrowserTab, fresh: Str) {
+  for label in ["Start over", "Start over with {fresh}", "Discard the board"] { tab.click(label) }
+}
+
 pub fn lines_that_are(tab: BrowserTab, state: Str) -> List<Text> {
   tab.texts(css(".wall .wire[data-state={state}] .line-name"))
 }

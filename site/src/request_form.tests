@@ -1,5 +1,5 @@
 import test_tabs { BrowserTab, css, open_tab, role }
-import ./helpers { cards_in, dates_on, marks_on, select }
+import ./helpers { cards_in, dates_on, marks_on, select, start_over }
 
 with test_tabs
 
@@ -180,7 +180,7 @@ test "what's typed is saved, or kept in the form, or the planner is asked first"
     :none_at_all => {}
     :removed => right.click("Remove")
     :started => right.click("Start")
-    :emptied => for label in ["Start over", "Start over with an empty board"] { right.click(label) }
+    :emptied => start_over(right, "an empty board")
     :days_pass => for _ in 0..2 { right.click("Next day") }
     :reload => {
       left.reload()

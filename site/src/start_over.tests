@@ -1,4 +1,7 @@
-import test_tabs { BrowserTab, css, wait }
+import json
+import random
+import test_tabs { BrowserTab, css, open_tab, wait }
+import ./desk { Desk }
 import ./helpers { cards_in, march, open_board }
 import ./rules/board { Board }
 import ./rules/helpers as boards
@@ -28,6 +31,45 @@ test "Start over says what would go, and Cancel or Escape changes nothing" {
   expect cards_in(tab, "requested") == ["#101"] and cards_in(tab, "approved") == ["#102"]
 }
 
+test "Start over asks even if nothing is underway, but not if there are no cards" {
+  var board = Board(march(1))
+  boards.add(edit board, :restored, [:l1], march(1), march(1))
+  tab = open_board(board)
+  for label in ["Start over", "Start over with an empty board"] { tab.click(label) }
+  expect tab.has_text(css("dialog"), "1 card would go. None is underway.")
+  tab.click("Discard the board")
+  expect tab.count(css(".job")) == 0
+  for label in ["Start over", "Start over with the example"] { tab.click(label) }
+  expect tab.count(css("dialog")) == 0 and tab.count(css(".job")) == 9
+}
+
+test "a yes doesn't cover a job that another tab starts while the question is open" {
+  (left, right) = (open_board(two_requests()), open_tab("/"))
+  for label in ["Start over", each(fresh_boards)] { left.click(label) }
+  right.click("Start #102")
+  left.click("Discard the board")
+  expect left.is_visible("The cards have changed in another tab, so they're kept.")
+  expect right.texts(css(".tally")) == ["1", "0", "0", "1", "0"]
+}
+
+test "a tab whose board seems empty doesn't drop cards that it hasn't heard of" {
+  tab = open_board(Board(march(1)))
+  saved = json.encode(Desk { board: two_requests(), order: [] })
+  tab.store(:local, "outage-board", saved, is_heard: false)
+  for label in ["Start over", "Start over with the example"] { tab.click(label) }
+  expect tab.texts(css(".tally")) == ["1", "0", "1", "0", "0"]
+}
+
+test "a double click in the menu doesn't answer the question, and the shortcuts wait for it" {
+  set_time_limit(120s)
+  tab = open_board(two_requests())
+  tab.click("Start over")
+  tab.double_click(each(fresh_boards))
+  tab.press("d")
+  expect tab.texts(css(".tally")) == ["1", "0", "1", "0", "0"]
+  expect tab.count(css("dialog")) == 1 and tab.texts(css("#today")) == ["Mon 1 Mar"]
+}
+
 test "Undo and Redo say when they take back a start, or make it again" {
   tab = open_board(two_requests())
   tab.click("Start #102")
@@ -46,7 +88,7 @@ fn underway(tab: BrowserTab) -> List<Text> {
 }
 
 fn expect_true_news(tab: BrowserTab, key: Str) {
-  wait(1m)  // Earlier news goes.
+  wait(15s)  // Earlier news goes.
   before = underway(tab)
   tab.press(key)
   after = underway(tab)
@@ -60,32 +102,39 @@ fn expect_true_news(tab: BrowserTab, key: Str) {
   expect news.is_empty() == (before == after)
 }
 
-type Change = start(Card) | restore(Card) | next_day | start_over(with_example: Bool)
-type Card = Int where 101 <= it <= 103
-type Changes = List<Change> where it.size <= 6
+fn replace_the_board(tab: BrowserTab, fresh: Str) {
+  for label in ["Start over", fresh] { tab.click(label) }
+  if tab.count(css("dialog")) > 0 { tab.click("Discard the board") }
+}
+
+fn make_a_change(tab: BrowserTab, edit rng: random.Rng) {
+  card = "#{101 + rng.below(3)}"
+  match rng.below(8) {
+    0 => tab.click("Next day")
+    1 => replace_the_board(tab, fresh_boards[rng.below(2)])
+    else => if cards_in(tab, "approved").has(card) {
+      tab.click("Start {card}")
+    } else if cards_in(tab, "underway").has(card) {
+      tab.click("Restore {card}")
+    }
+  }
+}
 
 // The example's #102 is underway too, but it's another job.
-test "Undo and Redo name just the jobs that stop or start being underway" (changes: Changes) {
+test "Undo and Redo name just the jobs that stop or start being underway" {
   set_time_limit(120s)
   var board = Board(march(1))
   boards.add(edit board, :underway, [:l14], march(1), march(1))
   boards.add(edit board, :underway, [:l9, :l4], march(1), march(3))
   boards.add(edit board, :approved, [:l6], march(1), march(3))
   tab = open_board(board)
-  for change in changes + [:start_over(true)] {
+  var rng = random.new(u32(each(0..8)))
+  for _ in 0..rng.below(12) {
+    make_a_change(tab, edit rng)
     wait(1s)
-    match change {
-      :start(id) => if cards_in(tab, "approved").has("#{id}") { tab.click("Start #{id}") }
-      :restore(id) => if cards_in(tab, "underway").has("#{id}") { tab.click("Restore #{id}") }
-      :next_day => tab.click("Next day")
-      :start_over(with_example) => {
-        tab.click("Start over")
-        tab.click(fresh_boards[if with_example { 0 } else { 1 }])
-        if tab.count(css("dialog")) > 0 { tab.click(css("dialog .danger")) }
-      }
-    }
   }
 
+  replace_the_board(tab, fresh_boards[0])
   while tab.is_enabled("Undo") { expect_true_news(tab, "ctrl+z") }
   while tab.is_enabled("Redo") { expect_true_news(tab, "ctrl+shift+z") }
 }

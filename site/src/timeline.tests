@@ -1,5 +1,5 @@
 import test_tabs { BrowserTab, css, open_tab, wait }
-import ./helpers { cards_in, dates_on, select, towns_that_are, verdicts }
+import ./helpers { cards_in, dates_on, select, start_over, towns_that_are, verdicts }
 
 with test_tabs
 
@@ -204,7 +204,7 @@ test "however a trial is dropped, no card has changed and the next begins afresh
     :undo => left.press("ctrl+z")
     :removed => right.click("Remove")
     :started => right.click("Start")
-    :emptied => for label in ["Start over", "Start over with an empty board"] { right.click(label) }
+    :emptied => start_over(right, "an empty board")
   }
 
   expect not left.has_text(css(".timeline header"), "Trying")

@@ -1,5 +1,5 @@
 import test_tabs { css, open_tab }
-import ./helpers { cards_in, lines_that_are, marks_on, verdicts }
+import ./helpers { cards_in, lines_that_are, marks_on, start_over, verdicts }
 
 with test_tabs
 
@@ -97,8 +97,7 @@ test "a saved board with a job that the board could never have had isn't used" {
 test "Undo goes back 200 changes, and no further" {
   set_time_limit(120s)
   tab = open_tab("/")
-  tab.click("Start over")
-  tab.click("Start over with an empty board")
+  start_over(tab, "an empty board")
   for _ in 0..201 { tab.press("d") }
   for _ in 0..200 { tab.press("ctrl+z") }
   expect tab.texts(css("#today")) == ["Tue 2 Mar"] and tab.is_disabled("Undo")
