@@ -1,0 +1,29 @@
+import test_tabs { css }
+import ./helpers { march, marks_on, open_board, select }
+import ./rules/board { Board }
+import ./rules/helpers as boards
+
+with test_tabs
+
+test "a share keeps clear of other requests, or else names those that it would clash with" {
+  var board = Board(march(1))
+  boards.add(edit board, :approved, [:l12], march(5), march(9))
+  boards.add(edit board, :requested, [:l2], march(8), march(9))
+  boards.add(edit board, :requested, [:l1, :l12], march(16), march(17))
+  tab = open_board(board)
+  select(tab, 103)
+  expect tab.texts(css(".share button")) == ["Share on 6–7 Mar"]
+  expect tab.texts(css(".share p"))
+    == ["#101 also needs L12, on 5–9 Mar. Going together saves 2 days of line outage."]
+
+  select(tab, 102)
+  tab.click("Edit")
+  tab.type("First day", "2027-03-05")
+  tab.click("Save")
+  select(tab, 103)
+  expect tab.texts(css(".share p")) == [
+    "#101 also needs L12, on 5–9 Mar. Going together saves 2 days of line outage. It would clash with #102.",
+  ]
+  tab.click("Share on 8–9 Mar")
+  expect marks_on(tab, 103).has("Clashes with #102")
+}
