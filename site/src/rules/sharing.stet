@@ -9,8 +9,8 @@ import ./schedule { Schedule, fits }
 import ./study { clashes, cut_only_together }
 
 // Moving a job to `days` would put it in the partner's outage. A line-day is one line that's out
-// for one day.
-pub data Share { partner: Job, days: Span, line_days_saved: Int }
+// for one day. `rivals` has the requests that the job would then clash with.
+pub data Share { partner: Job, days: Span, line_days_saved: Int, rivals: List<Job> }
 
 // Work can go ahead beside an outage, unless it's a request that can't be approved, or that clashes
 // with the outage.
@@ -58,6 +58,16 @@ pub spec fn is_honest(others: Schedule, job: Job, share: Share) -> Bool {
         - added_line_days(others, job.lines, share.days)
 }
 
+// The share names each request that the job would clash with on its days, and no other card.
+spec fn names_its_rivals(others: Schedule, job: Job, share: Share) -> Bool {
+  (every other in share.rivals { others.jobs.values().has(other) })
+    and every _, other in others.jobs {
+      share.rivals.has(other)
+        == (other.stage is :requested | :studied
+          and has_clash(others, job.lines, share.days, other))
+    }
+}
+
 // It's a card on the board that needs one of the job's lines, and that could go ahead.
 spec fn is_partner(others: Schedule, job: Job, partner: Job) -> Bool {
   others.jobs.values().has(partner)
@@ -71,6 +81,7 @@ pub fn shares(others: Schedule, job: Job) -> List<Share> {
   claim every share in result { is_honest(others, job, share) }
   claim every at in 1..result.size { result[at - 1].line_days_saved >= result[at].line_days_saved }
   claim every share in result { is_partner(others, job, share.partner) }
+  claim every share in result { names_its_rivals(others, job, share) }
 
   if job.has_started() { return [] }
   possible = possible_work(others, job)
@@ -178,7 +189,7 @@ fn best_share(others: Schedule, possible: [Job], job: Job, partner: Job) -> Shar
       line => days_alone(beside, line, days, today) < days_alone(beside_now, line, job.days, today)
     )
     if spares_a_common_line {
-      found.push(Share { partner: copy partner, days, line_days_saved: saved })
+      found.push(Share { partner: copy partner, days, line_days_saved: saved, rivals: [] })
     }
   }
 

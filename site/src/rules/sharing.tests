@@ -170,8 +170,17 @@ fn plain_shares(others: Schedule, job: Job) -> List<Share> {
 
       if saved.sum() > 0
           and any at in 0..saved.size { saved[at] > 0 and partner.lines.has(job.lines[at]) } {
-        found.push(Share { partner: copy partner, days: moved.days, line_days_saved: saved.sum() })
+        found.push(Share {
+          partner: copy partner,
+          days: moved.days,
+          line_days_saved: saved.sum(),
+          rivals: plain.rivals(others, job.lines, own),
+        })
       }
+    }
+
+    if found.any(share => share.rivals.is_empty()) {
+      found.retain(share => share.rivals.is_empty())
     }
 
     best.push(found.min_by(share => -share.line_days_saved) else continue)
