@@ -74,6 +74,8 @@ Results show connection only. They say nothing about loading, protection or elec
 - Two jobs could share an outage if they need the same line, and moving one would leave that line
   out for fewer days. The shorter goes wholly inside the longer. A shared line stays out until both
   are restored. Two cards are said to share only if both could go ahead.
+- With each partner, a share takes dates that clash with no request if there are any, and of those,
+  the largest saving and then the nearest. If they all clash, it names the requests.
 - A share's saving counts all of the job's lines, from today on. It supposes that overruns go on,
   and that every request which could be approved now goes ahead, unless it clashes with the job on
   the days that are being counted.
@@ -136,6 +138,7 @@ These hold for every board, and the claims are in site/src/rules/.
 - A suggested share saves just the line-days that it says, as the rules above count them, and at
   least one. The largest is first. Its partner needs one of the job's lines, and is approved,
   underway or a request that would cut nobody off. This would also hold if none were suggested.
+- A suggested share names exactly the requests that it would clash with.
 
 **Start over** is never asked to drop a card unless the planner has said yes. That claim is in
 site/src/app.stet. What the question says, and that just those cards go, are only tested.
@@ -154,8 +157,8 @@ Most of these are compared with a plain model, on drawn boards that have request
 restored work, several jobs on one line, days that have passed and the end of the calendar.
 
 - Which dates are offered and their figures, and that a job which only clashes is offered any.
-- That every possible share is found, with the right partner and dates, that the two can both be
-  approved, and which jobs already share.
+- That every possible share is found, with the right partner and dates, that it avoids a clash if it
+  can, that the two can both be approved, and which jobs already share.
 - Each period's own figures, a job's worst day, and which lines are someone's only path.
 - Which of two approvals that start together is kept, and the mark on one that's withdrawn.
 - That catching up leaves the same board as going day by day. It's a loop of Next day's own code.

@@ -28,3 +28,4 @@ p { margin: 0; line-height: 1.4; }
 }
 
 .share :global(svg) { color: var(--share); }
+.share b { color: var(--cut); font-weight: 600; }

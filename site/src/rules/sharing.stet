@@ -6,7 +6,7 @@ import ./network { Line }
 import ./offers { can_move_to, is_workable }
 import ./paths { connects_everyone }
 import ./schedule { Schedule, fits }
-import ./study { clashes, cut_only_together }
+import ./study { clashes, cut_only_together, rivals }
 
 // Moving a job to `days` would put it in the partner's outage. A line-day is one line that's out
 // for one day. `rivals` has the requests that the job would then clash with.
@@ -161,6 +161,7 @@ fn best_share(others: Schedule, possible: [Job], job: Job, partner: Job) -> Shar
   proved require is_possible_work(possible, others, job.lines)
   claim if result is some(share) {
     identical(share.partner, partner)
+      and names_its_rivals(others, job, share)
       and share.line_days_saved > 0
       and share.line_days_saved
         == added_line_days(others, job.lines, job.days)
@@ -189,11 +190,19 @@ fn best_share(others: Schedule, possible: [Job], job: Job, partner: Job) -> Shar
       line => days_alone(beside, line, days, today) < days_alone(beside_now, line, job.days, today)
     )
     if spares_a_common_line {
-      found.push(Share { partner: copy partner, days, line_days_saved: saved, rivals: [] })
+      found.push(Share {
+        partner: copy partner,
+        days,
+        line_days_saved: saved,
+        rivals: rivals(others, job.lines, days),
+      })
     }
   }
 
-  found.min_by(share => (-share.line_days_saved, (share.days.first - job.days.first).abs()))
+  // Dates that clash with no request come first, even if others would save more.
+  found.min_by(share => {
+    (not share.rivals.is_empty(), -share.line_days_saved, (share.days.first - job.days.first).abs())
+  })
 }
 
 // The days on which the job would cut someone off, if its partner were approved. A long job has

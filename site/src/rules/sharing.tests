@@ -122,6 +122,10 @@ test "a request that would clash with the job adds nothing to its saving" {
   var board = Board(0)
   id = add(edit board, :approved, [:l12], 4, 4)
   add(edit board, :requested, [:l12, :l1], 5, 8)
+  expect suggested(board, work([:l12, :l2], 20, 24)) == [(id, 0, 1)]
+
+  // Now all the dates clash, so the nearest are chosen.
+  add(edit board, :requested, [:l1], 0, 0)
   expect suggested(board, work([:l12, :l2], 20, 24)) == [(id, 4, 1)]
 }
 
@@ -130,6 +134,26 @@ test "a job that lies inside a request that it clashes with still has days to sa
   add(edit board, :requested, [:l12, :l1], 4, 8)
   id = add(edit board, :approved, [:l12], 10, 14)
   expect suggested(board, work([:l12, :l2], 5, 6)) == [(id, 10, 2)]
+}
+
+test "dates that clash with no request are chosen, even if they save less" {
+  var board = Board(0)
+  id = add(edit board, :approved, [:l12], 4, 8)
+  other = add(edit board, :approved, [:l1], 7, 7)
+  job = work([:l12, :l1], 15, 16)
+  expect suggested(board, job) == [(id, 7, 3), (other, 7, 3)]
+  add(edit board, :requested, [:l2], 6, 8)
+  expect suggested(board, job) == [(other, 7, 3), (id, 4, 2)]
+}
+
+test "if all the dates clash, the best is chosen, however many requests it clashes with" {
+  var board = Board(0)
+  id = add(edit board, :approved, [:l12], 4, 8)
+  clashing = [add(edit board, :requested, [:l2], 4, 8), add(edit board, :studied, [:l2], 8, 8)]
+  add(edit board, :requested, [:l2], 4, 4)
+  job = work([:l12, :l1], 15, 16)
+  expect suggested(board, job) == [(id, 7, 2)]
+  expect plain.ids(shares(board.schedule, job)[0].rivals) == clashing
 }
 
 // The days from today on that only this job would have a line out, if all the possible work went
