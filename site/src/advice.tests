@@ -27,3 +27,18 @@ test "a share keeps clear of other requests, or else names those that it would c
   tab.click("Share on 8–9 Mar")
   expect marks_on(tab, 103).has("Clashes with #102")
 }
+
+// The two requests clash with each other, so only three of these days can really be saved.
+test "a saving that counts on requests isn't given as a promise" {
+  var board = Board(march(1))
+  boards.add(edit board, :requested, [:l1, :l12], march(5), march(7))
+  boards.add(edit board, :requested, [:l2, :l12], march(7), march(9))
+  boards.add(edit board, :requested, [:l12], march(21), march(25))
+  tab = open_board(board)
+  select(tab, 103)
+  expect tab.texts(css(".share button")) == ["Share on 5–9 Mar", "Share on 5–9 Mar"]
+  expect tab.texts(css(".share p")) == [
+    "#101 also needs L12, on 5–7 Mar. Going together saves up to 5 days of line outage.",
+    "#102 also needs L12, on 7–9 Mar. Going together saves up to 5 days of line outage.",
+  ]
+}
