@@ -78,7 +78,7 @@ Results show connection only. They say nothing about loading, protection or elec
   the largest saving and then the nearest. If they all clash, it names the requests.
 - A share's saving counts all of the job's lines, from today on. It supposes that overruns go on,
   and that every request which could be approved now goes ahead, unless it clashes with the job on
-  the days that are being counted.
+  the days that are being counted. So it's always worded "saves up to".
 - The calendar starts at the real date, and then moves only with Next day or Catch up. It ends with
   9999.
 - While the board's day is before the device's date, a notice gives both, and no card can move from

@@ -61,7 +61,7 @@ view ShareRow(job: Job, share: Share) {
     <Icon name={icons.merge}/>
     <p>
       "{code(partner.id)} also needs {words.lines(common_lines(job, partner))}, on {words.dates(partner.days)}. "
-      "Going together saves {share.line_days_saved.with_noun("day", "days")} of line outage."
+      "Going together saves up to {share.line_days_saved.with_noun("day", "days")} of line outage."
       if not share.rivals.is_empty() { <b>" It would clash with {words.codes(share.rivals)}."</b> }
     </p>
     <button class="small" on.click={commands.reschedule(share.days)}>

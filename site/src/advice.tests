@@ -14,7 +14,7 @@ test "a share keeps clear of other requests, or else names those that it would c
   select(tab, 103)
   expect tab.texts(css(".share button")) == ["Share on 6–7 Mar"]
   expect tab.texts(css(".share p"))
-    == ["#101 also needs L12, on 5–9 Mar. Going together saves 2 days of line outage."]
+    == ["#101 also needs L12, on 5–9 Mar. Going together saves up to 2 days of line outage."]
 
   select(tab, 102)
   tab.click("Edit")
@@ -22,7 +22,7 @@ test "a share keeps clear of other requests, or else names those that it would c
   tab.click("Save")
   select(tab, 103)
   expect tab.texts(css(".share p")) == [
-    "#101 also needs L12, on 5–9 Mar. Going together saves 2 days of line outage. It would clash with #102.",
+    "#101 also needs L12, on 5–9 Mar. Going together saves up to 2 days of line outage. It would clash with #102.",
   ]
   tab.click("Share on 8–9 Mar")
   expect marks_on(tab, 103).has("Clashes with #102")

@@ -66,7 +66,7 @@ test "a job can join another's outage" {
   tab = open_tab("/")
   select(tab, 109)
   expect tab.texts(css(".share p"))
-    == ["#105 also needs L12, on 5–9 Mar. Going together saves 2 days of line outage."]
+    == ["#105 also needs L12, on 5–9 Mar. Going together saves up to 2 days of line outage."]
   tab.click("Share on 8–9 Mar")
   expect marks_on(tab, 109) == ["All keep two paths", "Shares with #105"]
   expect marks_on(tab, 105) == ["3,490 on one path", "Shares with #109"]
