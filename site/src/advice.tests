@@ -42,3 +42,18 @@ test "a saving that counts on requests isn't given as a promise" {
     "#102 also needs L12, on 7–9 Mar. Going together saves up to 5 days of line outage.",
   ]
 }
+
+test "a job whose days have all passed is offered a share, as well as other dates" {
+  var board = Board(march(1))
+  boards.add(edit board, :requested, [:l12], march(1), march(2))
+  boards.add(edit board, :approved, [:l12], march(5), march(9))
+  tab = open_board(board)
+  for _ in 0..2 { tab.click("Next day") }
+  select(tab, 101)
+  expect tab.texts(css(".offer b")) == ["Move to 3–4 Mar"]
+  expect tab.texts(css(".share p"))
+    == ["#102 also needs L12, on 5–9 Mar. Going together saves up to 2 days of line outage."]
+  expect marks_on(tab, 101) == ["Its days have passed", "Could share with #102"]
+  tab.click("Share on 5–6 Mar")
+  expect marks_on(tab, 101) == ["All keep two paths", "Shares with #102"]
+}
