@@ -49,13 +49,25 @@ pub spec fn added_days(others: Schedule, lines: [Line], days: Span, line: Line) 
     .count(day => day >= others.today and not is_out_anyway(others, lines, days, line, day))
 }
 
+// The line-days that a job adds if it doesn't share. One whose days have all passed has to move, so
+// it counts in full, as if it came after all other work, when only the overruns have lines out.
+spec fn unshared_line_days(others: Schedule, job: Job) -> Int {
+  if job.days.last >= others.today { return added_line_days(others, job.lines, job.days) }
+  Line.all.filter(line => job.lines.has(line)).sum(line => {
+    is_overrun = any _, other in others.jobs {
+      other.is_overrunning(others.today) and other.lines.has(line)
+    }
+
+    if is_overrun { 0 } else { job.days.length() }
+  })
+}
+
 // The job could be approved on the share's days, and they save as much as it says.
 pub spec fn is_honest(others: Schedule, job: Job, share: Share) -> Bool {
   is_workable(others, job, share.days)
     and share.line_days_saved > 0
     and share.line_days_saved
-      == added_line_days(others, job.lines, job.days)
-        - added_line_days(others, job.lines, share.days)
+      == unshared_line_days(others, job) - added_line_days(others, job.lines, share.days)
 }
 
 // The share names each request that the job would clash with on its days, and no other card.
@@ -164,8 +176,7 @@ fn best_share(others: Schedule, possible: [Job], job: Job, partner: Job) -> Shar
       and names_its_rivals(others, job, share)
       and share.line_days_saved > 0
       and share.line_days_saved
-        == added_line_days(others, job.lines, job.days)
-          - added_line_days(others, job.lines, share.days)
+        == unshared_line_days(others, job) - added_line_days(others, job.lines, share.days)
   }
 
   today = others.today

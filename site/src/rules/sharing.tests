@@ -159,7 +159,13 @@ test "if all the dates clash, the best is chosen, however many requests it clash
 // The days from today on that only this job would have a line out, if all the possible work went
 // ahead but for its rivals.
 fn days_added(line: Line, others: Schedule, possible: [Job], job: Job) -> Int {
-  days = plain.days_ahead(job, others.today)
+  // Nothing that's drawn goes on for 20 days, so a job whose days have passed is put after that.
+  days = if job.days.last < others.today {
+    plain.days_from(others.today + 20, others.today + 20 + job.days.last - job.days.first)
+  } else {
+    plain.days_ahead(job, others.today)
+  }
+
   rivals = plain.rivals(others, job.lines, days)
   going_ahead = with_approved(others, possible.filter(other => not rivals.has(other)))
   days.count(day => not plain.out_on(going_ahead, day).has(line))
