@@ -79,6 +79,9 @@ Results show connection only. They say nothing about loading, protection or elec
 - A share's saving counts all of the job's lines, from today on. It supposes that overruns go on,
   and that every request which could be approved now goes ahead, unless it clashes with the job on
   the days that are being counted. So it's always worded "saves up to".
+- A job whose days have all passed is offered shares too, if it hasn't started. Its saving is
+  counted as if it had asked for its full length after all other work, with overruns going on.
+  Between equal savings, it takes the earliest dates.
 - The calendar starts at the real date, and then moves only with Next day or Catch up. It ends with
   9999.
 - While the board's day is before the device's date, a notice gives both, and no card can move from

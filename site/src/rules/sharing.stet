@@ -6,7 +6,7 @@ import ./network { Line }
 import ./offers { can_move_to, is_workable }
 import ./paths { connects_everyone }
 import ./schedule { Schedule, fits }
-import ./study { clashes, cut_only_together, rivals }
+import ./study { after_all_work, clashes, cut_only_together, rivals }
 
 // Moving a job to `days` would put it in the partner's outage. A line-day is one line that's out
 // for one day. `rivals` has the requests that the job would then clash with.
@@ -49,17 +49,20 @@ pub spec fn added_days(others: Schedule, lines: [Line], days: Span, line: Line) 
     .count(day => day >= others.today and not is_out_anyway(others, lines, days, line, day))
 }
 
-// The line-days that a job adds if it doesn't share. One whose days have all passed has to move, so
-// it counts in full, as if it came after all other work, when only the overruns have lines out.
 spec fn unshared_line_days(others: Schedule, job: Job) -> Int {
-  if job.days.last >= others.today { return added_line_days(others, job.lines, job.days) }
-  Line.all.filter(line => job.lines.has(line)).sum(line => {
-    is_overrun = any _, other in others.jobs {
-      other.is_overrunning(others.today) and other.lines.has(line)
-    }
+  Line.all.filter(line => job.lines.has(line)).sum(line => unshared_days(others, job, line))
+}
 
-    if is_overrun { 0 } else { job.days.length() }
-  })
+// The days that a job adds on a line if it doesn't share. One whose days have all passed has to
+// move, so it counts in full, as if it came after all other work, when only overruns have lines
+// out.
+spec fn unshared_days(others: Schedule, job: Job, line: Line) -> Int {
+  if job.days.last >= others.today { return added_days(others, job.lines, job.days, line) }
+  is_overrun = any _, other in others.jobs {
+    other.is_overrunning(others.today) and other.lines.has(line)
+  }
+
+  if is_overrun { 0 } else { job.days.length() }
 }
 
 // The job could be approved on the share's days, and they save as much as it says.
@@ -187,7 +190,7 @@ fn best_share(others: Schedule, possible: [Job], job: Job, partner: Job) -> Shar
   blocked = days_blocked(others, job, partner, soonest, latest + job.days.length() - 1)
   common = common_lines(job, partner)
   beside_now = work_beside(others, possible, job.lines, job.days)
-  needed_now = line_days_alone(others, beside_now, job.lines, job.days)
+  needed_now = line_days_unshared(others, beside_now, job)
   var found = List<Share>()
   for first in soonest..=latest {
     days = job.days.starting(first) else continue
@@ -198,7 +201,7 @@ fn best_share(others: Schedule, possible: [Job], job: Job, partner: Job) -> Shar
 
     // The saving mustn't all be on lines that the partner doesn't need.
     spares_a_common_line = common.any(
-      line => days_alone(beside, line, days, today) < days_alone(beside_now, line, job.days, today)
+      line => days_alone(beside, line, days, today) < days_unshared(others, beside_now, job, line)
     )
     if spares_a_common_line {
       found.push(Share {
@@ -228,6 +231,23 @@ fn days_blocked(others: Schedule, job: Job, partner: Job, first: Int, last: Int)
   }
 
   blocked
+}
+
+fn line_days_unshared(others: Schedule, beside: [Job], job: Job) -> Int {
+  proved require covers(beside, others, job.lines, job.days)
+  claim result == unshared_line_days(others, job)
+
+  chosen = Line.all.filter(line => job.lines.has(line))
+  prove every line in chosen {
+    days_unshared(others, beside, job, line) == unshared_days(others, job, line)
+  }
+
+  chosen.sum(line => days_unshared(others, beside, job, line))
+}
+
+fn days_unshared(others: Schedule, beside: [Job], job: Job, line: Line) -> Int {
+  if job.days.last >= others.today { return days_alone(beside, line, job.days, others.today) }
+  if others.has_out(line, after_all_work) { 0 } else { job.days.length() }
 }
 
 // How many line-days would be needed on these days that none of the work beside them needs too.

@@ -85,7 +85,27 @@ test "days that have passed aren't saved, since the line wasn't out on them" {
   var board = Board(4)
   id = add(edit board, :approved, [:l12], 10, 19)
   expect suggested(board, work([:l12], 0, 5)) == [(id, 10, 2)]
+  expect suggested(board, work([:l12], 0, 4)) == [(id, 10, 1)]
+}
+
+test "a job whose days have all passed saves up to its full length, on the earliest dates" {
+  var board = Board(4)
+  id = add(edit board, :approved, [:l12], 10, 19)
+  expect suggested(board, work([:l12], 0, 3)) == [(id, 10, 4)]
+  add(edit board, :requested, [:l2], 10, 11)
+  expect suggested(board, work([:l12, :l1], 0, 3)) == [(id, 12, 4)]
+  expect suggested(board, Job { ..work([:l12], 0, 3), stage: each(Stage.underway, :restored) })
+    == []
+}
+
+test "a job whose days have all passed saves nothing on a line that an overrun holds" {
+  var board = Board(0)
+  add(edit board, :underway, [:l12], 0, 0)
+  add(edit board, :approved, [:l12], 10, 19)
+  id = add(edit board, :approved, [:l1], 12, 12)
+  board.catch_up(4)
   expect suggested(board, work([:l12], 0, 3)) == []
+  expect suggested(board, work([:l12, :l1], 0, 3)) == [(id, 9, 1)]
 }
 
 test "a request that can't be approved adds nothing to a saving" {

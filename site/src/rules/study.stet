@@ -218,7 +218,7 @@ fn holds_up(others: Schedule, lines: [Line], other: Job, day: Int) -> Bool {
 }
 
 // By this day all other work has ended, and only the overruns have lines out.
-const after_all_work = final_day + 1
+pub const after_all_work = final_day + 1
 
 // The overruns that would have a part in a cut whichever dates these lines were out on.
 pub fn lasting_conflicts(others: Schedule, lines: [Line]) -> List<Job> {
