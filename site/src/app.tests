@@ -1,7 +1,7 @@
 import json
 import test_tabs { BrowserTab, css, open_tab, role }
 import ./desk { Desk }
-import ./helpers { cards_in, marks_on, select, start_over, towns_that_are }
+import ./helpers { cards_in, dates_on, march, marks_on, open_board, select, start_over, towns_that_are }
 import ./rules/board { Board }
 import ./rules/days { final_day }
 import ./rules/drawn { drawn_boards }
@@ -103,6 +103,30 @@ test "a busy board can still be worked on" {
   for id in [101, 103, 102] { select(tab, id) }
   tab.click("Next day")
   expect tab.texts(css("#today")) == ["Tue 2 Mar"]
+}
+
+// slow/year.py times these steps.
+test "a year's board can be worked on" {
+  set_time_limit(120s)
+  var board = boards.year_of_work(march(1))
+  boards.add(edit board, :requested, [:l12], march(11), march(11) + 179)
+  tab = open_board(board)
+  expect dates_on(tab, 301) == "L12 · 11 Mar – 6 Sep"
+  tab.click("Approve #110")
+  expect marks_on(tab, 110) == ["2,150 on one path"]
+  tab.click("Next day")
+  expect tab.texts(css(".tally")) == ["1", "73", "127", "0", "0"]
+  select(tab, 301)
+  expect tab.count(css(".period")) == 100
+  tab.click("Study #301")
+  expect marks_on(tab, 301) == [
+    "Cuts off 3,490 with #141, #171, #220 and #250",
+    "Clashes with #113, #122, #143, #152, #212 and #242",
+  ]
+  expect tab.texts(css(".offer")) == [
+    "Later Move to 13 Jan – 10 Jul 2028 15,340 on one path",
+    "Less exposed Move to 28 Feb – 25 Aug 2028 All on two paths",
+  ]
 }
 
 // Reads the selected card's marks, its lists of other cards, and the diagram's figures.

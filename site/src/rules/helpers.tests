@@ -43,10 +43,10 @@ pub fn board_of(sketches: [Sketch]) -> Board {
 }
 
 // Two hundred short jobs over a year, of which about two in three are approved.
-pub fn year_of_work() -> Board {
-  var board = Board(0)
+pub fn year_of_work(today: Day) -> Board {
+  var board = Board(today)
   for number in 0..200 {
-    first = number * 37 % 365
+    first = today + number * 37 % 365
     id = add(edit board, :studied, [Line.all[number * 7 % 15]], first, first + number % 9)
     if number % 3 > 0 {
       move(edit board, id, :approved) catch _ { continue }

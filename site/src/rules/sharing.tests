@@ -270,7 +270,7 @@ test "a card already shares with those that can go ahead with it, on one of its 
 }
 
 test "the longest job finds its shares on a board that has a full year's work" {
-  others = copy year_of_work().schedule
+  others = copy year_of_work(0).schedule
   expect shares(others, work([:l6], 0, 179)).size == 12
   expect shares(others, work([:l8], 0, 179)) == []
 }
