@@ -1,7 +1,9 @@
 import json
 import test_tabs { BrowserTab, css, open_tab, role }
 import ./desk { Desk }
-import ./helpers { cards_in, dates_on, march, marks_on, open_board, select, start_over, towns_that_are }
+import ./helpers {
+  cards_in, dates_on, march, marks_on, open_board, select, start_over, towns_that_are,
+}
 import ./rules/board { Board }
 import ./rules/days { final_day }
 import ./rules/drawn { drawn_boards }

@@ -24,18 +24,41 @@ pub spec fn all_have_paths(out: [Line]) -> Bool {
 pub fn connected_stations(out: [Line]) -> List<Station> {
   claim every station: Station { result.has(station) == has_path(station, out) }
 
-  var reached = Station.all.filter(station => station.is_intake)
-  prove every station in reached { has_path(station, out) } by { starts_at(station, out) }
-  loop {
-    invariant every station in reached { has_path(station, out) }
-
-    line =
-      Line.all.first_where(line => leads_out_of(reached, line) and not out.has(line)) else break
-    known = if reached.has(line.from) { line.from } else { line.to }
-    proof extends_along(line, known, out)
-    reached.push(line.other_end(known))
+  var is_reached = Station.all.map(station => station.is_intake)
+  prove every station: Station {
+    if station.is_intake { has_path(station, out) }
+  } by {
+    starts_at(station, out)
   }
 
+  var has_spread = true
+  while has_spread {
+    invariant every station: Station {
+      if is_reached[Int(station)] { has_path(station, out) }
+    }
+
+    invariant every station: Station {
+      if station.is_intake { is_reached[Int(station)] }
+    }
+
+    invariant has_spread or every line: Line {
+      out.has(line) or is_reached[Int(line.from)] == is_reached[Int(line.to)]
+    }
+
+    has_spread = false
+    for at, line in Line.all {
+      invariant has_spread or every done in Line.all[..at] {
+        out.has(done) or is_reached[Int(done.from)] == is_reached[Int(done.to)]
+      }
+
+      (from, to) = (Int(line.from), Int(line.to))
+      if is_reached[from] == is_reached[to] or out.has(line) { continue }
+      proof extends_along(line, if is_reached[from] { line.from } else { line.to }, out)
+      (is_reached[from], is_reached[to], has_spread) = (true, true, true)
+    }
+  }
+
+  reached = Station.all.filter(station => is_reached[Int(station)])
   prove every path: Path, station: Station {
     if leads_to(path.lines, station, out) { reached.has(station) }
   } by {
@@ -45,7 +68,7 @@ pub fn connected_stations(out: [Line]) -> List<Station> {
   reached
 }
 
-fn leads_out_of(stations: [Station], line: Line) -> Bool {
+spec fn leads_out_of(stations: [Station], line: Line) -> Bool {
   stations.has(line.from) != stations.has(line.to)
 }
 

@@ -11,8 +11,32 @@ pub data Schedule { today: Day, jobs: Map<Int, Job> = Map() }
 // The lines that approved and underway work has out on a day.
 pub fn Schedule.lines_out(self, day: Int) -> List<Line> {
   claim every line: Line { result.has(line) == @has_out(line, day) }
+  claim identical(result, Line.all.filter(line => @has_out(line, day)))
 
-  Line.all.filter(line => @has_out(line, day))
+  // The jobs are gone through once, and not once for each line.
+  var is_out = Line.all.map(_ => false)
+  for _, job in @jobs {
+    invariant is_out.size == Line.all.size
+    invariant every line: Line {
+      is_out[Int(line)] == any id, done in @jobs {
+        not _rest.has(id) and done.is_out_on(day, @today) and done.lines.has(line)
+      }
+    }
+
+    if not job.is_out_on(day, @today) { continue }
+    spec before = is_out
+    for at, held in job.lines {
+      invariant is_out.size == Line.all.size
+      invariant every line: Line {
+        is_out[Int(line)] == (before[Int(line)] or job.lines[..at].has(line))
+      }
+
+      is_out[Int(held)] = true
+    }
+  }
+
+  proof filter_same(Line.all, line => is_out[Int(line)], line => @has_out(line, day))
+  Line.all.filter(line => is_out[Int(line)])
 }
 
 pub fn Schedule.has_out(self, line: Line, day: Int) -> Bool {
@@ -23,11 +47,22 @@ pub fn Schedule.jobs_out(self, day: Int) -> List<Job> {
   claim every job in result { @jobs.values().has(job) }
   claim every _, job in @jobs { result.has(job) == job.is_out_on(day, @today) }
 
-  @listed().filter(job => job.is_out_on(day, @today))
+  @listed_where(job => job.is_out_on(day, @today))
 }
 
 // The jobs in the order that they were requested.
 pub fn Schedule.listed(self) -> List<Job> { @jobs.values().sorted_by(job => job.id) }
+
+// The same as filtering that list, but it copies and sorts only the jobs that are wanted.
+pub fn Schedule.listed_where(self, is_wanted: pure fn(Job) -> Bool) -> List<Job> {
+  var found = List<Job>()
+  for _, job in @jobs {
+    if is_wanted(job) { found.push(job) }
+  }
+
+  found.sort_by(job => job.id)
+  found
+}
 
 pub fn Schedule.without(self, id: Int) -> Schedule {
   claim result.today == @today and not result.jobs.has(id)

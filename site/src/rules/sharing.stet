@@ -134,7 +134,7 @@ fn can_be_joined(other: Job, today: Day) -> Bool {
 fn possible_work(others: Schedule, job: Job) -> List<Job> {
   claim is_possible_work(result, others, job.lines)
 
-  others.listed().filter(other => {
+  others.listed_where(other => {
     other.lines.any(line => job.lines.has(line))
       and (not other.is_pending() or others.has_room_for(other))
   })

@@ -200,8 +200,9 @@ fn conflicts(others: Schedule, lines: [Line], periods: [Period]) -> List<Job> {
       == any period in periods { is_in_the_way(others, lines, other, period.days.first) }
   }
 
-  others.listed()
-    .filter(other => periods.any(period => holds_up(others, lines, other, period.days.first)))
+  others.listed_where(
+    other => periods.any(period => holds_up(others, lines, other, period.days.first))
+  )
 }
 
 pub spec fn is_in_the_way(others: Schedule, lines: [Line], other: Job, day: Int) -> Bool {
@@ -229,7 +230,7 @@ pub fn lasting_conflicts(others: Schedule, lines: [Line]) -> List<Job> {
         and is_in_the_way(others, lines, other, after_all_work))
   }
 
-  others.listed().filter(other => holds_up(others, lines, other, after_all_work))
+  others.listed_where(other => holds_up(others, lines, other, after_all_work))
 }
 
 // The pending requests that don't stand in the way yet, but can't be approved as well as this.
@@ -242,7 +243,7 @@ pub fn rivals(others: Schedule, lines: [Line], days: Span) -> List<Job> {
       })
   }
 
-  others.listed().filter(other => other.is_pending() and clashes(others, lines, days, other))
+  others.listed_where(other => other.is_pending() and clashes(others, lines, days, other))
 }
 
 pub fn clashes(others: Schedule, lines: [Line], days: Span, other: Job) -> Bool {
@@ -270,6 +271,8 @@ pub spec fn cut_only_together(already_out: [Line], one: [Line], another: [Line])
 fn only_together(already_out: [Line], one: [Line], another: [Line]) -> Bool {
   claim result == cut_only_together(already_out, one, another)
 
+  together = cut_off_by(already_out + one + another)
+  if together.is_empty() { return false }
   apart = cut_off_by(already_out + one) + cut_off_by(already_out + another)
-  cut_off_by(already_out + one + another).any(town => not apart.has(town))
+  together.any(town => not apart.has(town))
 }
