@@ -79,8 +79,6 @@ fn sharing_mark(job: Job) -> Mark? {
   }
 
   if not job.is_pending() { return none }
-  Mark {
-    tone: :share,
-    text: "Could share with {code(try shares(others, job).first()?.partner.id)}",
-  }
+  partner = try shares(others, job, wants_only_first: true).first()?.partner.id
+  Mark { tone: :share, text: "Could share with {code(partner)}" }
 }

@@ -91,8 +91,9 @@ spec fn is_partner(others: Schedule, job: Job, partner: Job) -> Bool {
     and (not partner.is_pending() or fits(others, partner))
 }
 
-// The ways that a job which hasn't started could join another's outage, with the best first.
-pub fn shares(others: Schedule, job: Job) -> List<Share> {
+// The ways that a job which hasn't started could join another's outage, with the best first. If
+// only that one is wanted, the search stops as soon as nothing could beat it.
+pub fn shares(others: Schedule, job: Job, wants_only_first: Bool = false) -> List<Share> {
   claim every share in result { is_honest(others, job, share) }
   claim every at in 1..result.size { result[at - 1].line_days_saved >= result[at].line_days_saved }
   claim every share in result { is_partner(others, job, share.partner) }
@@ -100,13 +101,17 @@ pub fn shares(others: Schedule, job: Job) -> List<Share> {
 
   if job.has_started() { return [] }
   possible = possible_work(others, job)
+  beside_now = work_beside(others, possible, job.lines, job.days)
+  needed_now = line_days_unshared(others, beside_now, job)
   var found = List<Share>()
   for partner in possible {
     invariant every share in found { is_partner(others, job, share.partner) }
 
     if not can_be_joined(partner, others.today) { continue }
-    share = best_share(others, possible, job, partner) else continue
-    if can_move_to(others, job, share.days) { found.push(share) }
+    share = best_share(others, possible, beside_now, job, partner) else continue
+    if not can_move_to(others, job, share.days) { continue }
+    found.push(share)
+    if wants_only_first and share.line_days_saved == needed_now { break }
   }
 
   found.sorted_by(share => -share.line_days_saved)
@@ -172,8 +177,15 @@ spec fn covers(beside: [Job], others: Schedule, lines: [Line], days: Span) -> Bo
 }
 
 // Tries each start that puts the shorter job wholly inside the longer, as if both were approved.
-fn best_share(others: Schedule, possible: [Job], job: Job, partner: Job) -> Share? {
+fn best_share(
+  others: Schedule,
+  possible: [Job],
+  beside_now: [Job],
+  job: Job,
+  partner: Job,
+) -> Share? {
   proved require is_possible_work(possible, others, job.lines)
+  proved require covers(beside_now, others, job.lines, job.days)
   claim if result is some(share) {
     identical(share.partner, partner)
       and names_its_rivals(others, job, share)
@@ -189,10 +201,15 @@ fn best_share(others: Schedule, possible: [Job], job: Job, partner: Job) -> Shar
   latest = max(starts_together, ends_together)
   blocked = days_blocked(others, job, partner, soonest, latest + job.days.length() - 1)
   common = common_lines(job, partner)
-  beside_now = work_beside(others, possible, job.lines, job.days)
   needed_now = line_days_unshared(others, beside_now, job)
-  var found = List<Share>()
+  var found = List<(Span, Int)>()
   for first in soonest..=latest {
+    invariant every option in found {
+      option.0.first >= today
+        and option.1 > 0
+        and option.1 == needed_now - added_line_days(others, job.lines, option.0)
+    }
+
     days = job.days.starting(first) else continue
     if blocked.any(day => days.has(day)) { continue }
     beside = work_beside(others, possible, job.lines, days)
@@ -203,31 +220,29 @@ fn best_share(others: Schedule, possible: [Job], job: Job, partner: Job) -> Shar
     spares_a_common_line = common.any(
       line => days_alone(beside, line, days, today) < days_unshared(others, beside_now, job, line)
     )
-    if spares_a_common_line {
-      found.push(Share {
-        partner: copy partner,
-        days,
-        line_days_saved: saved,
-        rivals: rivals(others, job.lines, days),
-      })
+    if spares_a_common_line { found.push((days, saved)) }
+  }
+
+  // The best dates that clash with no request win, even if others would save more.
+  found.sort_by(((days, saved)) => (-saved, (days.first - job.days.first).abs()))
+  for (days, saved) in found {
+    if rivals(others, job.lines, days).is_empty() {
+      return Share { partner, days, line_days_saved: saved, rivals: [] }
     }
   }
 
-  // Dates that clash with no request come first, even if others would save more.
-  found.min_by(share => {
-    (not share.rivals.is_empty(), -share.line_days_saved, (share.days.first - job.days.first).abs())
-  })
+  (days, saved) = try found.first()
+  Share { partner, days, line_days_saved: saved, rivals: rivals(others, job.lines, days) }
 }
 
 // The days on which the job would cut someone off, if its partner were approved. A long job has
 // many starts that cover the same days, so these are found once for them all.
 fn days_blocked(others: Schedule, job: Job, partner: Job, first: Int, last: Int) -> List<Int> {
-  var with_partner = copy others
-  with_partner.jobs[partner.id] = Job { ..partner, stage: :approved }
-
+  both = job.lines + partner.lines
   var blocked = List<Int>()
   for day in first..=last {
-    if not connects_everyone(with_partner.lines_out(day) + copy job.lines) { blocked.push(day) }
+    lines = if partner.days.has(day) { both } else { job.lines }
+    if not connects_everyone(others.lines_out(day) + copy lines) { blocked.push(day) }
   }
 
   blocked

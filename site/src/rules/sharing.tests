@@ -247,6 +247,12 @@ test "each card's shares and savings agree with a count of the days that its lin
   }
 }
 
+test "a search for only the first share finds the same one as a full search" (seed: u32) {
+  for (others, job) in drawn_cards(seed) {
+    expect shares(others, job, wants_only_first: true).first() == shares(others, job).first()
+  }
+}
+
 // With both of them on the board and approved, nobody is cut off on the days of either.
 fn can_both_go_ahead(others: Schedule, job: Job, other: Job) -> Bool {
   var whole = copy others
