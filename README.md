@@ -88,7 +88,7 @@ Results show connection only. They say nothing about loading, protection or elec
   Studied to Approved. All else works as usual, so the missed days can be entered one by one. An
   open page looks at the clock twice a minute, and at each move. A board that's ahead has no notice.
 - Catch up is Next day for each missed day, as one step for Undo. It names the approvals that were
-  lost, in a message that stays until it's dismissed.
+  lost.
 - Undo, Redo and Start over put a whole other board in place, so they can take back even a start,
   or bring back an approval while the board is behind. Undo and Redo name each job that stops or
   starts being underway.

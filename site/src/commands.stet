@@ -97,15 +97,14 @@ fn why_withdrawn(job: Job) -> Text {
   "{code(job.id)} has lost its approval. {reason}"
 }
 
-// Any number of approvals may be lost, so the news stays until it's dismissed, and each card gives
-// its own reason.
+// Any number of approvals may be lost, so the news just names them, and each card gives its reason.
 pub fn catch_up() {
   withdrawn = desk.catch_up()
   focus.select(withdrawn.first()?.id)
   news = "The board has caught up to {words.day(desk.today)}."
   if withdrawn.is_empty() { return toasts.show(news, kind: :success) }
   loss = if withdrawn.size == 1 { "has lost its approval" } else { "have lost their approvals" }
-  toasts.show("{news} {words.codes(withdrawn)} {loss}.", kind: :warning, duration: 0s)
+  toasts.show("{news} {words.codes(withdrawn)} {loss}.", kind: :warning, duration: 30s)
 }
 
 // Dates that are being tried are the latest thing to take back.
