@@ -8,27 +8,7 @@ whose pages are experimental, and it has been tried only in Chromium.
     stet run --watch    # serves it at http://127.0.0.1:8080
     stet test
     stet prove
-
-## Questions for the owner
-The spec leaves these open. Each says what the page does now, and then what it could do.
-
-1. **Should the calendar follow the real date?** A board that's opened a week later still shows the
-   old day as today, so no overrun is noticed until Next day is pressed. It could catch up, or warn.
-2. **Should Undo and Start over be able to drop work that's underway?** Both can, so the board may
-   call a line in service though nobody marked it restored. Start over doesn't ask first, and after
-   a reload the old board is gone. They could ask, or refuse.
-3. **Should requests be checked three or more at a time?** Requests for L9, L11 and L12 on one day
-   show no clash, though together they cut off two towns. The third is refused at approval.
-4. **Should an overrun's own study look ahead?** It covers today, and says so. Customers whom it
-   leaves on one path later show on the later jobs' cards and the timeline, and Next day doesn't
-   announce them.
-5. **How far should a share allow for other requests?** Its dates may clash with one, which shows
-   only after the move. And its saving counts two other requests even if they clash with each
-   other, so it can be too high. It could keep clear of them, or count approved work alone.
-6. **Should a job whose days have all passed be offered a share?** It gets one only once it has new
-   dates, because until then it has no days to save.
-7. **How large can a board get?** With 200 jobs ahead, a change takes about 2 seconds, and finding
-   dates for a 180-day job about 6. With 60 jobs, each takes half a second or less.
+    slow/year.py        # times a year's board in Chromium
 
 ## Using it
 - **Move a card** through Requested, Studied, Approved, Underway and Restored, by dragging it or
@@ -95,6 +75,17 @@ Results show connection only. They say nothing about loading, protection or elec
 - If the board has any card, Start over first says how many would go, names the underway jobs and
   their lines, and asks. It's refused if another tab has changed the cards meanwhile.
 
+## Limits
+- **Requests are compared in pairs.** Three that cut a town off only together, such as L9, L11 and
+  L12 on one day, show no clash. Approval catches them, and refuses the third.
+- **An overrun's own study covers today.** What it does to later days shows on the later jobs' cards
+  and on the timeline.
+- **"Saves up to"** gives the saving if the other requests go ahead. Nobody knows which will, and
+  two of them may clash with each other, so the real saving can be less. It can also be more, if a
+  request that already shares the job's own days doesn't go ahead.
+- **A year of 200 jobs is the size that it serves.** There, an approval takes about 0.2 seconds, and
+  so does selecting or studying a 180-day job. Larger boards are slower, and aren't refused.
+
 ## What's proved
 These hold for every board, and the claims are in site/src/rules/.
 
@@ -138,13 +129,13 @@ These hold for every board, and the claims are in site/src/rules/.
 - A job that can't be approved on its own days is offered others whenever any would work.
 - The overruns that are blamed for a lack of dates are exactly those that would have a part in a cut
   with no other work going on.
-- A suggested share saves just the line-days that it says, as the rules above count them, and at
-  least one. The largest is first. Its partner needs one of the job's lines, and is approved,
+- A suggested share's figure is just the line-days that it saves, as the rules above count them, and
+  at least one. The largest is first. Its partner needs one of the job's lines, and is approved,
   underway or a request that would cut nobody off. This would also hold if none were suggested.
 - A suggested share names exactly the requests that it would clash with.
 
-**Start over** is never asked to drop a card unless the planner has said yes. That claim is in
-site/src/app.stet. What the question says, and that just those cards go, are only tested.
+**Start over** is given cards to drop only after the planner has said yes to a question. That claim
+is in site/src/app.stet. What the question says, and that no other cards go, are only tested.
 
 The other proofs stop at the rules' functions. None says anything about a call that panics or never
 ends, or about the board that Undo or Redo brings back. They take the network in network.stet as
@@ -166,15 +157,17 @@ restored work, several jobs on one line, days that have passed and the end of th
 - Which of two approvals that start together is kept, and the mark on one that's withdrawn.
 - That catching up leaves the same board as going day by day. It's a loop of Next day's own code.
 - That "one path" agrees with a slow search for two routes that have no line in common.
+- That a year's board gives the figures, conflicts and offers that it did before the code was tuned.
 - Writing a board as JSON and reading it back, including one that the first release saved.
 - All of the page: that it gives the rules the right job and board, what it draws and says,
-  dragging, double clicks, the form, undo, saving and two tabs.
+  dragging, double clicks, the form, undo, saving, the device's clock and two tabs.
 
 ## The code
 site/src/rules/ has the rules, with no page in them. Start at board.stet. There, drawn.tests draws
 boards, and plain.tests has the slow model, which has to stay apart from the code that it checks. In
-site/src/, desk.stet has the saved state, focus.stet has what's selected, commands.stet has what the
-planner can do, and the other files are views, each with its styles and tests beside it.
+site/src/, desk.stet has the saved state and the real date, focus.stet has what's selected,
+commands.stet has what the planner can do, and the other files are views, each with its styles and
+tests beside it.
 
 The page uses Stet's look, icons, sortable, undo, dialog, toasts, menus, tooltips, shortcuts and
 MultiSelect. It leaves out these parts:
