@@ -272,7 +272,6 @@ pub fn Board.next_day(edit self) {
 
     invariant every job in approvals[..at] { is_settled(@schedule, job) }
     invariant every job in approvals[..at] { keeps_its_turn(@schedule, job) }
-    invariant every id, _ in @schedule.jobs { before.jobs.has(id) }
 
     // Whatever has been approved again starts no later than what's still waiting.
     invariant every _, now in @schedule.jobs {
@@ -392,8 +391,6 @@ pub proof fn loads_as_saved(board: Board) {
 
   jobs = board.schedule.jobs
   if by_id(jobs.values()) returns loaded {
-    prove jobs.values().all_distinct(job => job.id)
-    prove every id, job in jobs { loaded.get(id) == job }
     prove loaded == jobs
     safety.less_work_is_safe(Schedule { today: board.schedule.today, jobs: loaded }, board.schedule)
   }

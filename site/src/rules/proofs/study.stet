@@ -31,7 +31,6 @@ proof fn same_jobs_same_part(others: Schedule, lines: [Line], other: Job, day: I
   claim is_in_the_way(others, lines, other, day) == is_in_the_way(others, lines, other, another)
 
   filter_same(Line.all, line => others.has_out(line, day), line => others.has_out(line, another))
-  prove identical(others.lines_out(day), others.lines_out(another))
 }
 
 proof fn leave_no_gap(others: Schedule, periods: [Period]) {
