@@ -21,6 +21,8 @@ whose pages are experimental, and it has been tried only in Chromium.
 - **Press Next day** to move the board's calendar on. On the example board, #102 then overruns, and
   #104 loses its approval. If the board has fallen behind the real date, **Catch up** takes it
   there.
+- **Change return day,** in an underway job's study or an overrun's notice, records when its lines
+  will be back. **Approve again** shows whenever withdrawn cards could get their approval back.
 - **New request** adds a job, and `?` opens the help. Undo takes back the last 200 changes, until a
   reload or a change in another tab.
 
@@ -40,13 +42,31 @@ Results show connection only. They say nothing about loading, protection or elec
 - Cards move one stage at a time, and can go back until they start. A job starts only on one of its
   days, and keeps its last day if it starts late. Its days then begin on the day that it started,
   and end on the day that it's restored.
+- After a late start, the page says how many days short the job is, and Change return day opens at
+  the day that would give it its full length. That ends once its return day has been changed, or
+  that day has passed. A board from before this rule has no record of its late starts.
 - A job that's underway after its last day has overrun. Nobody knows when it will end, so it counts
-  as out on every day ahead, until it's marked restored.
+  as out on every day ahead, until it's marked restored or given a new return day.
 - Each new day, every approval is checked again, soonest first, and then in the order requested. One
   that now fails, or whose days have passed, goes back to Studied. It doesn't come back by itself
   when the overrun ends.
+- An underway job's *return day* is its last day out. It can be changed any number of times, even
+  while the board is behind, to any day from the board's today on that leaves the job 180 days at
+  most. So an overrun that's past its 180th day can only be restored. The same day changes nothing.
+  From the first change on, the card shows the last day that the job was approved for.
+- A new return day is never refused for the sake of an approval. Every approval is checked again, as
+  on a new day. The form first names those that would be withdrawn, and gives the latest day that
+  would withdraw none.
+- A new return day is refused if another tab has restored the job or changed its days. If another tab
+  has changed which approvals it would withdraw since the day was chosen, it's refused once, and the
+  form shows the new cost.
+- A card that loses its approval in a recheck is *withdrawn,* until it's moved to another stage or
+  given other lines or days. Approve again goes through those cards, soonest first and then in the
+  order requested, and approves each that passes the usual check, counting those just approved. It
+  names them, and the withdrawn cards with days left that it didn't approve. It isn't offered while
+  the board is behind. It's one step for Undo, and so is a new return day.
 - New days cost a job its approval, and new lines send it back to Requested. A job that has started
-  can't be edited, and one that's underway can't be removed.
+  can't be edited, apart from its return day, and one that's underway can't be removed.
 - An edit is refused if another tab has changed the job's title, crew, lines or days since its form
   was opened. A form that's refused stays open, and one that has changes asks before a reload.
 - A job that's blocked, has a clash or has run out of days is offered the nearest dates on each
