@@ -237,8 +237,7 @@ fn days_after_move(days: Span, to: Stage, today: Day) -> Span {
 }
 
 // Moves on a day. Work that was due back and hasn't been restored now overruns, so every approval
-// is made again. Those that start soonest go first, in the order that they were requested, and any
-// that's refused is left as studied.
+// is made again, and any that's refused is left as studied.
 pub fn Board.next_day(edit self) {
   require @schedule.today < final_day
   spec before = old @schedule
@@ -260,40 +259,72 @@ pub fn Board.next_day(edit self) {
     if job.stage == :approved { is_kept(@schedule, job) and is_settled(@schedule, job) }
   }
 
-  var approvals = @schedule.jobs.values().filter(job => job.stage == :approved)
-  approvals.sort_by(job => (job.days.first, job.id))
+  approvals = @schedule.jobs.values().filter(job => job.stage == :approved)
   prove every job in approvals { job.stage == :approved and before.jobs.get(job.id) == job }
+  @withdraw_every_approval()
+  @schedule.today += 1
+  proof safety.todays_work_stays_safe(@schedule, before)
+  @approve_in_turn(approvals)
+}
 
-  @start_day_without_approvals()
-  for at, approval in approvals {
-    invariant every id, job in before.jobs {
-      if job.stage == :approved { is_kept(@schedule, job) } else { @schedule.jobs.get(id) == job }
+// Approves each of these cards that can join the work so far. Those that start soonest go first,
+// in the order that they were requested.
+fn Board.approve_in_turn(edit self, cards: [Job]) {
+  proved require every job in cards {
+    is_kept(@schedule, job) and @schedule.jobs[job.id].stage == :studied
+  }
+
+  spec before = old @schedule
+  spec had_no_approvals = every _, job in before.jobs { job.stage != :approved }
+
+  claim @next_id == old @next_id and approves_only(cards, @schedule, before)
+  claim every job in cards { is_settled(@schedule, job) }
+  claim if had_no_approvals {
+    every job in cards { keeps_its_turn(@schedule, job) }
+  }
+
+  waiting = cards.sorted_by(job => (job.days.first, job.id))
+  for at, card in waiting {
+    invariant approves_only(cards, @schedule, before)
+    invariant every job in waiting[..at] { is_settled(@schedule, job) }
+    invariant if had_no_approvals {
+      every job in waiting[..at] { keeps_its_turn(@schedule, job) }
     }
 
-    invariant every job in approvals[..at] { is_settled(@schedule, job) }
-    invariant every job in approvals[..at] { keeps_its_turn(@schedule, job) }
-
-    // Whatever has been approved again starts no later than what's still waiting.
+    // Whatever has been approved starts no later than what's still waiting.
     invariant every _, now in @schedule.jobs {
-      if now.stage == :approved {
-        every job in approvals[at..] { now.days.first <= job.days.first }
+      if had_no_approvals and now.stage == :approved {
+        every job in waiting[at..] { now.days.first <= job.days.first }
       }
     }
 
     spec earlier = @schedule
 
-    // A recheck is made as of the new day, even if the real date is later still.
-    _ = @move(approval.id, :approved, @schedule.today) catch _ {}
-    prove every job in approvals[..at] { is_settled(@schedule, job) } by {
+    // A recheck is made as of the board's day, even if the real date is later.
+    _ = @move(card.id, :approved, @schedule.today) catch _ {}
+    prove every job in waiting[..at] { is_settled(@schedule, job) } by {
       safety.more_work_leaves_less_room(@schedule, earlier, job)
     }
 
-    prove every job in approvals[..at] { keeps_its_turn(@schedule, job) } by {
+    prove every job in waiting[..at] {
+      if had_no_approvals { keeps_its_turn(@schedule, job) }
+    } by {
       safety.more_work_ahead_leaves_less_room(@schedule, earlier, job)
     }
 
-    proof safety.all_work_is_ahead(earlier, approval)
+    proof if had_no_approvals { safety.all_work_is_ahead(earlier, card) }
   }
+}
+
+// Nothing has changed, except that some of these cards have been approved.
+spec fn approves_only(cards: [Job], now: Schedule, before: Schedule) -> Bool {
+  now.today == before.today
+    and (every id, _ in now.jobs { before.jobs.has(id) })
+    and every id, job in before.jobs {
+      now.jobs.get(id) == job
+        or ((any card in cards { card.id == id })
+          and now.jobs.get(id) == Job { ..job, stage: :approved, failed_recheck: false })
+    }
 }
 
 // Goes through each missed day in turn, since an approval that's lost on one of them stays lost.
@@ -334,17 +365,15 @@ spec fn keeps_its_turn(schedule: Schedule, job: Job) -> Bool {
     or not safety.fits_behind_sooner_work(schedule, job)
 }
 
-fn Board.start_day_without_approvals(edit self) {
-  require @schedule.today < final_day
+fn Board.withdraw_every_approval(edit self) {
   spec before = old @schedule
 
-  claim @schedule.today == before.today + 1
+  claim @schedule.today == before.today
   claim every id, job in before.jobs { @schedule.jobs.get(id) == without_approval(job) }
   claim @next_id == old @next_id and every id, _ in @schedule.jobs { before.jobs.has(id) }
 
   for _, edit job in @schedule.jobs { job = without_approval(job) }
-  @schedule.today += 1
-  proof safety.todays_work_stays_safe(@schedule, before)
+  proof safety.less_work_is_safe(@schedule, before)
 }
 
 fn without_approval(take job: Job) -> Job {
