@@ -36,6 +36,13 @@ pub type Refusal =
   | too_long
   | starts_in_the_past
 
+pub type ReturnRefusal =
+  | not_underway
+  | changed_meanwhile
+  | before_today
+  | too_long
+  | cost_has_changed
+
 pub fn Board.new(today: Day) -> Board {
   schedule = Schedule { today }
   proof safety.no_work_is_safe(schedule)
@@ -265,6 +272,119 @@ pub fn Board.next_day(edit self) {
   @schedule.today += 1
   proof safety.todays_work_stays_safe(@schedule, before)
   @approve_in_turn(approvals)
+}
+
+// Gives an underway job a new last day. `seen` is the job as it was when the planner began, and
+// `cost` has the ids of the approvals that they were told it would withdraw.
+pub fn Board.change_return_day(edit self, seen: Job, day: Int, cost: [Int]) {
+  spec before = old @schedule
+
+  claim if fails { identical(self, old self) }
+  claim if succeeds { can_return_on(before, seen, day) }
+  claim if succeeds { has_new_return_day(@schedule, before, seen.id, day) }
+  claim @next_id == old @next_id
+
+  // It withdraws exactly the approvals that the planner was told of.
+  claim if succeeds {
+    every id: Int {
+      cost.has(id)
+        == (before.jobs.get(id)?.stage == :approved and @schedule.jobs.get(id)?.stage != :approved)
+    }
+  }
+
+  // No line is called back in service, and no approval comes back.
+  claim every id, job in before.jobs {
+    job.stage == :approved or @schedule.jobs.get(id)?.stage == job.stage
+  }
+
+  after = @with_return_day(seen, day)
+  if @approvals_lost_in(after) != cost { fail ReturnRefusal.cost_has_changed }
+  self = after
+}
+
+// The ids of the approvals that a new return day would withdraw, in the order requested.
+pub fn Board.cost_of_return_day(self, seen: Job, day: Int) -> List<Int> fails ReturnRefusal {
+  @approvals_lost_in(@with_return_day(seen, day))
+}
+
+fn Board.approvals_lost_in(self, after: Board) -> List<Int> {
+  claim every id: Int {
+    result.has(id)
+      == (@schedule.jobs.get(id)?.stage == :approved
+        and after.schedule.jobs.get(id)?.stage != :approved)
+  }
+
+  lost = @schedule.listed_where(job => {
+    job.stage == :approved and after.schedule.jobs.get(job.id)?.stage != :approved
+  })
+
+  prove every job in lost { @schedule.jobs.get(job.id) == job }
+  prove every id, job in @schedule.jobs {
+    lost.has(job) == (job.stage == :approved and after.schedule.jobs.get(id)?.stage != :approved)
+  }
+
+  lost.map(job => job.id)
+}
+
+// The job is underway as the planner saw it, and would cover 180 days at most, up to today at
+// least.
+pub spec fn can_return_on(schedule: Schedule, seen: Job, day: Int) -> Bool {
+  schedule.jobs.get(seen.id) is some(job)
+    and job.stage == :underway
+    and (job.title, job.crew) == (seen.title, seen.crew)
+    and (job.lines, job.days) == (seen.lines, seen.days)
+    and schedule.today <= day <= final_day
+    and day - job.days.first < 180
+}
+
+// The job has its new last day, and remembers the one that it was approved for. Nothing else has
+// changed but approvals, and each of those has been checked again as on a new day.
+spec fn has_new_return_day(now: Schedule, before: Schedule, id: Int, day: Int) -> Bool {
+  now.today == before.today
+    and (every other, _ in now.jobs { before.jobs.has(other) })
+    and every other, was in before.jobs {
+      if other == id and day != was.days.last {
+        now.jobs.get(id) is some(job)
+          and (job.days.first, job.days.last) == (was.days.first, day)
+          and job == Job { ..was, days: job.days, approved_to: was.approved_to else was.days.last }
+      } else if was.stage == :approved {
+        is_kept(now, was) and is_settled(now, was) and keeps_its_turn(now, was)
+      } else {
+        now.jobs.get(other) == was
+      }
+    }
+}
+
+fn Board.with_return_day(self, seen: Job, day: Int) -> Board fails ReturnRefusal {
+  // No approval is ever a reason to refuse, since the lines are already out.
+  claim succeeds == can_return_on(@schedule, seen, day)
+  claim if succeeds { has_new_return_day(result.schedule, @schedule, seen.id, day) }
+  claim if succeeds { result.next_id == @next_id }
+  claim if succeeds and day == seen.days.last { identical(result, self) }
+
+  job = @schedule.jobs.get(seen.id) else fail ReturnRefusal.not_underway
+  if job.stage != :underway { fail ReturnRefusal.not_underway }
+  if not job.asks_the_same_as(seen) { fail ReturnRefusal.changed_meanwhile }
+  if day < @schedule.today { fail ReturnRefusal.before_today }
+  if day > job.last_allowed_day() { fail ReturnRefusal.too_long }
+  if day == job.days.last { return self }
+
+  approvals = @schedule.jobs.values().filter(other => other.stage == :approved)
+  prove every other in approvals {
+    other.stage == :approved and @schedule.jobs.get(other.id) == other
+  }
+
+  var after = copy self
+  after.withdraw_every_approval()
+  after.schedule.jobs[job.id] = Job {
+    ..job,
+    days: Span { first: job.days.first, last: day },
+    approved_to: job.approved_to else job.days.last,
+  }
+
+  proof safety.todays_work_stays_safe(after.schedule, @schedule)
+  after.approve_in_turn(approvals)
+  after
 }
 
 // Approves each of these cards that can join the work so far. Those that start soonest go first,

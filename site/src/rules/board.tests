@@ -1,5 +1,5 @@
 import ./drawn { drawn_boards }
-import ./helpers { add, move, work }
+import ./helpers { add, move, return_on, work }
 import ./network { Line }
 import ./plain
 
@@ -180,6 +180,51 @@ test "a line that two jobs share stays out until both are restored" {
   expect board.schedule.lines_out(0) == []
 }
 
+test "each return day costs what the plain model says, and leaves its board" (seed: u32) {
+  set_time_limit(120s)
+  for start in drawn_boards(seed) {
+    before = start.schedule
+    for job in before.listed().filter(job => job.stage == :underway) {
+      for day in before.today..=min(before.today + 12, final_day) {
+        expected = plain.with_return_day(before, job, day)
+        lost = before.listed().filter(other => other.stage != expected.jobs[other.id].stage)
+        expect start.cost_of_return_day(job, day) == plain.ids(lost)
+        var board = copy start
+        board.change_return_day(job, day, plain.ids(lost))
+        expect board.schedule == expected
+      }
+    }
+  }
+}
+
+test "a return day is from today to the job's 180th day, and the same day changes nothing" {
+  var board = Board(0)
+  id = add(edit board, :underway, [:l9], 0, 5)
+  board.next_day()
+  before = copy board
+  expect return_on(edit board, id, each(-1, 0)) fails :before_today
+  expect return_on(edit board, id, 180) fails :too_long
+  return_on(edit board, id, 5)
+  expect board == before
+  for day in [179, 1, 5] {
+    return_on(edit board, id, day)
+    expect board.schedule.jobs[id].days.last == day and board.schedule.jobs[id].approved_to == 5
+  }
+}
+
+test "a return day isn't taken for a job or at a cost that the planner hasn't seen" {
+  var board = Board(0)
+  seen = copy board.schedule.jobs[add(edit board, :underway, [:l9], 0, 2)]
+  spoiled = add(edit board, :approved, [:l10], 4, 5)
+  expect board.change_return_day(seen, 4, []) fails :cost_has_changed
+  expect board.change_return_day(seen, 3, [spoiled]) fails :cost_has_changed
+  return_on(edit board, seen.id, 3)
+  expect board.change_return_day(seen, 4, [spoiled]) fails :changed_meanwhile
+  move(edit board, seen.id, :restored)
+  expect board.change_return_day(seen, 3, []) fails :not_underway
+  expect return_on(edit board, spoiled, 6) fails :not_underway
+}
+
 // Edits a job that nobody has changed since the planner saw it.
 fn revise(edit board: Board, edited: Job) {
   board.revise(copy board.schedule.jobs[edited.id], edited)
@@ -300,7 +345,12 @@ test "a board that the first release saved still loads" {
 // Few lines and days, so that jobs often meet.
 const busy_lines: List<Line> = [:l1, :l2, :l9, :l11, :l12]
 type Few = Int where 0 <= it <= 4
-type Step = book(line: Few, after: Few, extra: Few) | advance(card: Few) | sleep
+
+type Step =
+  | book(line: Few, after: Few, extra: Few)
+  | advance(card: Few)
+  | put_off(card: Few, after: Few)
+  | sleep
 
 test "every board that a planner can reach is loaded as it was saved" (steps: List<Step>) {
   var board = Board(0)
@@ -316,6 +366,10 @@ test "every board that a planner can reach is loaded as it was saved" (steps: Li
         move(edit board, job.id, Stage.all.get(Int(job.stage) + 1) else continue) catch _ {
           continue
         }
+      }
+      :put_off(card, after) => {
+        if board.schedule.jobs.get(first_id + card)?.stage != :underway { continue }
+        return_on(edit board, first_id + card, board.schedule.today + after)
       }
       :sleep => board.next_day()
     }

@@ -10,6 +10,12 @@ pub fn work(lines: [Line], first: Day, last: Day) -> Job {
 // Moves a card on a board whose day is the real date.
 pub fn move(edit board: Board, id: Int, to: Stage) { board.move(id, to, board.schedule.today) }
 
+// Gives an underway job a new return day, whatever that costs.
+pub fn return_on(edit board: Board, id: Int, day: Int) {
+  job = copy board.schedule.jobs[id]
+  board.change_return_day(job, day, board.cost_of_return_day(job, day))
+}
+
 // Requests a job, moves it along as far as `stage`, and returns its id.
 pub fn add(edit board: Board, stage: Stage, lines: [Line], first: Day, last: Day) -> ignorable Int {
   id = board.request(work(lines, first, last))

@@ -38,7 +38,8 @@ pub data Job is Json {
   lines: List<Line>,
   days: Span,
   stage: Stage = :requested,
-  failed_recheck: Bool = false,  // It lost its approval overnight, and hasn't been moved since.
+  failed_recheck: Bool = false,  // It lost its approval in a recheck, and hasn't been moved since.
+  approved_to: Day? = none,  // The last day that it was approved for, once that has been changed.
 }
 
 pub fn Job.is_pending(self) -> Bool { @stage is :requested | :studied }
@@ -85,6 +86,9 @@ pub fn Job.days_left(self, today: Day) -> Span? {
 pub fn Job.days_held(self, today: Day) -> Span? {
   if @is_overrunning(today) { Span { first: today, last: final_day } } else { @days_left(today) }
 }
+
+// The last day that it could be given without covering too many, or running off the calendar.
+pub fn Job.last_allowed_day(self) -> Day { min(@days.first + longest_job - 1, final_day) }
 
 // Compares all that an edit can change, and so not the stage.
 pub fn Job.asks_the_same_as(self, other: Job) -> Bool {

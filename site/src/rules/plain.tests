@@ -1,5 +1,6 @@
 // The rules as README.md words them, worked out one day at a time. Of the real code, this uses only
 // the search for towns that are cut off, which is proved.
+import ./days { Day }
 import ./impact { cut_off_by }
 import ./job { Job }
 import ./network { Line, Station }
@@ -63,4 +64,28 @@ pub fn figures(others: Schedule, job: Job, days: [Int]) -> (Int, Int) {
       .filter(town => exposed.has(town) and not dark.has(town))
       .sum(town => town.customers),
   )
+}
+
+// Approves each of these cards that can be, soonest first and then in the order requested.
+pub fn approve_in_turn(edit schedule: Schedule, cards: [Job]) {
+  for job in cards.sorted_by(job => (job.days.first, job.id)) {
+    if can_be_approved(schedule, job) {
+      schedule.jobs[job.id] = Job { ..job, stage: :approved, failed_recheck: false }
+    }
+  }
+}
+
+// The schedule once an underway job has this last day, and every approval has been checked again.
+pub fn with_return_day(schedule: Schedule, job: Job, day: Day) -> Schedule {
+  if day == job.days.last { return schedule }
+  var changed = copy schedule
+  changed.jobs[job.id].days.last = day
+  if job.approved_to is none { changed.jobs[job.id].approved_to = job.days.last }
+  approvals = schedule.jobs.values().filter(other => other.stage == :approved)
+  for other in approvals {
+    changed.jobs[other.id] = Job { ..other, stage: :studied, failed_recheck: true }
+  }
+
+  approve_in_turn(edit changed, approvals)
+  changed
 }
