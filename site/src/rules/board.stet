@@ -328,7 +328,7 @@ fn Board.approvals_lost_in(self, after: Board) -> List<Int> {
 
 // The job is underway as the planner saw it, and would cover 180 days at most, up to today at
 // least.
-pub spec fn can_return_on(schedule: Schedule, seen: Job, day: Int) -> Bool {
+spec fn can_return_on(schedule: Schedule, seen: Job, day: Int) -> Bool {
   schedule.jobs.get(seen.id) is some(job)
     and job.stage == :underway
     and (job.title, job.crew) == (seen.title, seen.crew)
@@ -339,7 +339,7 @@ pub spec fn can_return_on(schedule: Schedule, seen: Job, day: Int) -> Bool {
 
 // The job has its new last day, and remembers the one that it was approved for. Nothing else has
 // changed but approvals, and each of those has been checked again as on a new day.
-spec fn has_new_return_day(now: Schedule, before: Schedule, id: Int, day: Int) -> Bool {
+pub spec fn has_new_return_day(now: Schedule, before: Schedule, id: Int, day: Int) -> Bool {
   now.today == before.today
     and (every other, _ in now.jobs { before.jobs.has(other) })
     and every other, was in before.jobs {
@@ -355,7 +355,8 @@ spec fn has_new_return_day(now: Schedule, before: Schedule, id: Int, day: Int) -
     }
 }
 
-fn Board.with_return_day(self, seen: Job, day: Int) -> Board fails ReturnRefusal {
+// The board as a new return day would leave it.
+pub fn Board.with_return_day(self, seen: Job, day: Int) -> Board fails ReturnRefusal {
   // No approval is ever a reason to refuse, since the lines are already out.
   claim succeeds == can_return_on(@schedule, seen, day)
   claim if succeeds { has_new_return_day(result.schedule, @schedule, seen.id, day) }
