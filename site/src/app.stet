@@ -8,6 +8,7 @@ import ./desk
 import ./help { HelpDialog, press_shortcut }
 import ./network_panel { NetworkPanel }
 import ./request_form { RequestDialog }
+import ./return_form { ReturnDialog }
 import ./study_panel { StudyPanel }
 import ./timeline { Timeline }
 import ./top_bar { Notices, TopBar }
@@ -23,6 +24,7 @@ view Page() {
       <div class="beside"><NetworkPanel/><StudyPanel/></div>
     </main>
     <RequestDialog/>
+    <ReturnDialog/>
     <HelpDialog/>
     <dialog.ConfirmDialog/>
     <toasts.ToastList/>

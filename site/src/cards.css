@@ -134,3 +134,4 @@ h2::before {
 [data-tone=clear] { color: var(--clear); }
 [data-tone=share] { color: var(--share); }
 [data-tone=due] { color: var(--stage); }
+[data-tone=history] { color: var(--muted-foreground); }

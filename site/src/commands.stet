@@ -3,7 +3,7 @@ import widgets/dialog
 import widgets/toasts
 import ./desk
 import ./focus
-import ./rules/board { Refusal }
+import ./rules/board { Refusal, ReturnRefusal }
 import ./rules/days { Span, final_day }
 import ./rules/example { featured_id }
 import ./rules/job { Job, Stage, longest_job }
@@ -77,6 +77,17 @@ pub fn keep_trial() {
   if tried.days != saved.days { reschedule(tried.days) }
 }
 
+// `cost` has the ids of the approvals that the planner has been told it would withdraw.
+pub fn change_return_day(seen: Job, day: Int, cost: [Int]) fails ReturnRefusal {
+  desk.change_return_day(seen, day, cost)
+  focus.select(seen.id)
+  state = if day == seen.days.last { "still" } else { "now" }
+  news = "{code(seen.id)} is {state} due back on {words.day(day)}."
+  if cost.is_empty() { return report(seen.id, news) }
+  withdrawn = desk.jobs.filter(job => cost.has(job.id))
+  toasts.show("{news} {say_withdrawn(withdrawn)}", kind: :warning, duration: 10s)
+}
+
 pub fn next_day() {
   if desk.today == final_day { return toasts.show("The calendar ends today.", kind: :error) }
   approved = desk.jobs.filter(job => job.stage == :approved).map(job => job.id)
@@ -103,8 +114,12 @@ pub fn catch_up() {
   focus.select(withdrawn.first()?.id)
   news = "The board has caught up to {words.day(desk.today)}."
   if withdrawn.is_empty() { return toasts.show(news, kind: :success) }
-  loss = if withdrawn.size == 1 { "has lost its approval" } else { "have lost their approvals" }
-  toasts.show("{news} {words.codes(withdrawn)} {loss}.", kind: :warning, duration: 30s)
+  toasts.show("{news} {say_withdrawn(withdrawn)}", kind: :warning, duration: 30s)
+}
+
+fn say_withdrawn(jobs: [Job]) -> Text {
+  loss = if jobs.size == 1 { "has lost its approval" } else { "have lost their approvals" }
+  "{words.codes(jobs)} {loss}."
 }
 
 // Dates that are being tried are the latest thing to take back.
@@ -122,13 +137,21 @@ pub fn redo() {
   report_underway(before)
 }
 
-// Compares whole jobs, since the boards on each side of a Start over use the same ids.
 fn report_underway(before: [Job]) {
   news = [
-    say_of(before.filter(job => not desk.underway.has(job)), "no longer underway"),
-    say_of(desk.underway.filter(job => not before.has(job)), "underway again"),
+    say_of(before.filter(job => not is_among(job, desk.underway)), "no longer underway"),
+    say_of(desk.underway.filter(job => not is_among(job, before)), "underway again"),
   ].filter_map(sentence => sentence)
   if not news.is_empty() { toasts.show(news.join(" "), kind: :warning, duration: 10s) }
+}
+
+// Compares all that can't change once a job has started, since the boards on each side of a Start
+// over use the same ids.
+fn is_among(job: Job, started: [Job]) -> Bool {
+  started.any(other => {
+    (other.id, other.days.first) == (job.id, job.days.first)
+      and other.asks_the_same_as(Job { ..job, days: other.days })
+  })
 }
 
 // Such as "#102 (L9) is still underway.", or none if there are no jobs.

@@ -3,7 +3,7 @@ import json { Json }
 import locale
 import storage
 import extra/undo { History }
-import ./rules/board { Board, Refusal }
+import ./rules/board { Board, Refusal, ReturnRefusal }
 import ./rules/days { Day }
 import ./rules/example { example_board }
 import ./rules/job { Job, Stage }
@@ -99,6 +99,10 @@ pub fn remove(id: Int) fails Refusal {
 
 pub fn revise(seen: Job, edited: Job) fails Refusal {
   change(desk => desk.board.revise(seen, edited))
+}
+
+pub fn change_return_day(seen: Job, day: Int, cost: [Int]) fails ReturnRefusal {
+  change(desk => desk.board.change_return_day(seen, day, cost))
 }
 
 pub fn next_day() { change(desk => desk.board.next_day()) }

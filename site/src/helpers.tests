@@ -4,6 +4,7 @@ import test_tabs { BrowserTab, css, open_blank_tab, wait }
 import ./desk { Desk }
 import ./rules/board { Board }
 import ./rules/days { Day }
+import ./rules/helpers as boards
 
 pub fn march(day: Int) -> Day { 20_877 + day }
 
@@ -40,3 +41,26 @@ pub fn towns_that_are(tab: BrowserTab, supply: Str) -> List<Text> {
 pub fn verdicts(tab: BrowserTab) -> List<Text> { tab.texts(css("#study .verdict")) }
 
 pub fn dates_on(tab: BrowserTab, id: Int) -> Text { tab.texts(css("#card-{id} .when"))[0] }
+
+// L9 is out until 3 March. If it stays out, either job on L10 would cut off Fernlea.
+pub fn usual_board() -> Board {
+  var board = Board(march(1))
+  boards.add(edit board, :underway, [:l9], march(1), march(3))
+  boards.add(edit board, :approved, [:l10], march(5), march(6))
+  boards.add(edit board, :approved, [:l10], march(10), march(11))
+  boards.add(edit board, :approved, [:l1], march(5), march(5))
+  board
+}
+
+pub const return_day = "Return day (its last day out)"
+
+pub fn open_return_form(tab: BrowserTab, id: Int) {
+  select(tab, id)
+  tab.click("Change return day")
+}
+
+pub fn give_return_day(tab: BrowserTab, id: Int, date: Str) {
+  open_return_form(tab, id)
+  tab.type(return_day, date)
+  tab.click("Save")
+}

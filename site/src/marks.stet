@@ -19,12 +19,19 @@ pub table Tone | icon: icons.Drawing {
   clear        | icons.check
   share        | icons.merge
   due          | icons.clock
+  history      | icons.history
 }
 
 pub data Mark { tone: Tone, text: Text }
 
 pub fn marks(job: Job) -> List<Mark> {
-  [timing_mark(job), supply_mark(job), rival_mark(job), sharing_mark(job)].filter_map(mark => mark)
+  [
+    timing_mark(job),
+    approval_mark(job),
+    supply_mark(job),
+    rival_mark(job),
+    sharing_mark(job),
+  ].filter_map(mark => mark)
 }
 
 fn timing_mark(job: Job) -> Mark? {
@@ -43,6 +50,10 @@ fn timing_mark(job: Job) -> Mark? {
   } else {
     none
   }
+}
+
+fn approval_mark(job: Job) -> Mark? {
+  Mark { tone: :history, text: "Was approved to {words.day(try job.approved_to)}" }
 }
 
 fn supply_mark(job: Job) -> Mark? {

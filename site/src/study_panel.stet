@@ -5,6 +5,7 @@ import ./commands
 import ./desk
 import ./focus
 import ./request_form { start_editing }
+import ./return_form { start_changing_return_day }
 import ./rules/job { Job, Stage }
 import ./rules/study { Period, Study }
 import ./tool { Tool }
@@ -69,6 +70,9 @@ view Steps(job: Job) {
       >
         {verb}
       </button>
+    }
+    if job.stage == :underway {
+      <button class="small" on.click={start_changing_return_day(job)}>"Change return day"</button>
     }
     if job.stage is :studied | :approved {
       earlier = Stage.all[Int(job.stage) - 1]

@@ -114,6 +114,7 @@ test "a double click on a study's step, offer or share makes one change at most"
       select(tab, id)
       tab.double_click(css(buttons, text: label))
       wait(1s)
+      if label == "Change return day" { tab.click("Cancel") }
       tab.press("ctrl+z")
       expect tab.is_disabled("Undo")
     }

@@ -5,6 +5,7 @@ import ./commands
 import ./desk
 import ./help { show_help }
 import ./request_form { start_request }
+import ./return_form { start_changing_return_day }
 import ./tool { Tool }
 import ./words { code }
 
@@ -76,6 +77,13 @@ pub view Notices() {
         <b>"{code(job.id)} has overrun. "</b>
         "It keeps {words.lines(job.lines)} out on every day ahead, until it's marked restored."
       </span>
+      <button
+        class="small"
+        aria-label="Change return day for {code(job.id)}"
+        on.click={start_changing_return_day(job)}
+      >
+        "Change return day"
+      </button>
       <button class="small" on.click={commands.move(job, :restored)}>
         "Mark {code(job.id)} restored"
       </button>
