@@ -150,7 +150,9 @@ fn report_underway(before: [Job]) {
 fn is_among(job: Job, started: [Job]) -> Bool {
   started.any(other => {
     (other.id, other.days.first) == (job.id, job.days.first)
-      and other.asks_the_same_as(Job { ..job, days: other.days })
+      and other.title == job.title
+      and other.crew == job.crew
+      and other.lines == job.lines
   })
 }
 

@@ -388,6 +388,58 @@ pub fn Board.with_return_day(self, seen: Job, day: Int) -> Board fails ReturnRef
   after
 }
 
+// Gives each withdrawn card its approval back if it can, and returns those that it approved.
+pub fn Board.approve_again(edit self, real_today: Day) -> List<Job> fails Refusal {
+  spec before = old @schedule
+
+  claim fails == (before.today < real_today)
+  claim if fails { identical(self, old self) }
+  claim @schedule.today == before.today and @next_id == old @next_id
+  claim every id, _ in @schedule.jobs { before.jobs.has(id) }
+
+  // Only a withdrawn card that could be approved by hand changes, so no job loses its approval.
+  claim every id, job in before.jobs {
+    @schedule.jobs.get(id) == job
+      or (job.stage == :studied
+        and job.failed_recheck
+        and job.days.last >= before.today
+        and fits(before, job)
+        and @schedule.jobs.get(id) == Job { ..job, stage: :approved, failed_recheck: false })
+  }
+
+  // A card stays withdrawn only if it couldn't be approved by hand afterward.
+  claim if succeeds {
+    every _, job in before.jobs {
+      if job.stage == :studied and job.failed_recheck { is_settled(@schedule, job) }
+    }
+  }
+
+  claim if succeeds {
+    (every job in result { before.jobs.get(job.id) == job })
+      and every id, job in before.jobs { result.has(job) == (@schedule.jobs.get(id) != job) }
+  }
+
+  if @schedule.today < real_today { fail Refusal.board_is_behind }
+  withdrawn = @schedule.listed_where(job => job.is_withdrawn())
+  prove every job in withdrawn { job.is_withdrawn() and before.jobs.get(job.id) == job }
+  prove every _, job in before.jobs { withdrawn.has(job) == job.is_withdrawn() }
+  @approve_in_turn(withdrawn)
+  prove every id, job in before.jobs { job.stage == :studied or @schedule.jobs.get(id) == job }
+  prove every job in withdrawn {
+    if @schedule.jobs[job.id].stage == :approved { fits(before, job) }
+  } by {
+    safety.later_approval_would_have_fitted(@schedule, before, job)
+  }
+
+  withdrawn.filter(job => @schedule.jobs[job.id].stage == :approved)
+}
+
+// The cards that Approve again would approve.
+pub fn Board.could_approve_again(self, real_today: Day) -> List<Job> {
+  var trial = copy self
+  trial.approve_again(real_today) catch :board_is_behind { [] }
+}
+
 // Approves each of these cards that can join the work so far. Those that start soonest go first,
 // in the order that they were requested.
 fn Board.approve_in_turn(edit self, cards: [Job]) {

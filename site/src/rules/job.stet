@@ -44,6 +44,8 @@ pub data Job is Json {
 
 pub fn Job.is_pending(self) -> Bool { @stage is :requested | :studied }
 
+pub fn Job.is_withdrawn(self) -> Bool { @stage == :studied and @failed_recheck }
+
 pub fn Job.has_started(self) -> Bool { @stage is :underway | :restored }
 
 pub fn Job.is_overrunning(self, today: Day) -> Bool { @stage == :underway and @days.last < today }

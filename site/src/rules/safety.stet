@@ -156,6 +156,20 @@ pub proof fn approved_work_fits(schedule: Schedule, job: Job) {
   }
 }
 
+pub proof fn later_approval_would_have_fitted(now: Schedule, before: Schedule, job: Job) {
+  require is_safe(now) and now.today == before.today
+  require every id, other in before.jobs { other.stage == :studied or now.jobs.get(id) == other }
+  claim if now.jobs.get(job.id) == Job { ..job, stage: :approved, failed_recheck: false } {
+    fits(before, job)
+  }
+
+  approval = Job { ..job, stage: :approved, failed_recheck: false }
+  if now.jobs.get(job.id) == approval {
+    approved_work_fits(now, approval)
+    more_work_leaves_less_room(now, before, approval)
+  }
+}
+
 pub proof fn checked_work_is_safe(schedule: Schedule) {
   require all_have_paths(schedule.lines_out(schedule.today))
   require every _, job in schedule.jobs { job.stage != :approved or fits(schedule, job) }
