@@ -88,6 +88,28 @@ pub fn change_return_day(seen: Job, day: Int, cost: [Int]) fails ReturnRefusal {
   toasts.show("{news} {say_withdrawn(withdrawn)}", kind: :warning, duration: 10s)
 }
 
+pub fn approve_again() {
+  approved = desk.approve_again() catch _ {
+    return toasts.show(
+      "Nothing can be approved, because the board is behind the real date. Catch up first.",
+      kind: :error,
+      duration: 8s,
+    )
+  }
+
+  focus.select(approved.first()?.id)
+  news = if approved.is_empty() {
+    "Nothing was approved again."
+  } else {
+    "{words.codes(approved)} {if approved.size == 1 { "is" } else { "are" }} approved again."
+  }
+
+  left = desk.jobs.filter(job => job.is_withdrawn() and job.days.last >= desk.today)
+  if left.is_empty() { return toasts.show(news, kind: :success, duration: 10s) }
+  verb = if left.size == 1 { "wasn't approved, because it" } else { "weren't approved, because they" }
+  toasts.show("{news} {words.codes(left)} {verb} would cut customers off.", kind: :warning, duration: 10s)
+}
+
 pub fn next_day() {
   if desk.today == final_day { return toasts.show("The calendar ends today.", kind: :error) }
   approved = desk.jobs.filter(job => job.stage == :approved).map(job => job.id)

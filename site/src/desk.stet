@@ -44,6 +44,7 @@ pub live today = @schedule.today
 pub live is_behind = @today < @real_today
 pub live jobs = @schedule.listed()
 pub live underway = @jobs.filter(job => job.stage == :underway)
+pub live could_approve_again = @board.could_approve_again(@real_today)
 
 pub live studies: Map<Int, Study> =
   Map.of_pairs(@jobs.filter_map(job => { (job.id, try study(@schedule.without(job.id), job)) }))
@@ -103,6 +104,12 @@ pub fn revise(seen: Job, edited: Job) fails Refusal {
 
 pub fn change_return_day(seen: Job, day: Int, cost: [Int]) fails ReturnRefusal {
   change(desk => desk.board.change_return_day(seen, day, cost))
+}
+
+// Returns the jobs that were approved.
+pub fn approve_again() -> List<Job> fails Refusal {
+  date = update_real_today()
+  change(desk => desk.board.approve_again(date))
 }
 
 pub fn next_day() { change(desk => desk.board.next_day()) }

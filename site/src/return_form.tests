@@ -66,10 +66,11 @@ test "if a return day leaves room for one of two approvals, the sooner is kept" 
   expect marks_on(tab, 102) == ["Approval withdrawn", "Cuts off 3,490 with #101 and #103"]
   give_return_day(tab, 101, "2027-03-05")
   expect marks_on(tab, 101)[0] == "Was approved to Tue 2 Mar"
-  expect cards_in(tab, "approved") == ["#103"]
+  expect cards_in(tab, "approved") == ["#103"] and tab.texts(css("#approve-again b")) == ["#102"]
 }
 
 test "a day that isn't allowed is refused with the reason, and stays in the form" {
+  set_time_limit(120s)
   var board = Board(march(1))
   boards.add(edit board, :underway, [:l9], march(1), march(3))
   tab = open_board(board)

@@ -48,6 +48,8 @@ hgroup p { margin: 0; font-size: .8rem; line-height: 1.3; }
 
 .notice span { flex: 1; }
 .notice b, .notice > :global(svg) { flex: none; color: var(--cut); }
+.notice.good { border-color: var(--clear); background: var(--clear-wash); }
+.notice.good b, .notice.good > :global(svg) { color: var(--clear); }
 .notice button { flex: none; background: var(--paper); }
 
 @media (width < 40rem) {

@@ -89,4 +89,12 @@ pub view Notices() {
       </button>
     </p>
   }
+  if not desk.could_approve_again.is_empty() {
+    approvals = if desk.could_approve_again.size == 1 { "its approval" } else { "their approvals" }
+    <p class="notice good" id="approve-again" role="status">
+      <Icon name={icons.rotate_ccw}/>
+      <span><b>{words.codes(desk.could_approve_again)}</b>" could get {approvals} back."</span>
+      <button class="small" on.click={commands.approve_again()}>"Approve again"</button>
+    </p>
+  }
 }

@@ -20,7 +20,7 @@ test "an overrun withdraws a later approval, which can be given again once it's 
   expect cards_in(tab, "approved") == ["#103", "#105"]
 
   tab.click("Mark #102 restored")
-  expect tab.count(css(".notice")) == 0
+  expect tab.texts(css(".notice span")) == ["#104 could get its approval back."]
   tab.click("Approve #104")
   expect marks_on(tab, 104) == ["1,240 on one path"]
 }

@@ -434,10 +434,10 @@ pub fn Board.approve_again(edit self, real_today: Day) -> List<Job> fails Refusa
   withdrawn.filter(job => @schedule.jobs[job.id].stage == :approved)
 }
 
-// The cards that Approve again would approve.
+// The cards that Approve again would approve. It's refused only while the board is behind.
 pub fn Board.could_approve_again(self, real_today: Day) -> List<Job> {
   var trial = copy self
-  trial.approve_again(real_today) catch :board_is_behind { [] }
+  trial.approve_again(real_today) catch _ { [] }
 }
 
 // Approves each of these cards that can join the work so far. Those that start soonest go first,
