@@ -1,5 +1,5 @@
 import json
-import test_tabs { BrowserTab, css, wait }
+import test_tabs { BrowserTab, css, open_blank_tab, wait }
 import ./desk { Desk }
 import ./helpers {
   cards_in, dates_on, give_return_day, march, marks_on, open_board, return_day, select, usual_board,
@@ -149,4 +149,21 @@ test "a double click on Mark restored doesn't press the Approve again that takes
   wait(1s)
   expect offered(tab) == ["#102 and #103 could get their approvals back."]
   expect not tab.overflows_horizontally(css("html"))
+}
+
+test "a board from before return days opens, and its withdrawn card can be won back" {
+  tab = open_blank_tab()
+  saved = [
+    `{"order":[101,102],"board":{"today":20879,"next_id":103,"jobs":[`,
+    `{"id":101,"title":"A","crew":"","lines":["l9"],"days":{"first":20878,"last":20878},`,
+    `"stage":"underway","failed_recheck":false},`,
+    `{"id":102,"title":"B","crew":"","lines":["l10"],"days":{"first":20882,"last":20883},`,
+    `"stage":"studied","failed_recheck":true}]}}`,
+  ].join("")
+  tab.store(:local, "outage-board", saved)
+  tab.visit("/")
+  expect marks_on(tab, 101) == ["Overrun by 1 day", "880 on one path today"]
+  give_return_day(tab, 101, "2027-03-04")
+  tab.click("Approve again")
+  expect cards_in(tab, "approved") == ["#102"]
 }

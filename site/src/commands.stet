@@ -24,7 +24,9 @@ pub fn move(job: Job, to: Stage, before: Int? = none) {
   desk.move(id, to, before) catch refusal { return refuse(id, refusal) }
   if from == to { return }
   verb = if Int(to) < Int(from) { "is back in {to.label}" } else { "is now {to.name}" }
-  report(id, "{code(id)} {verb}.")
+  news = "{code(id)} {verb}."
+  shortfall = words.shortfall(desk.schedule.jobs[id]) else return report(id, news)
+  report(id, "{news} {shortfall}", duration: 10s)
 }
 
 // These two return false if the board refused.
@@ -106,8 +108,17 @@ pub fn approve_again() {
 
   left = desk.jobs.filter(job => job.is_withdrawn() and job.days.last >= desk.today)
   if left.is_empty() { return toasts.show(news, kind: :success, duration: 10s) }
-  verb = if left.size == 1 { "wasn't approved, because it" } else { "weren't approved, because they" }
-  toasts.show("{news} {words.codes(left)} {verb} would cut customers off.", kind: :warning, duration: 10s)
+  verb = if left.size == 1 {
+    "wasn't approved, because it"
+  } else {
+    "weren't approved, because they"
+  }
+
+  toasts.show(
+    "{news} {words.codes(left)} {verb} would cut customers off.",
+    kind: :warning,
+    duration: 10s,
+  )
 }
 
 pub fn next_day() {
@@ -210,10 +221,10 @@ pub action start_over(with_example: Bool) {
 }
 
 // Follows the news with what a study of the job now finds.
-fn report(id: Int, news: Str) {
-  study = desk.studies.get(id) else return toasts.show(news, kind: :success)
+fn report(id: Int, news: Str, duration: Duration = 5s) {
+  study = desk.studies.get(id) else return toasts.show(news, kind: :success, duration: duration)
   kind: toasts.Kind = if study.cuts_anyone_off() { :warning } else { :success }
-  toasts.show("{news} {words.outcome(study.impact)}", kind: kind)
+  toasts.show("{news} {words.outcome(study.impact)}", kind: kind, duration: duration)
 }
 
 fn refuse(id: Int, refusal: Refusal) {

@@ -19,7 +19,8 @@ pub view ReturnDialog() {
 }
 
 view ReturnForm(seen: Job) {
-  var opened_at = words.date_of(max(seen.days.last, desk.today))
+  var opened_at =
+    words.date_of(seen.full_length_day(desk.today) else max(seen.days.last, desk.today))
   var date: time.Date? = @opened_at
   var complaint: Text? = none
 

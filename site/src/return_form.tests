@@ -6,6 +6,7 @@ import ./helpers {
   select, usual_board,
 }
 import ./rules/board { Board }
+import ./rules/days { final_day }
 import ./rules/helpers as boards
 import ./rules/job { Job }
 
@@ -192,4 +193,63 @@ test "the form and an overrun's notice fit a phone, and a double click leaves th
   for _ in 0..3 { tab.press("d") }
   expect tab.is_visible("Change return day for #101")
     and not tab.overflows_horizontally(css("html"))
+}
+
+// #101 was approved for 1–5 March, and it's now the 3rd.
+fn two_days_late() -> Board {
+  var board = Board(march(1))
+  boards.add(edit board, :approved, [:l9], march(1), march(5))
+  boards.add(edit board, :approved, [:l10], march(30), march(31))
+  boards.add(edit board, :requested, [:l9], march(20), march(21))
+  for _ in 0..2 { board.next_day() }
+  board
+}
+
+const two_days_short = "It started late, so it's 2 days short. Change return day to Sun 7 Mar to give it its full length."
+
+test "a late start says how short the job is, and offers the day that gives it its full length" {
+  tab = open_board(two_days_late())
+  tab.click("Start #101")
+  expect dates_on(tab, 101) == "L9 · 3–5 Mar" and tab.has_text(css(".toast"), two_days_short)
+  expect tab.texts(css("#shortfall")) == [two_days_short]
+  tab.reload()
+  select(tab, 103)
+  expect tab.texts(css(".share button")) == ["Share on 4–5 Mar"]
+
+  open_return_form(tab, 101)
+  expect tab.value(return_day) == "2027-03-07"
+  tab.click("Save")
+  expect dates_on(tab, 101) == "L9 · 3–7 Mar" and tab.count(css("#shortfall")) == 0
+  select(tab, 103)
+  expect tab.texts(css(".share button")) == ["Share on 6–7 Mar"]
+  expect tab.has_text(css(".share"), "saves up to 2 days")
+  for _ in 0..4 { tab.click("Next day") }
+  expect marks_on(tab, 101)[..2] == ["Due back today", "Was approved to Fri 5 Mar"]
+  expect cards_in(tab, "approved") == ["#102"]
+}
+
+test "the full length is offered until its day has passed, and not after a start on time" {
+  tab = open_board(two_days_late())
+  tab.click("Start #101")
+  for _ in 0..4 { tab.click("Next day") }
+  select(tab, 101)
+  expect tab.texts(css("#shortfall")) == [two_days_short]
+  tab.click("Next day")
+  open_return_form(tab, 101)
+  expect tab.value(return_day) == "2027-03-08" and tab.count(css("#shortfall")) == 0
+
+  on_time = open_tab("/", browser: "other")
+  on_time.click("Start #103")
+  expect cards_in(on_time, "underway").has("#103") and on_time.count(css("#shortfall")) == 0
+}
+
+test "a late start at the calendar's end is offered no day beyond it" {
+  var board = Board(final_day - 1)
+  boards.add(edit board, :approved, [:l9], final_day - 1, final_day)
+  board.next_day()
+  tab = open_board(board)
+  tab.click("Start #101")
+  expect tab.texts(css("#shortfall")) == ["It started late, so it's 1 day short."]
+  tab.click("Change return day")
+  expect tab.value(return_day) == "9999-12-31" and tab.is_visible(no_cost)
 }

@@ -55,6 +55,7 @@ header b { color: var(--stage); }
   line-height: 1.4;
 }
 
+#shortfall { margin: 0; font-weight: 550; color: var(--share); }
 .verdict strong { color: var(--tone); }
 
 .links, .periods { margin: 0; padding: 0; list-style: none; }

@@ -17,6 +17,7 @@ pub view StudyPanel() {
       <div class="scrolls" key={job.id}>
         <Heading job={job}/>
         <Steps job={job}/>
+        if words.shortfall(job) is some(shortfall) { <p id="shortfall">{shortfall}</p> }
         if focus.findings is some(found) {
           <Verdict job={job} found={found}/>
           <Obstacles job={job} found={found}/>

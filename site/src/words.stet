@@ -32,6 +32,15 @@ pub fn outcome(impact: Impact) -> Text {
   "Every customer keeps two paths."
 }
 
+// What a late start has cost the job, if anything.
+pub fn shortfall(job: Job) -> Text? {
+  short = job.days_short(desk.today)
+  if short <= 0 { return none }
+  news = "It started late, so it's {short.with_noun("day", "days")} short."
+  last = job.full_length_day(desk.today) else return news
+  "{news} Change return day to {day(last)} to give it its full length."
+}
+
 pub fn cause_of_cut(study: Study) -> Text {
   lost = "{customers(study.impact.customers(:cut_off))} in {towns(study.impact.towns(:cut_off))}"
   if study.conflicts.is_empty() { return "By itself, it cuts off {lost}." }

@@ -200,6 +200,16 @@ pub fn Board.move(edit self, id: Int, to: Stage, real_today: Day) {
     }
   }
 
+  // A job remembers the days that it was approved for, even once it's restored.
+  claim if succeeds and before.jobs.get(id) is some(was) {
+    @schedule.jobs[id].approved_to == was.approved_to
+      and if to == :underway {
+        @schedule.jobs[id].approved_from == was.days.first
+      } else {
+        @schedule.jobs[id].approved_from == was.approved_from
+      }
+  }
+
   claim leaves_the_rest(@schedule, before, id) and @next_id == old @next_id
 
   // A studied job is approved exactly when the board isn't behind, and the job has days left and
@@ -226,7 +236,8 @@ pub fn Board.move(edit self, id: Int, to: Stage, real_today: Day) {
   job = copy @schedule.jobs.get(id) else fail Refusal.missing
   if @objection(job, to, real_today) is some(refusal) { fail refusal }
   days = days_after_move(job.days, to, @schedule.today)
-  @schedule.jobs[id] = Job { ..job, stage: to, days, failed_recheck: false }
+  approved_from: Day? = if to == :underway { job.days.first } else { job.approved_from }
+  @schedule.jobs[id] = Job { ..job, stage: to, days, failed_recheck: false, approved_from }
   proof if to == :approved {
     safety.fitting_work_is_safe(@schedule, before, before.jobs[id])
   } else {

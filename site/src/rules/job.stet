@@ -39,6 +39,7 @@ pub data Job is Json {
   days: Span,
   stage: Stage = :requested,
   failed_recheck: Bool = false,  // It lost its approval in a recheck, and hasn't been moved since.
+  approved_from: Day? = none,  // The first day that it was approved for, once it has started.
   approved_to: Day? = none,  // The last day that it was approved for, once that has been changed.
 }
 
@@ -91,6 +92,19 @@ pub fn Job.days_held(self, today: Day) -> Span? {
 
 // The last day that it could be given without covering too many, or running off the calendar.
 pub fn Job.last_allowed_day(self) -> Day { min(@days.first + longest_job - 1, final_day) }
+
+// The days that a late start has cost it. They stop mattering once it's been given a new return
+// day, or has had its full length by overrunning.
+pub fn Job.days_short(self, today: Day) -> Int {
+  lost = @days.first - (@approved_from else @days.first)
+  if @stage == :underway and @approved_to is none and today <= @days.last + lost { lost } else { 0 }
+}
+
+// The return day that would make up for a late start, unless it's off the calendar.
+pub fn Job.full_length_day(self, today: Day) -> Day? {
+  short = @days_short(today)
+  if short > 0 { Day.of(@days.last + short) } else { none }
+}
 
 // Compares all that an edit can change, and so not the stage.
 pub fn Job.asks_the_same_as(self, other: Job) -> Bool {
