@@ -2,7 +2,8 @@ import json
 import test_tabs { BrowserTab, css, open_tab, role }
 import ./desk { Desk }
 import ./helpers {
-  cards_in, dates_on, march, marks_on, open_board, select, start_over, towns_that_are,
+  cards_in, dates_on, march, marks_on, open_board, open_return_form, return_day, select, start_over,
+  towns_that_are,
 }
 import ./rules/board { Board }
 import ./rules/days { final_day }
@@ -129,6 +130,26 @@ test "a year's board can be worked on" {
     "Later Move to 13 Jan – 10 Jul 2028 15,340 on one path",
     "Less exposed Move to 28 Feb – 25 Aug 2028 All on two paths",
   ]
+}
+
+// slow/year.py times these steps too. A job on four lines stays out for as long as it may.
+test "a year's board can be given a return day, and win its approvals back" {
+  set_time_limit(120s)
+  var board = boards.year_of_work(march(1))
+  boards.add(edit board, :underway, [:l1, :l6, :l9, :l15], march(1), march(1))
+  tab = open_board(board)
+  approved = cards_in(tab, "approved")
+  open_return_form(tab, 301)
+  tab.type(return_day, "2027-08-27")
+  cost = tab.texts(css("#cost b"))
+  expected = plain.with_return_day(board.schedule, board.schedule.jobs[301], march(1) + 179)
+  expect cost == expected.listed().filter(job => job.failed_recheck).map(job => "#{job.id}")
+  expect cost.size == 18
+  tab.click("Save")
+  expect cards_in(tab, "approved") == approved.filter(code => not cost.has(code))
+  tab.click("Restore #301")
+  tab.click("Approve again")
+  expect cards_in(tab, "approved") == approved
 }
 
 // Reads the selected card's marks, its lists of other cards, and the diagram's figures.
