@@ -1,5 +1,5 @@
 import json
-import test_tabs { BrowserTab, css, open_blank_tab, wait }
+import test_tabs { BrowserTab, css, open_blank_tab, open_tab, wait }
 import ./desk { Desk }
 import ./helpers {
   cards_in, dates_on, give_return_day, march, marks_on, open_board, return_day, select, usual_board,
@@ -166,4 +166,16 @@ test "a board from before return days opens, and its withdrawn card can be won b
   give_return_day(tab, 101, "2027-03-04")
   tab.click("Approve again")
   expect cards_in(tab, "approved") == ["#102"]
+}
+
+test "the help explains both, and what it says to try works" {
+  tab = open_tab("/")
+  tab.press("?")
+  expect tab.is_focused(css(".help h2"))
+  for name in ["Change return day", "Approve again"] { expect tab.texts(css(".help b")).has(name) }
+  for label in ["Close", "Next day", "Change return day for #102", "Save", "Approve again"] {
+    tab.click(label)
+  }
+
+  expect tab.is_visible("#104 is approved again.")
 }

@@ -32,7 +32,8 @@ pub fn press_shortcut(key: KeyEvent) {
 pub view HelpDialog() {
   if not @is_open { return }
   <dialog.Dialog class="help" aria-label="How it works" on.close={@is_open = false}>
-    <h2>"How it works"</h2>
+    // Otherwise Close takes the focus, and a short window opens at the end of the text.
+    <h2 autofocus tabindex="-1">"How it works"</h2>
     <p>
       "Crews ask for days when they can take lines out of service. "
       "You move their cards from left to right, by dragging them or with their buttons. "
@@ -52,8 +53,19 @@ pub view HelpDialog() {
       </li>
       <li>
         <b>"An overrun"</b>
-        " stays out until you mark it restored. Approvals are rechecked each new day, and any that "
-        "fail go back to Studied."
+        " stays out until you mark it restored, or give it a new return day. Approvals are "
+        "rechecked each new day, and any that fail go back to Studied as withdrawn."
+      </li>
+      <li>
+        <b>"Change return day"</b>
+        " gives an underway job a new last day out, from its study or an overrun's notice. It "
+        "first names the approvals that this would withdraw. After a late start, it offers the "
+        "day that gives the job its full length."
+      </li>
+      <li>
+        <b>"Approve again"</b>
+        " shows when withdrawn cards could get their approval back. It approves those that pass "
+        "the usual check, soonest first. No approval comes back until you ask."
       </li>
       <li>
         <b>"The figures"</b>
@@ -65,6 +77,7 @@ pub view HelpDialog() {
     <ol>
       <li>"Drag #106 along the timeline until Fernlea and Gorsey come back."</li>
       <li>"Press Next day without restoring #102, and watch #104."</li>
+      <li>"Then give #102 today as its return day, and approve #104 again."</li>
       <li>"Select #109, and have it share an outage."</li>
     </ol>
     <h3>"Keys"</h3>
