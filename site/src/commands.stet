@@ -24,9 +24,8 @@ pub fn move(job: Job, to: Stage, before: Int? = none) {
   desk.move(id, to, before) catch refusal { return refuse(id, refusal) }
   if from == to { return }
   verb = if Int(to) < Int(from) { "is back in {to.label}" } else { "is now {to.name}" }
-  news = "{code(id)} {verb}."
-  shortfall = words.shortfall(desk.schedule.jobs[id]) else return report(id, news)
-  report(id, "{news} {shortfall}", duration: 10s)
+  shortfall = words.shortfall(desk.schedule.jobs[id])
+  report(id, "{code(id)} {verb}.", advice: shortfall)
 }
 
 // These two return false if the board refused.
@@ -220,11 +219,13 @@ pub action start_over(with_example: Bool) {
   toasts.show("This is a fresh board. Undo brings back the last one.")
 }
 
-// Follows the news with what a study of the job now finds.
-fn report(id: Int, news: Str, duration: Duration = 5s) {
-  study = desk.studies.get(id) else return toasts.show(news, kind: :success, duration: duration)
+// Follows the news with what a study of the job now finds, and then any advice.
+fn report(id: Int, news: Str, advice: Text? = none) {
+  study = desk.studies.get(id) else return toasts.show(news, kind: :success)
   kind: toasts.Kind = if study.cuts_anyone_off() { :warning } else { :success }
-  toasts.show("{news} {words.outcome(study.impact)}", kind: kind, duration: duration)
+  found = "{news} {words.outcome(study.impact)}"
+  ending = advice else return toasts.show(found, kind: kind)
+  toasts.show("{found} {ending}", kind: kind, duration: 10s)
 }
 
 fn refuse(id: Int, refusal: Refusal) {

@@ -210,7 +210,8 @@ const two_days_short = "It started late, so it's 2 days short. Change return day
 test "a late start says how short the job is, and offers the day that gives it its full length" {
   tab = open_board(two_days_late())
   tab.click("Start #101")
-  expect dates_on(tab, 101) == "L9 · 3–5 Mar" and tab.has_text(css(".toast"), two_days_short)
+  expect dates_on(tab, 101) == "L9 · 3–5 Mar"
+    and tab.has_text(css(".toast"), "are on one path. {two_days_short}")
   expect tab.texts(css("#shortfall")) == [two_days_short]
   tab.reload()
   select(tab, 103)
