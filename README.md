@@ -104,7 +104,8 @@ Results show connection only. They say nothing about loading, protection or elec
   two of them may clash with each other, so the real saving can be less. It can also be more, if a
   request that already shares the job's own days doesn't go ahead.
 - **A year of 200 jobs is the size that it serves.** There, an approval takes about 0.2 seconds, and
-  so does selecting or studying a 180-day job. Larger boards are slower, and aren't refused.
+  so does selecting or studying a 180-day job, or Approve again. Showing a return day's cost takes
+  about 0.1, and saving it about 0.35. Larger boards are slower, and aren't refused.
 
 ## What's proved
 These hold for every board, and the claims are in site/src/rules/.
@@ -124,14 +125,26 @@ These hold for every board, and the claims are in site/src/rules/.
   the device is only tested.
 - An approved job can start on any of its days, and on no other. Starting and restoring record
   today, and no other move changes a job's days.
-- A job that's underway can go only to Restored, and can't be edited or removed. A new day never
-  restores one.
+- A job that's underway can go only to Restored, and can't be edited or removed, apart from its
+  return day. A new day never restores one.
 - A request, edit, move or removal changes no other job, and one that's refused changes nothing.
 - A new day withdraws an approval only if its days have passed, or it can't go with the work that's
   underway and the approvals that are kept and start no later. It changes no job's title, crew,
   lines or days.
 - Catching up ends on the real date, and leaves a board that isn't behind as it is. It can withdraw
   approvals, but never restores, starts, approves, adds or removes a job.
+- A new return day is taken only for a job that's underway, with the title, crew, lines and days that
+  the planner began from, and only if it's from today to the job's 180th day. The job then ends on
+  that day, and remembers the last day that it was approved for. It never restores a job, and
+  changes nothing else but approvals, which it withdraws only as a new day would.
+- **A return day that's saved withdraws exactly the approvals that were given as its cost.** That's
+  checked on every call, which is refused if they differ. A cost can be worked out for every allowed
+  day, whatever it would withdraw, and the same day leaves the board as it is.
+- An allowed return day withdraws nothing exactly when it's no later than the latest that's given as
+  free, or when none is said to withdraw anything.
+- **Approve again changes only withdrawn cards that could have been approved by hand,** so no job
+  loses its approval. It leaves none that could still be approved, reports just those that it
+  approved, and is refused exactly when the board is behind.
 - The checks on a saved board accept every board that the page can make, and give it back unchanged.
 
 **A job's study,** given the job and the rest of the board.
@@ -164,6 +177,7 @@ given.
 ## What's checked as it runs
 - A saved board is checked against the `Board` type's claims as it's loaded, and isn't used if it
   fails.
+- A return day's cost is worked out again as it's saved, and compared with what the form showed.
 - Each suggested share goes through the proved approval check before it's shown.
 
 ## What's only tested
@@ -175,12 +189,15 @@ restored work, several jobs on one line, days that have passed and the end of th
   can, that the two can both be approved, and which jobs already share.
 - Each period's own figures, a job's worst day, and which lines are someone's only path.
 - Which of two approvals that start together is kept, and the mark on one that's withdrawn.
+- That a return day is saved when its cost is unchanged, the order that Approve again goes in, and
+  that its notice names the same cards. The notice runs the same code on a copy of the board.
+- How many days short a late start is, and the day that's offered for it.
 - That catching up leaves the same board as going day by day. It's a loop of Next day's own code.
 - That "one path" agrees with a slow search for two routes that have no line in common.
 - That a year's board gives the figures, conflicts and offers that it did before the code was tuned.
 - Writing a board as JSON and reading it back, including one that the first release saved.
 - All of the page: that it gives the rules the right job and board, what it draws and says,
-  dragging, double clicks, the form, undo, saving, the device's clock and two tabs.
+  dragging, double clicks, the forms, undo, saving, the device's clock and two tabs.
 
 ## The code
 site/src/rules/ has the rules, with no page in them. Start at board.stet. There, drawn.tests draws

@@ -290,7 +290,7 @@ pub fn Board.next_day(edit self) {
 pub fn Board.change_return_day(edit self, seen: Job, day: Int, cost: [Int]) {
   spec before = old @schedule
 
-  claim if fails { identical(self, old self) }
+  claim if fails or day == seen.days.last { identical(self, old self) }
   claim if succeeds { can_return_on(before, seen, day) }
   claim if succeeds { has_new_return_day(@schedule, before, seen.id, day) }
   claim @next_id == old @next_id
@@ -315,6 +315,8 @@ pub fn Board.change_return_day(edit self, seen: Job, day: Int, cost: [Int]) {
 
 // The ids of the approvals that a new return day would withdraw, in the order requested.
 pub fn Board.cost_of_return_day(self, seen: Job, day: Int) -> List<Int> fails ReturnRefusal {
+  claim succeeds == can_return_on(@schedule, seen, day)
+
   @approvals_lost_in(@with_return_day(seen, day))
 }
 
