@@ -49,6 +49,11 @@ pub proof fn is_free_until(board: Board, job: Job, day: Day) {
     if can_stay_out(board.schedule, job, day) { loses_nothing(after, board, job, day) }
     if keeps_approvals(after.schedule, board.schedule) { has_stayed_out(after, board, job, day) }
     if board.cost_of_return_day(job, day) returns cost {
+      if not cost.is_empty() {
+        prove board.schedule.jobs.get(cost[0])?.stage == :approved
+          and after.schedule.jobs.get(cost[0])?.stage != :approved
+      }
+
       prove cost.is_empty() == keeps_approvals(after.schedule, board.schedule)
     }
   }

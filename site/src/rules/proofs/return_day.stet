@@ -39,14 +39,6 @@ proof fn keeps_all_out(after: Board, board: Board, job: Job, last: Day, day: Day
       after.schedule.has_out(line, day)
     }
   }
-
-  prove every id, was in board.schedule.jobs {
-    after.schedule.jobs.get(id) is some(now)
-      and now.lines == was.lines
-      and if id == job.id or was.is_out_on(day, board.schedule.today) {
-        now.is_out_on(day, after.schedule.today)
-      }
-  }
 }
 
 // If the added days are safe with all the work, each approval fits whichever of the rest are kept.
