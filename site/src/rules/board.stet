@@ -331,6 +331,11 @@ fn Board.approvals_lost_in(self, after: Board) -> List<Int> {
     job.stage == :approved and after.schedule.jobs.get(job.id)?.stage != :approved
   })
 
+  prove every job in lost { @schedule.jobs.get(job.id) == job }
+  prove every id, job in @schedule.jobs {
+    lost.has(job) == (job.stage == :approved and after.schedule.jobs.get(id)?.stage != :approved)
+  }
+
   lost.map(job => job.id)
 }
 
@@ -430,7 +435,9 @@ pub fn Board.approve_again(edit self, real_today: Day) -> List<Job> fails Refusa
   if @schedule.today < real_today { fail Refusal.board_is_behind }
   withdrawn = @schedule.listed_where(job => job.is_withdrawn())
   prove every job in withdrawn { job.is_withdrawn() and before.jobs.get(job.id) == job }
+  prove every _, job in before.jobs { withdrawn.has(job) == job.is_withdrawn() }
   @approve_in_turn(withdrawn)
+  prove every id, job in before.jobs { job.stage == :studied or @schedule.jobs.get(id) == job }
   prove every job in withdrawn {
     if @schedule.jobs[job.id].stage == :approved { fits(before, job) }
   } by {

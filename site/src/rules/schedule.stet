@@ -55,9 +55,6 @@ pub fn Schedule.listed(self) -> List<Job> { @jobs.values().sorted_by(job => job.
 
 // The same as filtering that list, but it copies and sorts only the jobs that are wanted.
 pub fn Schedule.listed_where(self, is_wanted: pure fn(Job) -> Bool) -> List<Job> {
-  claim every job in result { @jobs.values().has(job) }
-  claim every _, job in @jobs { result.has(job) == is_wanted(job) }
-
   var found = List<Job>()
   for _, job in @jobs {
     if is_wanted(job) { found.push(job) }

@@ -139,10 +139,13 @@ fn can_be_joined(other: Job, today: Day) -> Bool {
 fn possible_work(others: Schedule, job: Job) -> List<Job> {
   claim is_possible_work(result, others, job.lines)
 
-  others.listed_where(other => {
+  found = others.listed_where(other => {
     other.lines.any(line => job.lines.has(line))
       and (not other.is_pending() or others.has_room_for(other))
   })
+
+  prove every other in found { others.jobs.values().has(other) }
+  found
 }
 
 spec fn is_possible_work(possible: [Job], others: Schedule, lines: [Line]) -> Bool {
