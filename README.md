@@ -21,6 +21,7 @@ whose pages are experimental, and it has been tried only in Chromium.
 - **Press Next day** to move the board's calendar on. On the example board, #102 then overruns, and
   #104 loses its approval. If the board has fallen behind the real date, **Catch up** takes it
   there.
+- **Start early,** in the study of an approved job whose first day is still ahead, begins it today.
 - **Change return day,** in an underway job's study or an overrun's notice, records when its lines
   will be back. **Approve again** shows whenever withdrawn cards could get their approval back.
 - **New request** adds a job, and `?` opens the help. Undo takes back the last 200 changes, until a
@@ -39,9 +40,16 @@ Results show connection only. They say nothing about loading, protection or elec
   with a job if together they would cut off a town that neither does without the other.
 - Outages take whole days, including the first and the last. A request needs a line, covers 180 days
   at most, and can't be given a first day that has passed.
-- Cards move one stage at a time, and can go back until they start. A job starts only on one of its
-  days, and keeps its last day if it starts late. Its days then begin on the day that it started,
-  and end on the day that it's restored.
+- Cards move one stage at a time, and can go back until they start. Start, and dragging to Underway,
+  work only on one of the job's days, and it keeps its last day if it starts late. Its days then
+  begin on the day that it started, and end on the day that it's restored.
+- Start early gives an approved job the days that its button shows, which begin on the board's today
+  and are as many as it had. It gives up its old days, and changes no other job. From then on, the
+  card shows the last day that it was approved for, and it's never called late or short. It works
+  while the board is behind, and is one step for Undo.
+- **Start early is refused if anyone would be cut off on any of the new days,** since the approval
+  covered only the old ones. The refusal names the conflicting cards, and no approval is withdrawn
+  to make room. It's also refused if another tab has just changed the job or the board's day.
 - After a late start, the page says how many days short the job is, and Change return day opens at
   the day that would give it its full length. That ends once its return day has been changed, or
   that day has passed. A board from before this rule has no record of its late starts.
@@ -53,7 +61,8 @@ Results show connection only. They say nothing about loading, protection or elec
 - An underway job's *return day* is its last day out. It can be changed any number of times, even
   while the board is behind, to any day from the board's today on that leaves the job 180 days at
   most. So an overrun that's past its 180th day can only be restored. The same day changes nothing.
-  From the first change on, the card shows the last day that the job was approved for.
+  From the first change on, the card shows the last day that the job was approved for. Up to its
+  180th day, an overrun's notice and a refusal to move or edit it say that the day can be changed.
 - A new return day is never refused for the sake of an approval. Every approval is checked again, as
   on a new day. The form first names those that would be withdrawn, and gives the latest day that
   would withdraw none.
