@@ -43,6 +43,8 @@ pub type ReturnRefusal =
   | too_long
   | cost_has_changed
 
+pub type EarlyRefusal = changed_meanwhile | cuts_customers_off
+
 pub fn Board.new(today: Day) -> Board {
   schedule = Schedule { today }
   proof safety.no_work_is_safe(schedule)
@@ -252,6 +254,57 @@ fn days_after_move(days: Span, to: Stage, today: Day) -> Span {
     :restored => Span { first: days.first, last: today }
     :requested | :studied | :approved => days
   }
+}
+
+// Starts an approved job before its first day. `seen` is the job as the planner saw it, and `days`
+// are those that they were told it would have.
+pub fn Board.start_early(edit self, seen: Job, days: Span) fails EarlyRefusal {
+  spec before = old @schedule
+
+  claim succeeds
+    == (before.jobs.get(seen.id) is some(job)
+      and job.stage == :approved
+      and (job.title, job.crew) == (seen.title, seen.crew)
+      and (job.lines, job.days) == (seen.lines, seen.days)
+      and days.first == before.today < job.days.first
+      and days.last - days.first == job.days.last - job.days.first
+      and fits(before, Job { ..job, days }))
+
+  claim if fails { identical(self, old self) }
+  claim leaves_the_rest(@schedule, before, seen.id) and @next_id == old @next_id
+
+  // It begins today, and keeps its length, title, crew and lines.
+  claim if succeeds and before.jobs.get(seen.id) is some(was) {
+    @schedule.jobs.get(seen.id) is some(now)
+      and now.stage == :underway
+      and now.days.first == before.today
+      and now.days.last - now.days.first == was.days.last - was.days.first
+      and (now.title, now.crew, now.lines) == (was.title, was.crew, was.lines)
+  }
+
+  // It remembers the days that it was approved for, and isn't short on any day.
+  claim if succeeds and @schedule.jobs.get(seen.id) is some(now) {
+    now.approved_from == seen.days.first
+      and now.approved_to == seen.days.last
+      and every day: Day { now.days_short(day) == 0 }
+  }
+
+  job = copy @schedule.jobs.get(seen.id) else fail EarlyRefusal.changed_meanwhile
+  if not job.asks_the_same_as(seen) or job.early_days(@schedule.today) != days {
+    fail EarlyRefusal.changed_meanwhile
+  }
+
+  // Its approval says nothing about the new days.
+  if not @schedule.has_room_for(Job { ..job, days }) { fail EarlyRefusal.cuts_customers_off }
+  @schedule.jobs[job.id] = Job {
+    ..job,
+    stage: :underway,
+    days,
+    approved_from: job.days.first,
+    approved_to: job.days.last,
+  }
+
+  proof safety.fitting_work_is_safe(@schedule, before, Job { ..seen, days })
 }
 
 // Moves on a day. Work that was due back and hasn't been restored now overruns, so every approval

@@ -44,7 +44,7 @@ test "work that's pending, taken back or restored doesn't stand in the way" {
   add(edit board, :approved, [:l2], 0, 5)
 }
 
-test "a card can't skip a stage, start early, or go back once it has started" {
+test "a move can't skip a stage, start a job before its days, or take back a start" {
   var board = Board(0)
   expect move(edit board, add(edit board, :requested, [:l1], 0, 5), :approved) fails :out_of_order
   expect move(edit board, add(edit board, :approved, [:l1], 1, 5), :underway) fails :too_early
@@ -79,6 +79,64 @@ test "starting and restoring record the real days" {
 }
 
 fn stage_of(board: Board, id: Int) -> Stage { board.schedule.jobs[id].stage }
+
+// Starts a job on the days that it's offered.
+fn start_early(edit board: Board, id: Int) {
+  job = copy board.schedule.jobs[id]
+  board.start_early(job, job.early_days(board.schedule.today) else panic("it isn't offered any"))
+}
+
+test "an early start is taken when the plain model takes it, and leaves its board" (seed: u32) {
+  for start in drawn_boards(seed) {
+    before = start.schedule
+    for job in before.listed().filter(job => job.stage == :approved) {
+      if job.days.first <= before.today { continue }
+      var board = copy start
+      if plain.with_early_start(before, job) is some(expected) {
+        start_early(edit board, job.id)
+        expect board.schedule == expected
+      } else {
+        expect start_early(edit board, job.id) fails :cuts_customers_off
+        expect board == start
+      }
+    }
+  }
+}
+
+test "an early start is refused if any of its new days would cut customers off" {
+  var board = Board(0)
+  id = add(edit board, :approved, [:l9], 5, 7)
+  day = each(0..=3)
+  add(edit board, :approved, [:l10], day, day)
+  if day <= 2 {
+    expect start_early(edit board, id) fails :cuts_customers_off
+  } else {
+    expect start_early(edit board, id) succeeds
+  }
+}
+
+test "an early start waits for the work that's underway to be restored, even on its last day" {
+  var board = Board(0)
+  finishing = add(edit board, :underway, [:l10], 0, 0)
+  id = add(edit board, :approved, [:l9], 1, 2)
+  expect start_early(edit board, id) fails :cuts_customers_off
+  move(edit board, finishing, :restored)
+  expect start_early(edit board, id) succeeds
+}
+
+test "an early start isn't taken for a job or on days that the planner hasn't seen" {
+  var board = Board(0)
+  seen = copy board.schedule.jobs[add(edit board, :approved, [:l9], 5, 7)]
+  match each(0..5) {
+    0 => board.next_day()
+    1 => board.remove(seen.id)
+    2 => move(edit board, seen.id, :studied)
+    3 => revise(edit board, Job { ..seen, crew: "Another crew" })
+    else => start_early(edit board, seen.id)
+  }
+
+  expect board.start_early(seen, Span { first: 0, last: 2 }) fails :changed_meanwhile
+}
 
 test "an overrun stays out until it's restored, and withdraws the approvals that it spoils" {
   var board = Board(0)
@@ -386,6 +444,7 @@ type Few = Int where 0 <= it <= 4
 type Step =
   | book(line: Few, after: Few, extra: Few)
   | advance(card: Few)
+  | bring_forward(card: Few)
   | put_off(card: Few, after: Few)
   | sleep
 
@@ -403,6 +462,11 @@ test "every board that a planner can reach is loaded as it was saved" (steps: Li
         move(edit board, job.id, Stage.all.get(Int(job.stage) + 1) else continue) catch _ {
           continue
         }
+      }
+      :bring_forward(card) => {
+        job = copy board.schedule.jobs.get(first_id + card) else continue
+        days = job.early_days(board.schedule.today) else continue
+        board.start_early(job, days) catch _ { continue }
       }
       :put_off(card, after) => {
         if board.schedule.jobs.get(first_id + card)?.stage != :underway { continue }

@@ -90,6 +90,16 @@ pub fn Job.days_held(self, today: Day) -> Span? {
   if @is_overrunning(today) { Span { first: today, last: final_day } } else { @days_left(today) }
 }
 
+// The days that an early start would give it, or none if it isn't approved for days ahead.
+pub fn Job.early_days(self, today: Day) -> Span? {
+  claim (result is not none) == (@stage == :approved and today < @days.first)
+  claim if result is some(days) {
+    days.first == today and days.last - days.first == @days.last - @days.first
+  }
+
+  if @stage == :approved and today < @days.first { @days.starting(today) } else { none }
+}
+
 // The last day that it could be given without covering too many, or running off the calendar.
 pub fn Job.last_allowed_day(self) -> Day { min(@days.first + longest_job - 1, final_day) }
 

@@ -1,6 +1,6 @@
 // The rules as README.md words them, worked out one day at a time. Of the real code, this uses only
 // the search for towns that are cut off, which is proved.
-import ./days { Day }
+import ./days { Day, Span }
 import ./impact { cut_off_by }
 import ./job { Job }
 import ./network { Line, Station }
@@ -73,6 +73,22 @@ pub fn approve_in_turn(edit schedule: Schedule, cards: [Job]) {
       schedule.jobs[job.id] = Job { ..job, stage: :approved, failed_recheck: false }
     }
   }
+}
+
+// The schedule once an approved job has started early, or none if that would cut anyone off.
+pub fn with_early_start(schedule: Schedule, job: Job) -> Schedule? {
+  days_early = job.days.first - schedule.today
+  var changed = copy schedule
+  changed.jobs[job.id] = Job {
+    ..job,
+    stage: :underway,
+    days: Span { first: job.days.first - days_early, last: job.days.last - days_early },
+    approved_from: job.days.first,
+    approved_to: job.days.last,
+  }
+
+  days = days_from(schedule.today, job.days.last)
+  if days.all(day => cut_off_by(out_on(changed, day)).is_empty()) { changed } else { none }
 }
 
 // The schedule once an underway job has this last day, and every approval has been checked again.
