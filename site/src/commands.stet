@@ -3,10 +3,11 @@ import widgets/dialog
 import widgets/toasts
 import ./desk
 import ./focus
-import ./rules/board { Refusal, ReturnRefusal }
+import ./rules/board { EarlyRefusal, Refusal, ReturnRefusal }
 import ./rules/days { Span, final_day }
 import ./rules/example { featured_id }
 import ./rules/job { Job, Stage, longest_job }
+import ./rules/study { study }
 import ./words { code }
 
 // The button that takes a card on from each stage.
@@ -26,6 +27,27 @@ pub fn move(job: Job, to: Stage, before: Int? = none) {
   verb = if Int(to) < Int(from) { "is back in {to.label}" } else { "is now {to.name}" }
   shortfall = words.shortfall(desk.schedule.jobs[id])
   report(id, "{code(id)} {verb}.", advice: shortfall)
+}
+
+// `days` are those that the planner has been told it would have.
+pub fn start_early(seen: Job, days: Span) {
+  focus.select(seen.id)
+  desk.start_early(seen, days) catch refusal {
+    return toasts.show(explain_early(seen, days, refusal), kind: :error, duration: 8s)
+  }
+
+  report(seen.id, "{code(seen.id)} is now underway.")
+}
+
+fn explain_early(job: Job, days: Span, refusal: EarlyRefusal) -> Text {
+  news = "{code(job.id)} can't start early on {words.dates(days)}."
+  match refusal {
+    :changed_meanwhile => "{news} The board has been changed in another tab."
+    :cuts_customers_off => {
+      found = study(desk.schedule.without(job.id), Job { ..job, days }) else return news
+      "{news} {words.cause_of_cut(found)}"
+    }
+  }
 }
 
 // These two return false if the board refused.

@@ -3,8 +3,8 @@ import json { Json }
 import locale
 import storage
 import extra/undo { History }
-import ./rules/board { Board, Refusal, ReturnRefusal }
-import ./rules/days { Day }
+import ./rules/board { Board, EarlyRefusal, Refusal, ReturnRefusal }
+import ./rules/days { Day, Span }
 import ./rules/example { example_board }
 import ./rules/job { Job, Stage }
 import ./rules/study { Study, study }
@@ -80,6 +80,15 @@ pub fn move(id: Int, to: Stage, before: Int?) fails Refusal {
     if job.stage != to { desk.board.move(id, to, date) }
     desk.order.retain(other => other != id)
     desk.order.insert(desk.order.find_where(other => other == before) else desk.order.size, id)
+  })
+}
+
+// The card goes last in Underway, as it does with Start.
+pub fn start_early(seen: Job, days: Span) fails EarlyRefusal {
+  change(desk => {
+    desk.board.start_early(seen, days)
+    desk.order.retain(other => other != seen.id)
+    desk.order.push(seen.id)
   })
 }
 

@@ -72,6 +72,11 @@ view Steps(job: Job) {
         {verb}
       </button>
     }
+    if job.early_days(desk.today) is some(days) {
+      <button class="small" on.click={commands.start_early(job, days)}>
+        "Start early on {words.dates(days)}"
+      </button>
+    }
     if job.stage == :underway {
       <button class="small" on.click={start_changing_return_day(job)}>"Change return day"</button>
     }
