@@ -47,7 +47,9 @@ test "of two requests that clash, the second to be approved is refused" {
 test "a job starts only on its days, and is then restored" {
   tab = open_tab("/")
   tab.click("Start #104")
-  expect tab.is_visible("#104 can't start until Wed 3 Mar.")
+  expect tab.is_visible(
+    "#104 can't start until Wed 3 Mar. To begin it today, use Start early in its study."
+  )
   tab.click("Start #103")
   expect cards_in(tab, "underway") == ["#102", "#103"]
   tab.click("Restore #103")

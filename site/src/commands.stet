@@ -274,7 +274,10 @@ fn explain(id: Int, refusal: Refusal) -> Text {
     :board_is_behind =>
       "{code(id)} can't be approved, because the board is behind the real date. Catch up first."
     :days_have_passed => "{code(id)} needs new dates, because its days have passed."
-    :too_early => "{code(id)} can't start until {words.day(job?.days.first else return gone)}."
+    :too_early => {
+      first = words.day(job?.days.first else return gone)
+      "{code(id)} can't start until {first}. To begin it today, use Start early in its study."
+    }
     :cuts_customers_off => {
       cause = if desk.studies.get(id) is some(study) { " {words.cause_of_cut(study)}" } else { "" }
       "{code(id)} can't be approved.{cause}"

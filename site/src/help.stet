@@ -57,6 +57,12 @@ pub view HelpDialog() {
         "rechecked each new day, and any that fail go back to Studied as withdrawn."
       </li>
       <li>
+        <b>"Start early"</b>
+        " is in the study of an approved job whose first day is still ahead. The job begins today, "
+        "keeps its length and gives up its old days. It's refused if anyone would be cut off on "
+        "the new ones."
+      </li>
+      <li>
         <b>"Change return day"</b>
         " gives an underway job a new last day out, from its study or an overrun's notice. It "
         "first names the approvals that this would withdraw. After a late start, it offers the "

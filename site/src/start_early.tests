@@ -46,6 +46,23 @@ test "a job that starts early begins today and keeps its length, as one step tha
   expect marks_on(tab, 101) == ["Was approved to Sun 7 Mar", "880 on one path"]
 }
 
+test "Start and dragging are still refused before the first day, and lead to Start early" {
+  tab = open_board(board_with(:l9, march(5), march(7)))
+  tab.resize(1440, 900)
+  if each(true, false) {
+    tab.click("Start #101")
+  } else {
+    tab.drag(css("#card-101 .when"), css("#stage-underway .pile"))
+  }
+
+  expect tab.is_visible(
+    "#101 can't start until Fri 5 Mar. To begin it today, use Start early in its study."
+  )
+  expect cards_in(tab, "approved") == ["#101"] and tab.is_visible("Start early on 1–3 Mar")
+  tab.click("How it works")
+  expect tab.texts(css("dialog li b")).has("Start early")
+}
+
 test "an early start gives up its old days to a card that they blocked" {
   var board = board_with(:l9, march(5), march(7))
   boards.add(edit board, :studied, [:l10], march(6), march(6))
