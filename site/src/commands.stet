@@ -266,8 +266,11 @@ fn explain(id: Int, refusal: Refusal) -> Text {
     :starts_in_the_past => "The first day can't be before today, which is {words.day(desk.today)}."
     :out_of_order if job?.stage == :restored =>
       "{code(id)} is finished. More work needs a new request."
-    :out_of_order | :already_started if job?.stage == :underway =>
-      "{code(id)} has its lines out, so it can only be restored."
+    :out_of_order | :already_started if job?.stage == :underway => {
+      can_change = job?.can_have_return_day(desk.today) else return gone
+      other_way = if can_change { " or have its return day changed" } else { "" }
+      "{code(id)} has its lines out, so it can only be restored{other_way}."
+    }
     :already_started => "{code(id)} is finished, so it can't be changed."
     :out_of_order =>
       "{code(id)} is {job?.stage.name else return gone}, and cards move one stage at a time."

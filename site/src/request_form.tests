@@ -133,7 +133,9 @@ test "an edit isn't saved if the job has started in another tab" {
   left.type("Last day", "2027-03-20")
   right.click("Start #103")
   left.click("Save")
-  expect left.is_visible("#103 has its lines out, so it can only be restored.")
+  expect left.is_visible(
+    "#103 has its lines out, so it can only be restored or have its return day changed."
+  )
   expect dates_on(left, 103) == "L11 · 1–7 Mar"
 }
 

@@ -142,6 +142,22 @@ test "an overrun that's past its 180th day has no return day to be given" {
     == ["A job can cover 180 days at most, and for #101 those end on Fri 27 Aug."]
 }
 
+test "an overrun's notice and a move back mention the return day up to the 180th day" {
+  set_time_limit(120s)
+  (days_later, notice, refusal) = each(
+    (179, "restored or its return day is changed.", "restored or have its return day changed."),
+    (180, "restored.", "restored."),
+  )
+
+  tab = open_board(usual_board(), days_later: days_later)
+  tab.click("Catch up")
+  expect tab.texts(css(".notice span"))
+    == ["#101 has overrun. It keeps L9 out on every day ahead, until it's marked {notice}"]
+  tab.press_in("Move #101", "space")
+  for key in ["left", "space"] { tab.press(key) }
+  expect tab.is_visible("#101 has its lines out, so it can only be {refusal}")
+}
+
 test "a day isn't saved over the one that another tab has given" {
   (left, right) = (open_board(usual_board()), open_tab("/"))
   open_return_form(left, 101)

@@ -79,10 +79,16 @@ test "an early start is studied with the work that it joins, which stays as it i
   boards.add(edit board, :underway, [:l9], march(1), march(2))
   boards.add(edit board, :approved, [:l1], march(3), march(5))
   tab = open_board(board)
+  tab.resize(1440, 900)
   start_early(tab, 102, "1–3 Mar")
   expect tab.texts(css(".period b")) == ["1–2 Mar", "3 Mar"]
   expect tab.texts(css(".period .result")) == ["2,120 on one path", "1,240 on one path"]
   expect cards_in(tab, "underway") == ["#101", "#102"] and dates_on(tab, 101) == "L9 · 1–2 Mar"
+  tab.drag(css("#card-101 .when"), css("#stage-approved .pile"))
+  expect tab.is_visible(
+    "#101 has its lines out, so it can only be restored or have its return day changed."
+  )
+  expect cards_in(tab, "underway") == ["#101", "#102"]
 }
 
 test "a job that started early overruns its new days, and keeps its mark to the end" {
@@ -94,6 +100,7 @@ test "a job that started early overruns its new days, and keeps its mark to the 
   expect dates_on(tab, 101) == "L9 · 2–3 Mar"
   for _ in 0..2 { tab.click("Next day") }
   expect marks_on(tab, 101)[..2] == ["Overrun by 1 day", "Was approved to Thu 11 Mar"]
+  expect tab.has_text(css(".notice"), "until it's marked restored or its return day is changed.")
   expect marks_on(tab, 102)[0] == "Approval withdrawn"
   give_return_day(tab, 101, "2027-03-05")
   expect dates_on(tab, 101) == "L9 · 2–5 Mar" and tab.count(css("#shortfall")) == 0

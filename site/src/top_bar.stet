@@ -75,7 +75,8 @@ pub view Notices() {
       <Icon name={icons.clock_alert}/>
       <span>
         <b>"{code(job.id)} has overrun. "</b>
-        "It keeps {words.lines(job.lines)} out on every day ahead, until it's marked restored."
+        "It keeps {words.lines(job.lines)} out on every day ahead, until it's marked restored"
+        if job.can_have_return_day(desk.today) { " or its return day is changed." } else { "." }
       </span>
       <button
         class="small"

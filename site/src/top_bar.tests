@@ -7,8 +7,9 @@ test "an overrun withdraws a later approval, which can be given again once it's 
   tab = open_tab("/")
   tab.click("Next day")
   expect tab.texts(css("#today")) == ["Tue 2 Mar"]
-  expect tab.texts(css(".notice span"))
-    == ["#102 has overrun. It keeps L1 out on every day ahead, until it's marked restored."]
+  expect tab.texts(css(".notice span")) == [
+    "#102 has overrun. It keeps L1 out on every day ahead, until it's marked restored or its return day is changed.",
+  ]
   expect cards_in(tab, "approved") == ["#103", "#105"]
   expect marks_on(tab, 102)[0] == "Overrun by 1 day"
   expect marks_on(tab, 104) == ["Approval withdrawn", "Cuts off 1,240 with #102"]

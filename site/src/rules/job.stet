@@ -103,6 +103,13 @@ pub fn Job.early_days(self, today: Day) -> Span? {
 // The last day that it could be given without covering too many, or running off the calendar.
 pub fn Job.last_allowed_day(self) -> Day { min(@days.first + longest_job - 1, final_day) }
 
+// An underway job that's past its 180th day has no return day left to be given.
+pub fn Job.can_have_return_day(self, today: Day) -> Bool {
+  claim result == (today - @days.first < 180)
+
+  today <= @last_allowed_day()
+}
+
 // The days that a late start has cost it. They stop mattering once it's been given a new return
 // day, or has had its full length by overrunning.
 pub fn Job.days_short(self, today: Day) -> Int {
