@@ -18,6 +18,9 @@ LIMITS = {
     "Return day (its last day out)": 500,
     "Save": 500,
     "Approve again": 500,
+    # So has an early start, whether it's refused or taken.
+    "Start early on 1 Mar – 27 Aug": 500,
+    "Start early on 1 Mar – 26 Aug": 500,
 }
 
 profile = subprocess.run(

@@ -152,6 +152,23 @@ test "a year's board can be given a return day, and win its approvals back" {
   expect cards_in(tab, "approved") == approved
 }
 
+// slow/year.py times these steps too. Two jobs of about 180 days come after the year's work.
+test "a year's board can be given an early start, or refuse one" {
+  set_time_limit(120s)
+  var board = boards.year_of_work(march(1))
+  boards.add(edit board, :approved, [:l12], march(401), march(580))
+  boards.add(edit board, :approved, [:l5], march(401), march(579))
+  tab = open_board(board)
+  approved = cards_in(tab, "approved")
+  select(tab, 301)
+  tab.click("Start early on 1 Mar – 27 Aug")
+  expect tab.has_text(css(".toast"), "Together with #141, #171, #220 and #250, it cuts off 3,490")
+  select(tab, 302)
+  tab.click("Start early on 1 Mar – 26 Aug")
+  expect cards_in(tab, "underway") == ["#302"]
+  expect cards_in(tab, "approved") == approved.filter(code => code != "#302")
+}
+
 // Reads the selected card's marks, its lists of other cards, and the diagram's figures.
 fn expect_true_study(tab: BrowserTab, others: Schedule, job: Job) {
   days = plain.days_left(job, others.today)
