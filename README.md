@@ -114,7 +114,8 @@ Results show connection only. They say nothing about loading, protection or elec
   request that already shares the job's own days doesn't go ahead.
 - **A year of 200 jobs is the size that it serves.** There, an approval takes about 0.2 seconds, and
   so does selecting or studying a 180-day job, or Approve again. Showing a return day's cost takes
-  about 0.1, and saving it about 0.35. Larger boards are slower, and aren't refused.
+  about 0.1, and saving it about 0.35. Starting the longest job early takes about 0.15. Larger
+  boards are slower, and aren't refused.
 
 ## What's proved
 These hold for every board, and the claims are in site/src/rules/.
@@ -132,8 +133,13 @@ These hold for every board, and the claims are in site/src/rules/.
 - **No move approves a job while the board is behind the real date.** Otherwise, a studied job is
   approved exactly when it has days left and cuts nobody off on any of them. Reading that date from
   the device is only tested.
-- An approved job can start on any of its days, and on no other. Starting and restoring record
+- Start takes an approved job on any of its days, and on no other. Starting and restoring record
   today, and no other move changes a job's days.
+- **A job that starts early begins today, keeps its length, title, crew and lines, and changes no
+  other job.** It remembers the last day that it was approved for, and doesn't count as short.
+- Those days are offered exactly when the job is approved and its first day is ahead. The start is
+  taken exactly when the job and the days are as the planner saw them, and nobody would be cut off
+  on any of those days. One that's refused changes nothing.
 - A job that's underway can go only to Restored, and can't be edited or removed, apart from its
   return day. A new day never restores one.
 - A request, edit, move or removal changes no other job, and one that's refused changes nothing.
@@ -200,6 +206,7 @@ restored work, several jobs on one line, days that have passed and the end of th
 - Which of two approvals that start together is kept, and the mark on one that's withdrawn.
 - That a return day is saved when its cost is unchanged, the order that Approve again goes in, and
   that its notice names the same cards. The notice runs the same code on a copy of the board.
+- That a refused early start names the right cards. It runs the proved study on the new days.
 - How many days short a late start is, and the day that's offered for it.
 - That catching up leaves the same board as going day by day. It's a loop of Next day's own code.
 - That "one path" agrees with a slow search for two routes that have no line in common.
