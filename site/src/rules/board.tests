@@ -124,6 +124,16 @@ test "an early start waits for the work that's underway to be restored, even on 
   expect start_early(edit board, id) succeeds
 }
 
+test "after an early start, a job's 180 days are counted from the day that it started" {
+  var board = Board(0)
+  id = add(edit board, :approved, [:l1], 1, 1)
+  start_early(edit board, id)
+  board.catch_up(179)
+  expect return_on(edit board, id, 179) succeeds
+  board.next_day()
+  expect return_on(edit board, id, 180) fails :too_long
+}
+
 test "an early start isn't taken for a job or on days that the planner hasn't seen" {
   var board = Board(0)
   seen = copy board.schedule.jobs[add(edit board, :approved, [:l9], 5, 7)]
@@ -469,8 +479,14 @@ test "every board that a planner can reach is loaded as it was saved" (steps: Li
         board.start_early(job, days) catch _ { continue }
       }
       :put_off(card, after) => {
-        if board.schedule.jobs.get(first_id + card)?.stage != :underway { continue }
-        return_on(edit board, first_id + card, board.schedule.today + after)
+        job = copy board.schedule.jobs.get(first_id + card) else continue
+        if job.stage != :underway { continue }
+        day = board.schedule.today + after
+        if day - job.days.first < 180 {
+          return_on(edit board, job.id, day)
+        } else {
+          expect return_on(edit board, job.id, day) fails :too_long
+        }
       }
       :sleep => board.next_day()
     }
