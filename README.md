@@ -118,18 +118,26 @@ Results show connection only. They say nothing about loading, protection or elec
   boards are slower, and aren't refused.
 
 ## What's proved
-These hold for every board, and the claims are in site/src/rules/.
+These hold for every board, and the claims are in site/src/rules/. They share three limits:
+- **"Today" and "the past" go by the board's calendar.** While the board is behind, a request, an
+  early start or an offer may be on days that have really passed.
+- They cover the rules, and not the page. That the page passes on what the planner entered, and
+  shows the right answer, is only tested.
+- They take the network in network.stet as given, and say nothing of a step that crashes or never
+  ends.
 
-**The board.** The first two are claims on the `Board` type, so every kind of change keeps them.
-- **Approved and underway work never leaves a town without a path,** today or on any later day,
-  overruns included.
+**The board.** The first two hold after every kind of change. The rest don't cover Undo, Redo or
+Start over, which put a whole other board in place.
+- **Approved and underway work never leaves a town without a path,** today or on any later day. An
+  overrun counts as out on every day ahead, and any other job is taken to end on its last day.
 - Every job has a line, and has at most 180 days unless it's restored. No approval has run out of
   days, no underway job has its first day ahead, and no restored job has its last day ahead.
 - A request is added exactly when it has a line, has at most 180 days and doesn't start in the past.
-  An edit has the same limits, but may keep a first day that has passed. It's refused if the job no
-  longer has the title, crew, lines and days that the planner began from.
-- An edit is carried out in full: title, crew, lines and days. It costs a job its approval or its
-  study just as the rules above say.
+  An edit has the same limits, but may keep a first day that has passed.
+- An edit, an early start or a new return day is refused if the job's title, crew, lines or days are
+  no longer those that the planner saw.
+- An edit is carried out in full: title, crew, lines and days. New days cost a job its approval, and
+  new lines send it back to Requested.
 - **No move approves a job while the board is behind the real date.** Otherwise, a studied job is
   approved exactly when it has days left and cuts nobody off on any of them. Reading that date from
   the device is only tested.
@@ -137,9 +145,9 @@ These hold for every board, and the claims are in site/src/rules/.
   today, and no other move changes a job's days.
 - **A job that starts early begins today, keeps its length, title, crew and lines, and changes no
   other job.** It remembers the last day that it was approved for, and doesn't count as short.
-- Those days are offered exactly when the job is approved and its first day is ahead. The start is
-  taken exactly when the job and the days are as the planner saw them, and nobody would be cut off
-  on any of those days. One that's refused changes nothing.
+- Start early is offered exactly when a job is approved and its first day is ahead. It's refused if
+  the job or the board's day has changed meanwhile, or if anyone would be cut off on the new days,
+  and for no other reason. A refusal changes nothing.
 - A job that's underway can go only to Restored, and can't be edited or removed, apart from its
   return day. A new day never restores one.
 - A request, edit, move or removal changes no other job, and one that's refused changes nothing.
@@ -148,46 +156,46 @@ These hold for every board, and the claims are in site/src/rules/.
   lines or days.
 - Catching up ends on the real date, and leaves a board that isn't behind as it is. It can withdraw
   approvals, but never restores, starts, approves, adds or removes a job.
-- A new return day is taken only for a job that's underway, with the title, crew, lines and days that
-  the planner began from, and only if it's from today to the job's 180th day. The job then ends on
-  that day, and remembers the last day that it was approved for. It never restores a job, and
-  changes nothing else but approvals, which it withdraws only as a new day would.
-- **A return day that's saved withdraws exactly the approvals that were given as its cost.** That's
-  checked on every call, which is refused if they differ. A cost can be worked out for every allowed
-  day, whatever it would withdraw, and the same day leaves the board as it is.
-- An allowed return day withdraws nothing exactly when it's no later than the latest that's given as
-  free, or when none is said to withdraw anything.
+- A new return day is taken only for a job that's underway, and only from today to its 180th day.
+  The job then ends on that day, and remembers the last day that it was approved for. Nothing else
+  changes but approvals, which are withdrawn only as they would be on a new day.
+- **Saving a return day withdraws exactly the approvals that were named beforehand.** That's checked
+  on every save, which is refused if they differ. They can be named for every allowed day, and
+  saving the day that the job already has changes nothing.
+- "The latest return day that withdraws nothing" is right: no allowed day up to it withdraws an
+  approval, and every later one does. So is "No allowed return day withdraws anything".
 - **Approve again changes only withdrawn cards that could have been approved by hand,** so no job
   loses its approval. It leaves none that could still be approved, reports just those that it
-  approved, and is refused exactly when the board is behind.
+  approved, and is refused exactly when the board is behind. Which cards are marked as withdrawn is
+  only tested.
 - The checks on a saved board accept every board that the page can make, and give it back unchanged.
+  Writing it and reading it back are only tested.
 
 **A job's study,** given the job and the rest of the board.
-- The search finds a town connected exactly when it has a path. Over the days that the job has left,
-  which for an overrun is today, each town is rightly classed as cut off, on one path or neither,
-  and each customer is in exactly one of those three figures.
-- A studied card's study finds nobody cut off exactly when the board would approve it, if it
-  weren't behind.
+- Each town is rightly classed as cut off, on one path or neither, at its worst over the days that
+  the job has left. For an overrun, that's just today. Each customer is in exactly one of those
+  three figures.
+- Unless the board is behind, a card in Studied can be approved exactly when its study finds days
+  left and nobody cut off.
 - The cards that are named in a conflict or a clash are exactly those that the rules above describe.
-- The periods cover each of those days once, and change exactly where the other work does.
+- The periods of overlap cover each day of the study once, and change exactly where the other work
+  does.
 
 **Advice.**
 - Dates that are offered, or suggested for sharing, are as long as the request, aren't in the past
   and cut nobody off with the approved and underway work.
 - A job that can't be approved on its own days is offered others whenever any would work.
-- The overruns that are blamed for a lack of dates are exactly those that would have a part in a cut
-  with no other work going on.
-- A suggested share's figure is just the line-days that it saves, as the rules above count them, and
-  at least one. The largest is first. Its partner needs one of the job's lines, and is approved,
-  underway or a request that would cut nobody off. This would also hold if none were suggested.
-- A suggested share names exactly the requests that it would clash with.
+- When no dates would work, the overruns that are named are exactly those that would still conflict
+  with the job once all other work had ended.
+- A suggested share's "saves up to" is counted just as the rules above say, and is at least one day.
+  The largest saving is listed first.
+- A share's partner needs one of the job's lines, and is approved, underway or a request that would
+  cut nobody off. The share names exactly the requests that it would clash with. Finding the shares,
+  and that their dates overlap the partner's, are only tested.
 
-**Start over** is given cards to drop only after the planner has said yes to a question. That claim
-is in site/src/app.stet. What the question says, and that no other cards go, are only tested.
-
-The other proofs stop at the rules' functions. None says anything about a call that panics or never
-ends, or about the board that Undo or Redo brings back. They take the network in network.stet as
-given.
+**Start over** waits for a yes before it drops the cards that the page shows. This is the one claim
+about the page, and is in site/src/app.stet. What the question says, and that cards which another
+tab has just added are kept, are only tested.
 
 ## What's checked as it runs
 - A saved board is checked against the `Board` type's claims as it's loaded, and isn't used if it
