@@ -64,3 +64,61 @@ These follow README.md or a ticket, or come close to it, but could hurt a planne
 
 The limits on an overrun's study and on "saves up to" were tried too, and the page's words make both
 plain.
+
+## 9 January 2027, at fb6cf8f
+
+A second look at the same code, where the review above didn't go. Two more bugs, both in the page.
+None was found in the rules. The two above are still open.
+
+**What was tried,** on the built page in Chromium: 3,248 studies on 400 drawn boards, compared with
+a new model (1,205 shares with their dates and savings, the cards named in conflicts and clashes,
+each period, the worst day, only paths, and the timeline's figures and hatching), and none differed.
+Also cards moved by keys, by their handles and by drops off the board, other controls pressed while
+dates are being tried, dark mode, four locales, a frozen tab, Back to a page after another tab's
+change, full storage, a killed browser, and Catch up over ten years with 200 jobs (0.5 seconds).
+
+Each case begins on a fresh example board, with both dates at 1 March 2027, unless it says otherwise.
+
+### Bugs
+
+**3. A click on a card's handle picks it up all but unseen, and a click on another card moves it.**
+- *Input:* in dark mode, click the dots beside "#103" once, without dragging. Then press Restore on
+  #102. Or, on a phone 390 pixels wide, tap the middle of the number "#102", and then tap #101's
+  title to read its study.
+- *Right answer:* Restore restores #102, and the taps only select. Or else the page plainly shows
+  that a card is being held. README.md and the help give two ways to move a card, dragging it and
+  its own button, and the planner has used neither.
+- *What it did:* Restore said "#103 is now underway", and left #102 underway. The taps said "#102 is
+  now restored", so L1 counted as in service with its crew still on it. Both were saved, and neither
+  can be taken back after a reload. While #103 was held, it was a pixel higher with brighter dots,
+  and only a screen reader was told. It was still held 40 seconds later. Light mode makes the same
+  move, and adds only a soft shadow. The tap picked the card up with a touch 30 pixels wide, and not
+  with one of 16.
+
+**4. The Undo button saves the dates that the arrow keys are trying.**
+- *Input:* press Study on #108 and on #109, and then Undo. Once the messages have gone, click the
+  bar of #104 (approved, 3–4 March), and press the right arrow twice. Click the middle of the Undo
+  button, and then click Redo.
+- *Right answer:* #104 is still approved for 3–4 March, and Redo puts #109 back in Studied.
+  README.md says "Escape or Undo drops the dates that are being tried", and Ctrl+Z does just that.
+- *What it did:* Undo said "#104 has moved to 5–6 Mar, and has to be approved again". In a window of
+  1440 by 900, that stayed saved, so Undo had cost #104 its approval. At 1280 by 720, 1366 by 768
+  and 1920 by 1080, #104 ended up as it was, so the message was false, and Redo then moved it to 5–6
+  March in Studied. At each size, #109's step could no longer be redone. On a board with no change
+  to undo, the button is disabled while dates are being tried.
+
+### For the owner to decide
+
+- **A killed browser loses the latest changes, without a word.** Start #103, and kill Chromium 15
+  seconds later. When it's opened again, #103 isn't underway, so it could never overrun. Stet's
+  storage guide says that up to a minute can be lost, but README.md doesn't. The page has no way to
+  keep a copy of the board.
+- **Looking around saves the dates that the arrow keys are trying.** Later week, Show the day after,
+  Close the study, `?` and a switch to another tab each saved them, and cost an approved job its
+  approval. That's deliberate, but the page says only "Let go or press Enter to keep it".
+- **A card that's let go off the board still moves.** Drag #102 onto the diagram or the study, and
+  it's restored. A gap does show in Restored meanwhile, and Escape cancels.
+- **Entering `L1` for a job that already has it adds L10.** In an edit of a job on L1, `L1`, Enter
+  and Save left it with L1 and L10, in Requested. The form does show the added line.
+- **A restored job's last day isn't counted.** Restore L9 on 1 March, and L10 can be approved for
+  that day, though both cards show it and README.md says that outages take whole days.
