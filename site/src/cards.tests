@@ -1,4 +1,4 @@
-import test_tabs { css, open_tab }
+import test_tabs { BrowserTab, css, open_blank_tab, open_tab }
 import ./helpers { cards_in, marks_on, select }
 
 with test_tabs
@@ -94,4 +94,50 @@ test "two tabs can't each approve one half of a clash" {
   right.click("Approve #107")
   expect cards_in(left, "studied") == ["#106", "#107"]
   expect cards_in(right, "studied") == ["#106", "#107"]
+}
+
+fn selected(tab: BrowserTab) -> List<Text> { tab.texts(css(".job.selected .code")) }
+
+fn held(tab: BrowserTab) -> List<Text> { tab.texts(css(".lifted .code")) }
+
+fn open_phone() -> BrowserTab {
+  tab = open_blank_tab()
+  tab.add_touch_screen()
+  tab.resize(390, 800)
+  tab.visit("/")
+  tab
+}
+
+test "a tap on a card's dots only selects it" {
+  tab = open_phone()
+  tab.tap("Move #102")
+  expect selected(tab) == ["#102"] and held(tab) == []
+  tab.tap(css("#title-101"))
+  expect selected(tab) == ["#101"] and cards_in(tab, "underway") == ["#102"]
+  expect tab.is_disabled("Undo")
+}
+
+test "after a click on one card's dots, another's button does what it says" {
+  tab = open_tab("/")
+  tab.resize(1440, 900)
+  tab.click("Move #103")
+  tab.click("Restore #102")
+  expect cards_in(tab, "restored") == ["#101", "#102"] and cards_in(tab, "approved").has("#103")
+}
+
+test "a card that's held by the keys says so, goes back at a click, and still moves by the keys" {
+  tab = open_tab("/")
+  tab.resize(1440, 900)
+  tab.set_dark_mode(each(false, true))
+  tab.press_in("Move #103", "space")
+  expect held(tab) == ["#103"]
+  expect tab.texts(css(".lifted .held"))
+    == ["Held. Arrow keys move it, Space drops it, and Escape puts it back."]
+  select(tab, 102)
+  expect held(tab) == [] and tab.texts(css(".held")) == [] and selected(tab) == ["#102"]
+  expect cards_in(tab, "approved") == ["#103", "#104", "#105"] and tab.is_disabled("Undo")
+
+  tab.press_in("Move #103", "space")
+  for key in ["right", "space"] { tab.press(key) }
+  expect cards_in(tab, "underway") == ["#103", "#102"]
 }
