@@ -1,5 +1,7 @@
-import test_tabs { BrowserTab, css, open_blank_tab, open_tab }
+import random
+import test_tabs { BrowserTab, css, open_blank_tab, open_tab, wait }
 import ./helpers { cards_in, marks_on, select }
+import ./rules/job { Stage }
 
 with test_tabs
 
@@ -140,4 +142,48 @@ test "a card that's held by the keys says so, goes back at a click, and still mo
   tab.press_in("Move #103", "space")
   for key in ["right", "space"] { tab.press(key) }
   expect cards_in(tab, "underway") == ["#103", "#102"]
+}
+
+fn columns(tab: BrowserTab) -> List<List<Text>> {
+  Stage.all.map(stage => cards_in(tab, stage.name))
+}
+
+// Half of the time, picks a card up by the keys and carries it a little way.
+fn perhaps_hold(tab: BrowserTab, edit rng: random.Rng) {
+  if rng.chance(0.5) { return }
+  tab.press_in("Move #{rng.between(101, 109)}", "space")
+  for key in rng.sample(["left", "right", "up", "down"], 2) { tab.press(key) }
+  expect held(tab).size == 1
+}
+
+// Waits first, so that the cards have stopped sliding and this isn't taken for a double click.
+fn press(tab: BrowserTab, target: Str, is_finger: Bool) {
+  wait(1s)
+  if is_finger { tab.tap(target) } else { tab.click(target) }
+}
+
+test "no click or tap moves a card but one on its own button, and none leaves a card held" {
+  set_time_limit(120s)
+  var rng = random.new(each(0..4))
+  tab = open_tab("/")
+  tab.resize(1440, 900)
+  var expected = columns(tab)
+  for _ in 0..12 {
+    id = rng.between(101, 109)
+    perhaps_hold(tab, edit rng)
+    parts: List<Text> = ["Move #{id}", css("#title-{id}"), css("#card-{id} .when")]
+    press(tab, parts[rng.below(parts.size)], rng.chance(0.5))
+    expect (columns(tab), held(tab), selected(tab)) == (expected, [], ["#{id}"])
+  }
+
+  for target in [css("#stage-restored .pile"), css("#stage-studied h2"), css("#bar-104")] {
+    perhaps_hold(tab, edit rng)
+    press(tab, target, rng.chance(0.5))
+    expect (columns(tab), held(tab)) == (expected, []) and tab.is_disabled("Undo")
+  }
+
+  perhaps_hold(tab, edit rng)
+  press(tab, "Restore #102", rng.chance(0.5))
+  (expected[3], expected[4]) = ([], ["#101", "#102"])
+  expect (columns(tab), held(tab)) == (expected, [])
 }
