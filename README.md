@@ -13,7 +13,8 @@ whose pages are experimental, and it has been tried only in Chromium.
 ## Using it
 - **Move a card** through Requested, Studied, Approved, Underway and Restored, by dragging it or
   with its button. If the job has days left, the move says who would be cut off, or left on one
-  path. Otherwise the diagram shows today.
+  path. Otherwise the diagram shows today. By keyboard, Space on its dots holds it, the arrow keys
+  carry it, and Space drops it.
 - **Select a card** to see its worst day on the diagram, the cards that it conflicts with, other
   dates, and outages that it could share.
 - **Drag its bar** on the timeline, or use the arrow keys, to study other dates as you go. Escape
@@ -43,6 +44,9 @@ Results show connection only. They say nothing about loading, protection or elec
 - Cards move one stage at a time, and can go back until they start. Start, and dragging to Underway,
   work only on one of the job's days, and it keeps its last day if it starts late. Its days then
   begin on the day that it started, and end on the day that it's restored.
+- **A click or a tap changes a job's stage only on a control that says it will.** One on a card's
+  dots only selects it. A card that the keys are holding is outlined and says "Held". Escape puts it
+  back, and so does any click or tap, which then does what it usually does.
 - Start early gives an approved job the days that its button shows, which begin on the board's today
   and are as many as it had. It gives up its old days, and changes no other job. From then on, the
   card shows the last day that it was approved for, and it's never called late or short. It works
@@ -231,7 +235,7 @@ commands.stet has what the planner can do, and the other files are views, each w
 tests beside it.
 
 The page uses Stet's look, icons, sortable, undo, dialog, toasts, menus, tooltips, shortcuts and
-MultiSelect. It leaves out these parts:
+MultiSelect. Sortable's moving by two taps is turned off, in cards.stet. It leaves out these parts:
 - extra/data_table, because the timeline is a chart whose bars span its columns, and a job's periods
   are a few buttons that have to stay in date order.
 - extra/zoomable, because the whole network fits in view, and its lines are clicked in the form.

@@ -82,6 +82,25 @@ h2::before {
 .job p { margin: 0; font-size: .75rem; line-height: 1.4; color: var(--muted-foreground); }
 .job .code { margin: .05rem 0 .3rem .95rem; font-weight: 650; }
 
+/* The keys are holding this card. Its label lies over it, so that it still fits its gap. */
+:global(.choosing .lifted) .job { outline: 3px dashed var(--foreground); outline-offset: 2px; }
+:global(.choosing .lifted) .job .held { display: block; }
+
+.job .held {
+  display: none;
+  position: absolute;
+  inset: auto 0 0;
+  padding: .15rem .55rem;
+  border-radius: 0 0 8px 8px;
+  background: var(--foreground);
+  color: var(--paper);
+  font-weight: 600;
+  pointer-events: none;
+}
+
+/* Any click puts a held card back, but a disabled button would swallow it. */
+:global(.app:has(.choosing) :disabled) { pointer-events: none; }
+
 .title {
   display: block;
   padding: 0;

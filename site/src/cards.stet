@@ -1,4 +1,5 @@
 // The five columns of cards.
+import browser
 import icons { Icon }
 import extra/sortable
 import ./commands
@@ -25,7 +26,18 @@ pub view Cards() {
     commands.move(job, Stage.all[move.to.list], before: move.before)
   }
 
-  <div class="stages">
+  // extra/sortable lets a click on the dots pick a card up, and the next click put it somewhere
+  // else. Here that would start or restore a job, so this hears each click before it does.
+  fn screen_click(click: browser.PointerEvent) {
+    is_from_the_keys = click.detail == 0
+    if is_from_the_keys { return }
+    if @board.holding is not none and not @board.is_pressed { put_back() }
+    dots = click.target_element?.closest(".sortable-handle") else return
+    click.stop_immediate_propagation()
+    focus.select(dots.next_element_sibling?.id.strip_prefix("card-")?.to_int())
+  }
+
+  <div class="stages" on.mount={window.on_click(click => screen_click(click), capture: true)}>
     for index, stage in Stage.all key stage {
       <section class="stage" id="stage-{stage.name}" data-stage={stage.name}>
         <h2>{stage.label} <span class="tally">{@columns[index].size}</span></h2>
@@ -36,6 +48,13 @@ pub view Cards() {
       </section>
     }
   </div>
+}
+
+// Escape is the only way that extra/sortable has to call off a move.
+action put_back() {
+  overlap if running
+
+  _ = await window.dispatch_event(KeyboardEvent("keydown", key: "Escape"))
 }
 
 view Card(job: Job) {
@@ -62,6 +81,7 @@ view Card(job: Job) {
         <li data-tone={mark.tone.name}><Icon name={mark.tone.icon}/>{mark.text}</li>
       }
     </ul>
+    <p class="held">"Held. Arrows move it, and Space drops it."</p>
     if commands.next_step(job.stage) is some((verb, to)) {
       <button
         class="step"

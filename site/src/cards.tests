@@ -133,8 +133,7 @@ test "a card that's held by the keys says so, goes back at a click, and still mo
   tab.set_dark_mode(each(false, true))
   tab.press_in("Move #103", "space")
   expect held(tab) == ["#103"]
-  expect tab.texts(css(".lifted .held"))
-    == ["Held. Arrow keys move it, Space drops it, and Escape puts it back."]
+  expect tab.texts(css(".lifted .held")) == ["Held. Arrows move it, and Space drops it."]
   select(tab, 102)
   expect held(tab) == [] and tab.texts(css(".held")) == [] and selected(tab) == ["#102"]
   expect cards_in(tab, "approved") == ["#103", "#104", "#105"] and tab.is_disabled("Undo")
@@ -142,6 +141,17 @@ test "a card that's held by the keys says so, goes back at a click, and still mo
   tab.press_in("Move #103", "space")
   for key in ["right", "space"] { tab.press(key) }
   expect cards_in(tab, "underway") == ["#103", "#102"]
+}
+
+test "even a click on a disabled button puts a held card back" {
+  tab = open_tab("/")
+  tab.press_in("Move #103", "space")
+  expect held(tab) == ["#103"] and tab.is_disabled("Undo")
+  (bar, undo) = (tab.bounding_box(css(".top-bar")), tab.bounding_box("Undo"))
+  tab.point_at(css(".top-bar"), undo.x - bar.x + 9.0, undo.y - bar.y + 9.0)
+  tab.pointer_down()
+  tab.pointer_up()
+  expect held(tab) == []
 }
 
 fn columns(tab: BrowserTab) -> List<List<Text>> {
