@@ -1,5 +1,7 @@
 import test_tabs { BrowserTab, css, open_tab, role }
-import ./helpers { cards_in, dates_on, marks_on, select, start_over }
+import ./helpers { cards_in, dates_on, march, marks_on, open_board, select, start_over }
+import ./rules/board { Board }
+import ./rules/helpers as boards
 
 with test_tabs
 
@@ -230,4 +232,49 @@ test "a new title is saved if another tab has only moved the card" {
   right.click("Approve #107")
   left.click("Save")
   expect right.texts(css("#stage-approved #title-107")) == ["Paint towers"]
+}
+
+const lines_field = "Lines to take out"
+
+fn enter_line(tab: BrowserTab, name: Str) {
+  tab.type(lines_field, name)
+  tab.press("enter")
+}
+
+fn is_refused_for(tab: BrowserTab, typed: Str) -> Bool {
+  tab.texts(css(".mistake")) == ["“{typed}” hasn't been picked. Pick a line, or clear that text."]
+}
+
+test "a request isn't added while a line is typed but not picked" {
+  tab = open_board(Board(march(1)))
+  fill_in(tab, [], "2027-03-02", "2027-03-03")
+  enter_line(tab, "L9")
+  tab.type(lines_field, "L10")
+  tab.press("tab")
+  tab.click("Add request")
+  expect is_refused_for(tab, "L10") and tab.count(css(".job")) == 0
+  expect (tab.value("Work"), tab.value(lines_field)) == ("Paint towers", "L10")
+  enter_line(tab, "L10")
+  tab.click("Add request")
+  expect dates_on(tab, 101) == "L9, L10 · 2–3 Mar"
+  expect marks_on(tab, 101) == ["Cuts off 880 by itself"]
+
+  fill_in(tab, ["l9"], "2027-03-02", "2027-03-03")
+  enter_line(tab, "L10, L11")
+  expect is_refused_for(tab, "L10, L11") and tab.count(css(".job")) == 1
+  enter_line(tab, "")
+  expect dates_on(tab, 102) == "L9 · 2–3 Mar"
+}
+
+test "an edit isn't saved while a line is typed but not picked" {
+  var board = Board(march(1))
+  boards.add(edit board, :approved, [:l9], march(5), march(6))
+  tab = open_board(board)
+  select(tab, 101)
+  tab.click("Edit")
+  tab.type(lines_field, "L10")
+  tab.press("tab")
+  tab.click("Save")
+  expect is_refused_for(tab, "L10") and tab.count(css(".toast")) == 0
+  expect cards_in(tab, "approved") == ["#101"] and dates_on(tab, 101) == "L9 · 5–6 Mar"
 }
