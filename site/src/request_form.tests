@@ -1,3 +1,4 @@
+import random
 import test_tabs { BrowserTab, css, open_tab, role }
 import ./helpers { cards_in, dates_on, march, marks_on, open_board, select, start_over }
 import ./rules/board { Board }
@@ -277,4 +278,40 @@ test "an edit isn't saved while a line is typed but not picked" {
   tab.click("Save")
   expect is_refused_for(tab, "L10") and tab.count(css(".toast")) == 0
   expect cards_in(tab, "approved") == ["#101"] and dates_on(tab, 101) == "L9 · 5–6 Mar"
+}
+
+const searches: List<Text> = ["L10", "l1", " ivel ", "L10, L11", "nowhere", "L9", "  ", ""]
+const field_keys: List<Text> = ["enter", "tab", "down", "backspace", "left", "space", "x"]
+
+// Whatever was done to the field, this goes by what it shows.
+test "the form saves exactly the lines that its field shows, or stays as it is" {
+  set_time_limit(120s)
+  var rng = random.new(each(0..6))
+  var board = Board(march(1))
+  boards.add(edit board, :requested, [:l9], march(5), march(6))
+  tab = open_board(board)
+  select(tab, 101)
+  for _ in 0..10 {
+    if tab.count(css("dialog")) == 0 { tab.click("Edit") }
+    search = searches[rng.below(searches.size)]
+    if rng.chance(0.7) { tab.type(lines_field, search) } else { tab.paste(lines_field, search) }
+    key = field_keys[rng.below(field_keys.size)]
+
+    // Enter sends the form unless it picks a line.
+    if key != "enter" or tab.count(role(:option)) > 0 { tab.press(key) }
+    tab.focus("Work")
+    if rng.chance(0.3) { tab.click(css(".target[data-line=l10]")) }
+
+    (typed, before) = (tab.value(lines_field), dates_on(tab, 101))
+    picked = tab.texts(css(".chip")).map(chip => Text(chip.cut(' ').0))
+    if rng.chance(0.5) { tab.click("Save") } else { tab.press_in("Work", "enter") }
+    if typed.is_blank() and not picked.is_empty() {
+      expect tab.count(css("dialog")) == 0
+      expect dates_on(tab, 101) == "{picked.join(", ")} · 5–6 Mar"
+    } else {
+      expect is_refused_for(tab, typed.trim()) == not typed.is_blank()
+      expect tab.value(lines_field) == typed and tab.count(css(".chip")) == picked.size
+      expect dates_on(tab, 101) == before
+    }
+  }
 }

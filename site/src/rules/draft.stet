@@ -9,6 +9,7 @@ pub data Draft {
   title: Text = "",
   crew: Text = "",
   lines: List<Line> = [],
+  search: Text = "",  // What's been typed in the lines' field, and not yet picked.
   first: time.Date?,
   last: time.Date?,
 }
@@ -55,6 +56,9 @@ pub fn Draft.finished(self, today: Day, original: Job) -> Job fails Mistake {
       and @first?.day_number() == result.days.first
       and @last?.day_number() == result.days.last
   }
+
+  // It's never made while a line may still be waiting to be picked.
+  claim if succeeds { unicode.trim(@search).is_empty() }
 
   title = unicode.trim(@title)
   if title.is_empty() { fail Mistake.no_title }
