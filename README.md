@@ -82,6 +82,8 @@ Results show connection only. They say nothing about loading, protection or elec
   can't be edited, apart from its return day, and one that's underway can't be removed.
 - An edit is refused if another tab has changed the job's title, crew, lines or days since its form
   was opened. A form that's refused stays open, and one that has changes asks before a reload.
+- The form isn't saved while "Lines to take out" holds text that hasn't been picked, other than
+  spaces. It quotes that text, which counts as a change to the form.
 - A job that's blocked, has a clash or has run out of days is offered the nearest dates on each
   side. Dates that clash with a request are offered only if there are no others.
 - Two jobs could share an outage if they need the same line, and moving one would leave that line
@@ -138,6 +140,8 @@ Start over, which put a whole other board in place.
   days, no underway job has its first day ahead, and no restored job has its last day ahead.
 - A request is added exactly when it has a line, has at most 180 days and doesn't start in the past.
   An edit has the same limits, but may keep a first day that has passed.
+- The form's entries make no job while they have text that hasn't been picked as a line. That this
+  is the text which the field shows is only tested.
 - An edit, an early start or a new return day is refused if the job's title, crew, lines or days are
   no longer those that the planner saw.
 - An edit is carried out in full: title, crew, lines and days. New days cost a job its approval, and

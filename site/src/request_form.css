@@ -10,7 +10,7 @@ form {
 
 h2, footer { grid-column: 1 / -1; margin: 0; }
 footer { display: flex; flex-wrap: wrap; align-items: center; justify-content: end; gap: .5rem; }
-.mistake { flex: 1 1 14rem; margin: 0; font-weight: 600; color: var(--cut); }
+.mistake { flex: 1 1 14rem; margin: 0; font-weight: 600; color: var(--cut); overflow-wrap: anywhere; }
 
 .fields { display: grid; gap: .8rem; }
 .lines { display: grid; gap: .35rem; }

@@ -35,6 +35,7 @@ pub view RequestDialog() {
 
 fn advice_for(mistake: Mistake) -> Text {
   match mistake {
+    :not_picked(search) => "“{search}” hasn't been picked. Pick a line, or clear that text."
     :no_title => "Say what the work is."
     :no_lines => "Pick at least one line."
     :no_days => "Give a first and a last day."
@@ -95,7 +96,7 @@ view RequestForm(original: Job, is_new: Bool) {
           />
         </label>
         <label>"Crew (optional)" <input maxlength="40" value={edit @draft.crew}/></label>
-        <LinesField lines={edit @draft.lines}/>
+        <LinesField lines={edit @draft.lines} search={edit @draft.search}/>
         <div class="dates">
           <label>"First day" <input type="date" value={edit @draft.first}/></label>
           <label>"Last day" <input type="date" value={edit @draft.last}/></label>
@@ -127,10 +128,8 @@ fn option_for(line: Line) -> combobox.Option {
   combobox.Option { value: line.name, label: words.route(line) }
 }
 
-view LinesField(edit lines: List<Line>) {
-  var typed = ""
-
-  live options = Line.all.map(option_for).filter(it => text_search.contains(it.label, @typed))
+view LinesField(edit lines: List<Line>, edit search: Text) {
+  live options = Line.all.map(option_for).filter(it => text_search.contains(it.label, @search))
 
   <div class="lines">
     <label for="lines">"Lines to take out"</label>
@@ -139,7 +138,7 @@ view LinesField(edit lines: List<Line>) {
       chosen={@lines.map(option_for)}
       options={@options}
       no_options="No line or town has that name."
-      on.search={@typed = value}
+      on.search={@search = value}
       on.change={@lines = Line.all.filter(line => value.has(option_for(line)))}
     />
   </div>

@@ -263,7 +263,8 @@ test "a request isn't added while a line is typed but not picked" {
   fill_in(tab, ["l9"], "2027-03-02", "2027-03-03")
   enter_line(tab, "L10, L11")
   expect is_refused_for(tab, "L10, L11") and tab.count(css(".job")) == 1
-  enter_line(tab, "")
+  tab.type(lines_field, "")
+  tab.click("Add request")
   expect dates_on(tab, 102) == "L9 · 2–3 Mar"
 }
 

@@ -15,6 +15,7 @@ pub data Draft {
 }
 
 pub type Mistake =
+  | not_picked(search: Text)
   | no_title
   | no_lines
   | no_days
@@ -60,6 +61,8 @@ pub fn Draft.finished(self, today: Day, original: Job) -> Job fails Mistake {
   // It's never made while a line may still be waiting to be picked.
   claim if succeeds { unicode.trim(@search).is_empty() }
 
+  search = unicode.trim(@search)
+  if not search.is_empty() { fail Mistake.not_picked(search) }
   title = unicode.trim(@title)
   if title.is_empty() { fail Mistake.no_title }
   if @lines.is_empty() { fail Mistake.no_lines }
