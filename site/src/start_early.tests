@@ -109,11 +109,38 @@ test "a job that started early overruns its new days, and keeps its mark to the 
   expect marks_on(tab, 101) == ["Was approved to Thu 11 Mar"]
 }
 
-test "on a board that's behind, an early start begins on the board's day" {
-  tab = open_board(board_with(:l9, march(10), march(11)), days_later: 2)
-  start_early(tab, 101, "1–2 Mar")
+const catch_up_first = "the board is behind the real date. Catch up first."
+
+test "on a board that's behind, no job starts early until it has caught up" {
+  var board = board_with(:l9, march(4), march(6))
+  boards.add(edit board, :approved, [:l10], march(20), march(22))
+  tab = open_board(board, days_later: 4)
+  start_early(tab, 102, "1–3 Mar")
+  expect cards_in(tab, "approved") == ["#101", "#102"]
+  expect tab.is_visible("#102 can't start early, because {catch_up_first}")
+  tab.click("Start #102")
+  expect tab.is_visible("#102 can't start until Sat 20 Mar, and {catch_up_first}")
+  expect dates_on(tab, 102) == "L10 · 20–22 Mar" and tab.is_disabled("Undo")
+
   tab.click("Catch up")
-  expect dates_on(tab, 101) == "L9 · 1–2 Mar" and marks_on(tab, 101)[0] == "Overrun by 1 day"
+  start_early(tab, 102, "5–7 Mar")
+  expect tab.is_visible(
+    "#102 can't start early on 5–7 Mar. Together with #101, it cuts off 880 customers in Fernlea."
+  )
+  for step in ["Start #101", "Restore #101"] { tab.click(step) }
+  start_early(tab, 102, "5–7 Mar")
+  expect cards_in(tab, "underway") == ["#102"] and dates_on(tab, 102) == "L10 · 5–7 Mar"
+}
+
+test "an early start just after midnight is refused, even before the notice has shown" {
+  tab = open_board(board_with(:l9, march(10), march(11)))
+  wait(15h - 10s)
+  tab.reload()
+  select(tab, 101)
+  wait(15s)
+  expect tab.count(css("#behind")) == 0
+  tab.click(each("Start early on 1–2 Mar", "Start"))
+  expect cards_in(tab, "approved") == ["#101"] and tab.has_text(css(".toast"), catch_up_first)
 }
 
 test "the longest job can start early" {
