@@ -85,8 +85,9 @@ pub fn move(id: Int, to: Stage, before: Int?) fails Refusal {
 
 // The card goes last in Underway, as it does with Start.
 pub fn start_early(seen: Job, days: Span) fails EarlyRefusal {
+  date = update_real_today()
   change(desk => {
-    desk.board.start_early(seen, days)
+    desk.board.start_early(seen, days, date)
     desk.order.retain(other => other != seen.id)
     desk.order.push(seen.id)
   })

@@ -258,8 +258,13 @@ fn days_after_move(days: Span, to: Stage, today: Day) -> Span {
 
 // Starts an approved job before its first day. `seen` is the job as the planner saw it, and `days`
 // are those that they were told it would have.
-pub fn Board.start_early(edit self, seen: Job, days: Span) fails EarlyRefusal {
+pub fn Board.start_early(edit self, seen: Job, days: Span, real_today: Day) fails EarlyRefusal {
   spec before = old @schedule
+
+  // The crew goes out on the real date, so the days that were checked can't begin before it.
+  claim if succeeds {
+    @schedule.jobs.get(seen.id) is some(now) and now.days.first >= real_today
+  }
 
   claim succeeds
     == (before.jobs.get(seen.id) is some(job)

@@ -80,10 +80,11 @@ test "starting and restoring record the real days" {
 
 fn stage_of(board: Board, id: Int) -> Stage { board.schedule.jobs[id].stage }
 
-// Starts a job on the days that it's offered.
+// Starts a job on the days that it's offered, on a board whose day is the real date.
 fn start_early(edit board: Board, id: Int) {
   job = copy board.schedule.jobs[id]
-  board.start_early(job, job.early_days(board.schedule.today) else panic("it isn't offered any"))
+  today = board.schedule.today
+  board.start_early(job, job.early_days(today) else panic("it isn't offered any"), today)
 }
 
 test "an early start is taken when the plain model takes it, and leaves its board" (seed: u32) {
@@ -145,7 +146,7 @@ test "an early start isn't taken for a job or on days that the planner hasn't se
     else => start_early(edit board, seen.id)
   }
 
-  expect board.start_early(seen, Span { first: 0, last: 2 }) fails :changed_meanwhile
+  expect board.start_early(seen, Span { first: 0, last: 2 }, 0) fails :changed_meanwhile
 }
 
 test "an overrun stays out until it's restored, and withdraws the approvals that it spoils" {
@@ -476,7 +477,7 @@ test "every board that a planner can reach is loaded as it was saved" (steps: Li
       :bring_forward(card) => {
         job = copy board.schedule.jobs.get(first_id + card) else continue
         days = job.early_days(board.schedule.today) else continue
-        board.start_early(job, days) catch _ { continue }
+        board.start_early(job, days, board.schedule.today) catch _ { continue }
       }
       :put_off(card, after) => {
         job = copy board.schedule.jobs.get(first_id + card) else continue
