@@ -49,8 +49,10 @@ Results show connection only. They say nothing about loading, protection or elec
   back, and so does any click or tap, which then does what it usually does.
 - Start early gives an approved job the days that its button shows, which begin on the board's today
   and are as many as it had. It gives up its old days, and changes no other job. From then on, the
-  card shows the last day that it was approved for, and it's never called late or short. It works
-  while the board is behind, and is one step for Undo.
+  card shows the last day that it was approved for, and it's never called late or short. It's one
+  step for Undo.
+- **Start early is refused while the board is behind,** going by the real date when it's pressed. It
+  says to catch up first, and so does Start's refusal before the first day.
 - **Start early is refused if anyone would be cut off on any of the new days,** since the approval
   covered only the old ones. The refusal names the conflicting cards, and no approval is withdrawn
   to make room. It's also refused if another tab has just changed the job or the board's day.
@@ -100,19 +102,22 @@ Results show connection only. They say nothing about loading, protection or elec
 - The calendar starts at the real date, and then moves only with Next day or Catch up. It ends with
   9999.
 - While the board's day is before the device's date, a notice gives both, and no card can move from
-  Studied to Approved. All else works as usual, so the missed days can be entered one by one. An
-  open page looks at the clock twice a minute, and at each move. A board that's ahead has no notice.
+  Studied to Approved or start early. All else works as usual, including Start, Restore and Change
+  return day, so the missed days can be entered one by one. An open page looks at the clock twice a
+  minute, and at each move. A board that's ahead has no notice.
 - Catch up is Next day for each missed day, as one step for Undo. It names the approvals that were
   lost.
 - Undo, Redo and Start over put a whole other board in place, so they can take back even a start,
-  or bring back an approval while the board is behind. Undo and Redo name each job that stops or
-  starts being underway.
+  or bring back an approval or an early start while the board is behind. Undo and Redo name each job
+  that stops or starts being underway.
 - If the board has any card, Start over first says how many would go, names the underway jobs and
   their lines, and asks. It's refused if another tab has changed the cards meanwhile.
 
 ## Limits
 - **Requests are compared in pairs.** Three that cut a town off only together, such as L9, L11 and
   L12 on one day, show no clash. Approval catches them, and refuses the third.
+- **An early start can't be entered for a missed day.** The page can't know which day was meant, so
+  the board has to catch up first, and the job then begins on that day.
 - **An overrun's own study covers today.** What it does to later days shows on the later jobs' cards
   and on the timeline.
 - **"Saves up to"** gives the saving if the other requests go ahead. Nobody knows which will, and
@@ -125,8 +130,8 @@ Results show connection only. They say nothing about loading, protection or elec
 
 ## What's proved
 These hold for every board, and the claims are in site/src/rules/. They share three limits:
-- **"Today" and "the past" go by the board's calendar.** While the board is behind, a request, an
-  early start or an offer may be on days that have really passed.
+- **"Today" and "the past" go by the board's calendar.** While the board is behind, a request or
+  an offer may be on days that have really passed.
 - They cover the rules, and not the page. That the page passes on what the planner entered, and
   shows the right answer, is only tested.
 - They take the network in network.stet as given, and say nothing of a step that crashes or never
@@ -154,8 +159,10 @@ Start over, which put a whole other board in place.
 - **A job that starts early begins today, keeps its length, title, crew and lines, and changes no
   other job.** It remembers the last day that it was approved for, and doesn't count as short.
 - Start early is offered exactly when a job is approved and its first day is ahead. It's refused if
-  the job or the board's day has changed meanwhile, or if anyone would be cut off on the new days,
-  and for no other reason. A refusal changes nothing.
+  the board is behind, if the job or the board's day has changed meanwhile, or if anyone would be
+  cut off on the new days, and for no other reason. A refusal changes nothing.
+- **An early start's days never begin before the real date.** Reading that date as the button is
+  pressed is only tested.
 - A job that's underway can go only to Restored, and can't be edited or removed, apart from its
   return day. A new day never restores one.
 - A request, edit, move or removal changes no other job, and one that's refused changes nothing.

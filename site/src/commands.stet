@@ -10,6 +10,8 @@ import ./rules/job { Job, Stage, longest_job }
 import ./rules/study { study }
 import ./words { code }
 
+const catch_up_first = "the board is behind the real date. Catch up first."
+
 // The button that takes a card on from each stage.
 pub table next_step(stage: Stage) -> (Str, Stage)? {
   :requested => ("Study", :studied)
@@ -42,6 +44,7 @@ pub fn start_early(seen: Job, days: Span) {
 fn explain_early(job: Job, days: Span, refusal: EarlyRefusal) -> Text {
   news = "{code(job.id)} can't start early on {words.dates(days)}."
   match refusal {
+    :board_is_behind => "{code(job.id)} can't start early, because {catch_up_first}"
     :changed_meanwhile => "{news} The board has been changed in another tab."
     :cuts_customers_off => {
       found = study(desk.schedule.without(job.id), Job { ..job, days }) else return news
@@ -114,7 +117,7 @@ pub fn change_return_day(seen: Job, day: Int, cost: [Int]) fails ReturnRefusal {
 pub fn approve_again() {
   approved = desk.approve_again() catch _ {
     return toasts.show(
-      "Nothing can be approved, because the board is behind the real date. Catch up first.",
+      "Nothing can be approved, because {catch_up_first}",
       kind: :error,
       duration: 8s,
     )
@@ -275,10 +278,11 @@ fn explain(id: Int, refusal: Refusal) -> Text {
     :out_of_order =>
       "{code(id)} is {job?.stage.name else return gone}, and cards move one stage at a time."
     :board_is_behind =>
-      "{code(id)} can't be approved, because the board is behind the real date. Catch up first."
+      "{code(id)} can't be approved, because {catch_up_first}"
     :days_have_passed => "{code(id)} needs new dates, because its days have passed."
     :too_early => {
       first = words.day(job?.days.first else return gone)
+      if desk.is_behind { return "{code(id)} can't start until {first}, and {catch_up_first}" }
       "{code(id)} can't start until {first}. To begin it today, use Start early in its study."
     }
     :cuts_customers_off => {

@@ -38,7 +38,7 @@ pub view HelpDialog() {
       "Crews ask for days when they can take lines out of service. "
       "You move their cards from left to right, by dragging them or with their buttons. "
       "The board has its own calendar, which moves only when you press Next day or Catch up. "
-      "While it's behind the real date, nothing can be approved."
+      "While it's behind the real date, nothing can be approved or started early."
     </p>
     <ul>
       <li>

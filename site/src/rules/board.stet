@@ -43,7 +43,7 @@ pub type ReturnRefusal =
   | too_long
   | cost_has_changed
 
-pub type EarlyRefusal = changed_meanwhile | cuts_customers_off
+pub type EarlyRefusal = board_is_behind | changed_meanwhile | cuts_customers_off
 
 pub fn Board.new(today: Day) -> Board {
   schedule = Schedule { today }
@@ -267,7 +267,8 @@ pub fn Board.start_early(edit self, seen: Job, days: Span, real_today: Day) fail
   }
 
   claim succeeds
-    == (before.jobs.get(seen.id) is some(job)
+    == (before.today >= real_today
+      and before.jobs.get(seen.id) is some(job)
       and job.stage == :approved
       and (job.title, job.crew) == (seen.title, seen.crew)
       and (job.lines, job.days) == (seen.lines, seen.days)
@@ -294,6 +295,7 @@ pub fn Board.start_early(edit self, seen: Job, days: Span, real_today: Day) fail
       and every day: Day { now.days_short(day) == 0 }
   }
 
+  if @schedule.today < real_today { fail EarlyRefusal.board_is_behind }
   job = copy @schedule.jobs.get(seen.id) else fail EarlyRefusal.changed_meanwhile
   if not job.asks_the_same_as(seen) or job.early_days(@schedule.today) != days {
     fail EarlyRefusal.changed_meanwhile

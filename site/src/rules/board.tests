@@ -116,6 +116,17 @@ test "an early start is refused if any of its new days would cut customers off" 
   }
 }
 
+test "a board starts nothing early while it's behind the real date, and gives that as the reason" {
+  var board = Board(5)
+  blocked = copy board.schedule.jobs[add(edit board, :approved, [:l9], 20, 22)]
+  job = copy board.schedule.jobs[add(edit board, :approved, [:l1], 20, 22)]
+  add(edit board, :approved, [:l10], 6, 6)
+  days = Span { first: 5, last: 7 }
+  expect board.start_early(blocked, days, 6) fails :board_is_behind
+  expect board.start_early(job, days, 6) fails :board_is_behind
+  expect board.start_early(job, days, each(4, 5)) succeeds
+}
+
 test "an early start waits for the work that's underway to be restored, even on its last day" {
   var board = Board(0)
   finishing = add(edit board, :underway, [:l10], 0, 0)
