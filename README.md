@@ -68,7 +68,8 @@ Results show connection only. They say nothing about loading, protection or elec
   while the board is behind, to any day from the board's today on that leaves the job 180 days at
   most. So an overrun that's past its 180th day can only be restored. The same day changes nothing.
   From the first change on, the card shows the last day that the job was approved for. Up to its
-  180th day, an overrun's notice and a refusal to move or edit it say that the day can be changed.
+  180th day, an overrun's notice, its study and a refusal to move or edit it say that the day can be
+  changed.
 - A new return day is never refused for the sake of an approval. Every approval is checked again, as
   on a new day. The form first names those that would be withdrawn, and gives the latest day that
   would withdraw none.

@@ -142,7 +142,7 @@ test "an overrun that's past its 180th day has no return day to be given" {
     == ["A job can cover 180 days at most, and for #101 those end on Fri 27 Aug."]
 }
 
-test "an overrun's notice and a move back mention the return day up to the 180th day" {
+test "an overrun's notice, its study and a move back mention the return day up to the 180th day" {
   set_time_limit(120s)
   (days_later, notice, refusal) = each(
     (179, "restored or its return day is changed.", "restored or have its return day changed."),
@@ -153,6 +153,8 @@ test "an overrun's notice and a move back mention the return day up to the 180th
   tab.click("Catch up")
   expect tab.texts(css(".notice span"))
     == ["#101 has overrun. It keeps L9 out on every day ahead, until it's marked {notice}"]
+  select(tab, 101)
+  expect tab.texts(css("#study .verdict"))[0].ends_with("every day ahead, until it's {notice}")
   tab.press_in("Move #101", "space")
   for key in ["left", "space"] { tab.press(key) }
   expect tab.is_visible("#101 has its lines out, so it can only be {refusal}")

@@ -97,7 +97,8 @@ view Verdict(job: Job, found: Study) {
   if job.is_overrunning(desk.today) {
     <p class="verdict" data-tone="cut">
       <strong>"It was due back on {words.day(job.days.last)}. "</strong>
-      "Its lines count as out on every day ahead, until it's restored."
+      "Its lines count as out on every day ahead, until it's restored"
+      if job.can_have_return_day(desk.today) { " or its return day is changed." } else { "." }
     </p>
   }
   if found.cuts_anyone_off() {

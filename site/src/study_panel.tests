@@ -88,7 +88,7 @@ test "an overrun's study names the requests that it holds up" {
   tab.click("Next day")
   select(tab, 102)
   expect verdicts(tab) == [
-    "It was due back on Mon 1 Mar. Its lines count as out on every day ahead, until it's restored.",
+    "It was due back on Mon 1 Mar. Its lines count as out on every day ahead, until it's restored or its return day is changed.",
     "Nobody is cut off. Today, 1,240 customers in Alder have only one path.",
   ]
   expect tab.texts(css("#rivals button")) == ["#104 Cut back trees"]
