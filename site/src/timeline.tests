@@ -73,6 +73,29 @@ test "a drag that's canceled changes nothing" {
   expect cards_in(tab, "approved").has("#105") and tab.is_disabled("Undo")
 }
 
+// Moves the pointer to the middle of one of the 28 columns, at the height of a job's row.
+fn point_at_column(tab: BrowserTab, column: Int, id: Int) {
+  (chart, days) = (tab.bounding_box(css(".chart")), tab.bounding_box(css("#days")))
+  x = days.x - chart.x + (F64(column) - 0.5) * days.width / 28.0
+  tab.point_at(css(".chart"), x, tab.bounding_box(css("#row-{id}")).y + 12.0 - chart.y)
+  wait(100ms)
+}
+
+test "a drag that's canceled stays canceled when the mouse moves on, and a new one works" {
+  tab = open_wide()
+  pull(tab, 104, 2)
+  tab.press(each("escape", "ctrl+z"))
+  point_at_column(tab, 8, 104)
+  tab.pointer_up()
+  expect dates_on(tab, 104) == "L2 · 3–4 Mar" and cards_in(tab, "approved").has("#104")
+  expect tab.is_disabled("Undo") and tab.count(css(".toast")) == 0
+
+  pull(tab, 104, 2)
+  tab.pointer_up()
+  expect dates_on(tab, 104) == "L2 · 5–6 Mar" and cards_in(tab, "studied").has("#104")
+  expect tab.has_text(css(".toast"), "#104 has moved to 5–6 Mar")
+}
+
 test "a bar stops at today, and one that has started doesn't move" {
   tab = open_wide()
   pull(tab, 104, -6)
