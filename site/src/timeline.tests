@@ -1,4 +1,5 @@
-import test_tabs { BrowserTab, css, open_tab, wait }
+import random
+import test_tabs { BrowserTab, css, open_tab, role, wait }
 import ./helpers { cards_in, dates_on, select, start_over, towns_that_are, verdicts }
 
 with test_tabs
@@ -236,4 +237,62 @@ test "however a trial is dropped, no card has changed and the next begins afresh
   left.press_in(css("#bar-107"), "right")
   expect left.has_text(css(".timeline header"), "Trying 13–16 Mar")
   expect dates_on(left, 103) == "L11 · 1–7 Mar"
+}
+
+// How #104's bar is being moved when the planner cancels.
+type Grip = pressed | dragged | dragged_back | over_a_tooltip | finger | keys_by_a_tooltip
+
+fn take_hold(tab: BrowserTab, grip: Grip) {
+  match grip {
+    :pressed => pull(tab, 104, 0)
+    :dragged | :dragged_back | :over_a_tooltip => pull(tab, 104, 2)
+    :finger => {
+      tab.finger_down(css("#bar-104"), 8.0, 8.0)
+      wait(1s)
+      tab.finger_move(css("#bar-104"), 60.0, 8.0)
+    }
+    :keys_by_a_tooltip => tab.press_in(css("#bar-104"), "right")
+  }
+
+  if grip == :dragged_back { point_at_column(tab, 5, 104) }
+  if grip is :over_a_tooltip | :keys_by_a_tooltip {
+    tab.point_at(css("#days"), 200.0, 20.0)
+    wait(1s)
+    expect tab.count(role(:tooltip)) == 1
+  }
+
+  expect tab.has_text(css(".timeline header"), "Trying") == (grip is not (:pressed | :dragged_back))
+}
+
+test "however a bar is held, a cancel saves nothing, undoes nothing else and lasts" {
+  set_time_limit(120s)
+  (grip, key) = (each(Grip.all), each("escape", "ctrl+z", "ctrl+shift+z"))
+  var rng = random.new(Int(grip) * 100 + key.size)
+  tab = open_wide()
+  tab.click("Study #108")
+  saved = tab.stored(:local, "outage-board")
+  take_hold(tab, grip)
+  tab.press(key)
+  for _ in 0..3 {
+    if grip == :finger {
+      tab.finger_move(css("#row-104"), F64(rng.between(300, 800)), 12.0)
+    } else {
+      point_at_column(tab, rng.between(1, 28), rng.between(103, 105))
+    }
+
+    expect tab.name_of(css("#bar-104")) == "#104, approved, 3–4 Mar"
+  }
+
+  if grip == :finger { tab.finger_up() } else if grip != :keys_by_a_tooltip { tab.pointer_up() }
+  tab.focus("New request")
+  expect tab.stored(:local, "outage-board") == saved
+}
+
+test "dates that Enter keeps in the middle of a drag aren't moved again" {
+  tab = open_wide()
+  pull(tab, 104, 2)
+  tab.press("enter")
+  point_at_column(tab, 8, 104)
+  tab.pointer_up()
+  expect dates_on(tab, 104) == "L2 · 5–6 Mar"
 }
