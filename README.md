@@ -81,6 +81,9 @@ Results show connection only. They say nothing about loading, protection or elec
   order requested, and approves each that passes the usual check, counting those just approved. It
   names them, and the withdrawn cards with days left that it didn't approve. It isn't offered while
   the board is behind. It's one step for Undo, and so is a new return day.
+- **Dates that were canceled are never saved.** Escape, Undo and Redo drop the dates that are being
+  tried, and end the bar's drag for good, whatever the pointer does before it's let go. Undo then
+  takes back nothing else. Enter keeps the dates, and ends the drag too.
 - New days cost a job its approval, and new lines send it back to Requested. A job that has started
   can't be edited, apart from its return day, and one that's underway can't be removed.
 - An edit is refused if another tab has changed the job's title, crew, lines or days since its form

@@ -181,14 +181,14 @@ fn say_withdrawn(jobs: [Job]) -> Text {
 
 // Dates that are being tried are the latest thing to take back.
 pub fn undo() {
-  if focus.is_trying_dates { return focus.end_trial() }
+  if focus.can_cancel_trial { return focus.cancel_trial() }
   before = copy desk.underway
   desk.undo()
   report_underway(before)
 }
 
 pub fn redo() {
-  focus.end_trial()
+  focus.cancel_trial()
   before = copy desk.underway
   desk.redo()
   report_underway(before)

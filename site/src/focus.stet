@@ -13,7 +13,11 @@ var picked_day: Day? = none
 // How many days the selected job's bar has been moved, while the planner tries other dates.
 pub var shift = 0
 
+// Whether a mouse or a finger has hold of a bar, even one that's still on its own dates.
+pub var is_holding_bar = false
+
 pub live is_trying_dates = @shift != 0
+pub live can_cancel_trial = @is_trying_dates or @is_holding_bar
 
 pub live saved_job: Job? = if @selected_id is some(id) { desk.schedule.jobs.get(id) } else { none }
 
@@ -70,11 +74,24 @@ pub fn try_shift(days: Int) {
   @picked_day = none
 }
 
+pub fn hold_bar(is_held: Bool) { @is_holding_bar = is_held }
+
 pub fn end_trial() { @shift = 0 }
+
+// Lets go of the bar too, or the pointer's next move would try the dates again.
+pub fn cancel_trial() { (@shift, @is_holding_bar) = (0, false) }
+
+// A handler would miss Escape if a tooltip took it, or a finger had left the focus elsewhere.
+task cancel_trial_on_escape {
+  run while @can_cancel_trial
+
+  await Window.wait_for_key("Escape")
+  cancel_trial()
+}
 
 // Another tab may remove or start the job while its dates are being tried.
 task end_trial_with_its_job {
   run while @is_trying_dates and (@saved_job?.has_started() else true)
 
-  end_trial()
+  cancel_trial()
 }

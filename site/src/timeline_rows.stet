@@ -17,9 +17,19 @@ pub view Rows(shown: Span) {
     on.lift: focus.select(value),
     on.follow: follow(),
     on.drop: commands.keep_trial(),
-    on.cancel: focus.end_trial(),
+    on.cancel: focus.cancel_trial(),
   )
   live visible = desk.jobs.filter(job => days_drawn(job, shown) is not none)
+
+  // A drag lasts only until its trial is canceled.
+  task hold_the_bar {
+    run while @drag.is_pressed
+
+    focus.hold_bar(true)
+    on_exit(() => focus.hold_bar(false))
+    await until not focus.is_holding_bar
+    @drag.stop()
+  }
 
   fn press(id: Int, pointer: PointerEvent) {
     (@pressed_id, @pressed_at) = (id, pointer.client_x)
@@ -36,10 +46,12 @@ pub view Rows(shown: Span) {
     )
   }
 
-  // Like a field, a bar keeps what the keys have done to it when the focus leaves.
+  // Like a field, a bar keeps what the keys have done to it when the focus leaves. A click in the
+  // middle of a drag is Enter, which has just kept the dates.
   <ul
     class="rows"
     on.focusout={if not @drag.is_lifted { commands.keep_trial() }}
+    on.click={@drag.stop()}
     on.touchmove={if @drag.is_lifted { event.prevent_default() }}
   >
     for saved in @visible key saved.id {
@@ -105,7 +117,6 @@ view Bar(job: Job, days: Span, shown: Span, on.press: PointerEvent) {
     on.click={if focus.is_trying_dates { commands.keep_trial() } else { focus.select(job.id) }}
     on.keydown.left.prevent={nudge(-1)}
     on.keydown.right.prevent={nudge(1)}
-    on.keydown.escape={focus.end_trial()}
   >
     {words.lines(job.lines)}
     if job.is_overrunning(desk.today) { " · out until restored" }
