@@ -296,3 +296,40 @@ test "dates that Enter keeps in the middle of a drag aren't moved again" {
   tab.pointer_up()
   expect dates_on(tab, 104) == "L2 · 5–6 Mar"
 }
+
+fn try_two_days_later(tab: BrowserTab) {
+  tab.click(css("#bar-104"))
+  for _ in 0..2 { tab.press("right") }
+  expect tab.has_text(css(".timeline header"), "Trying 5–6 Mar")
+}
+
+fn is_as_it_was(tab: BrowserTab) -> Bool {
+  tab.name_of(css("#bar-104")) == "#104, approved, 3–4 Mar"
+    and not tab.texts(css(".toast")).any(toast => toast.contains("#104"))
+}
+
+test "the Undo and Redo buttons drop the dates that are being tried" {
+  set_time_limit(120s)
+  (width, height) = each((1440, 900), (1366, 768))
+  tab = open_tab("/")
+  tab.resize(width, height)
+  for step in ["Study #108", "Study #109", "Undo"] {
+    tab.click(step)
+    wait(10s)
+  }
+
+  try_two_days_later(tab)
+  tab.click("Undo")
+  expect is_as_it_was(tab) and cards_in(tab, "studied") == ["#106", "#107", "#108"]
+  try_two_days_later(tab)
+  tab.click("Redo")
+  expect is_as_it_was(tab) and cards_in(tab, "studied") == ["#106", "#107", "#108", "#109"]
+}
+
+test "with nothing to undo, the Undo button still drops the dates that are being tried" {
+  tab = open_tab("/")
+  try_two_days_later(tab)
+  expect tab.is_enabled("Undo")
+  tab.click("Undo")
+  expect is_as_it_was(tab) and tab.is_disabled("Undo")
+}
