@@ -333,3 +333,36 @@ test "with nothing to undo, the Undo button still drops the dates that are being
   tab.click("Undo")
   expect is_as_it_was(tab) and tab.is_disabled("Undo")
 }
+
+// What's saved, what's being tried, and what could be undone and redone.
+fn state_of(tab: BrowserTab) -> (Text?, Text, Bool, Bool) {
+  (
+    tab.stored(:local, "outage-board"),
+    tab.name_of(css("#bar-104")),
+    tab.is_enabled("Undo"),
+    tab.is_enabled("Redo"),
+  )
+}
+
+test "Undo and Redo do the same by their buttons as by their keys, at any size" {
+  set_time_limit(120s)
+  (width, height) = each((390, 800), (820, 1100), (1366, 768), (1920, 1080))
+  var rng = random.new(width)
+  (by_keys, by_buttons) = (open_tab("/"), open_tab("/", browser: "other"))
+  by_buttons.resize(width, height)
+  for _ in 0..8 {
+    (makes_a_change, tries_dates) = (rng.chance(0.3), rng.chance(0.7))
+    for tab in [by_keys, by_buttons] {
+      if makes_a_change { tab.press("d") }
+      if tries_dates { tab.press_in(css("#bar-104"), "right") }
+    }
+
+    (key, button) = if rng.chance(0.5) { ("ctrl+z", "Undo") } else { ("ctrl+shift+z", "Redo") }
+    by_keys.press(key)
+    if by_buttons.is_enabled(button) {
+      if rng.chance(0.5) { by_buttons.click(button) } else { by_buttons.tap(button) }
+    }
+
+    expect state_of(by_buttons) == state_of(by_keys)
+  }
+}
