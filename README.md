@@ -83,7 +83,10 @@ Results show connection only. They say nothing about loading, protection or elec
   the board is behind. It's one step for Undo, and so is a new return day.
 - **Dates that were canceled are never saved.** Escape, Undo and Redo drop the dates that are being
   tried, and end the bar's drag for good, whatever the pointer does before it's let go. Undo then
-  takes back nothing else. Enter keeps the dates, and ends the drag too.
+  takes back nothing else. Enter keeps the dates, and ends the drag too. Leaving the bar in any other
+  way keeps them.
+- The Undo and Redo buttons do just what their keys do. So both are enabled while dates are being
+  tried, even with no step to take.
 - New days cost a job its approval, and new lines send it back to Requested. A job that has started
   can't be edited, apart from its return day, and one that's underway can't be removed.
 - An edit is refused if another tab has changed the job's title, crew, lines or days since its form

@@ -1,8 +1,9 @@
 // The page's title, the board's calendar, and the commands that aren't about one job.
-import icons { Icon }
+import icons { Drawing, Icon }
 import widgets/menus
 import ./commands
 import ./desk
+import ./focus
 import ./help { show_help }
 import ./request_form { start_request }
 import ./return_form { start_changing_return_day }
@@ -23,16 +24,16 @@ pub view TopBar() {
       </button>
     </div>
     <div class="tools">
-      <Tool
+      <HistoryTool
         label="Undo"
         icon={icons.undo_2}
-        disabled={not desk.can_undo}
+        has_step={desk.can_undo}
         on.click={commands.undo()}
       />
-      <Tool
+      <HistoryTool
         label="Redo"
         icon={icons.redo_2}
-        disabled={not desk.can_redo}
+        has_step={desk.can_redo}
         on.click={commands.redo()}
       />
       <menus.Menu class="ghost icon small" aria-label="Start over" data-tip="Start over">
@@ -50,6 +51,18 @@ pub view TopBar() {
       <Icon name={icons.plus}/>"New request"
     </button>
   </header>
+}
+
+// Like its key, this drops the dates that are being tried, even if it has no step to take. So it
+// leaves the focus on their bar, which would keep them as the focus left.
+view HistoryTool(label: Str, icon: Drawing, has_step: Bool, on.click) {
+  <Tool
+    label={label}
+    icon={icon}
+    disabled={not has_step and not focus.is_trying_dates}
+    on.mousedown={if focus.is_trying_dates { event.prevent_default() }}
+    on.click={on.click()}
+  />
 }
 
 pub view Notices() {
