@@ -98,9 +98,6 @@ h2::before {
   pointer-events: none;
 }
 
-/* Any click puts a held card back, but a disabled button would swallow it. */
-:global(.app:has(.choosing) :disabled) { pointer-events: none; }
-
 .title {
   display: block;
   padding: 0;

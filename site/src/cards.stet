@@ -20,6 +20,7 @@ table hint_when_empty(stage: Stage) -> Str {
 pub view Cards() {
   live columns = Stage.all.map(stage => desk.cards_at(stage))
   live board = sortable.board(@columns, job => job.id, job => code(job.id), on.move: drop(value))
+  live is_held_by_keys = @board.holding is not none and not @board.is_pressed
 
   fn drop(move: sortable.Move<Int>) {
     job = copy desk.schedule.jobs.get(move.id) else return
@@ -31,13 +32,22 @@ pub view Cards() {
   fn screen_click(click: browser.PointerEvent) {
     is_from_the_keys = click.detail == 0
     if is_from_the_keys { return }
-    if @board.holding is not none and not @board.is_pressed { put_back() }
+    if @is_held_by_keys { put_back() }
     dots = click.target_element?.closest(".sortable-handle") else return
     click.stop_immediate_propagation()
     focus.select(dots.next_element_sibling?.id.strip_prefix("card-")?.to_int())
   }
 
-  <div class="stages" on.mount={window.on_click(click => screen_click(click), capture: true)}>
+  fn listen() {
+    window.on_click(click => screen_click(click), capture: true)
+
+    // A disabled button is pressed without a click.
+    window.on_pointerup(press => {
+      if @is_held_by_keys and press.target_element?.closest(":disabled") is not none { put_back() }
+    })
+  }
+
+  <div class="stages" on.mount={listen()}>
     for index, stage in Stage.all key stage {
       <section class="stage" id="stage-{stage.name}" data-stage={stage.name}>
         <h2>{stage.label} <span class="tally">{@columns[index].size}</span></h2>
