@@ -21,7 +21,7 @@ pub view Rows(shown: Span) {
   )
   live visible = desk.jobs.filter(job => days_drawn(job, shown) is not none)
 
-  // A drag lasts only until its trial is canceled.
+  // A key can end a drag before the pointer is let go.
   task hold_the_bar {
     run while @drag.is_pressed
 
@@ -46,12 +46,10 @@ pub view Rows(shown: Span) {
     )
   }
 
-  // Like a field, a bar keeps what the keys have done to it when the focus leaves. A click in the
-  // middle of a drag is Enter, which has just kept the dates.
+  // Like a field, a bar keeps what the keys have done to it when the focus leaves.
   <ul
     class="rows"
     on.focusout={if not @drag.is_lifted { commands.keep_trial() }}
-    on.click={@drag.stop()}
     on.touchmove={if @drag.is_lifted { event.prevent_default() }}
   >
     for saved in @visible key saved.id {
@@ -105,6 +103,12 @@ view Bar(job: Job, days: Span, shown: Span, on.press: PointerEvent) {
     if not job.has_started() { shift_within(shown, job.id, focus.shift + by) }
   }
 
+  // Enter clicks too, and may come in the middle of a drag.
+  fn click() {
+    focus.hold_bar(false)
+    if focus.is_trying_dates { commands.keep_trial() } else { focus.select(job.id) }
+  }
+
   <button
     id="bar-{job.id}"
     class="plain bar"
@@ -114,7 +118,7 @@ view Bar(job: Job, days: Span, shown: Span, on.press: PointerEvent) {
     style.grid-column-end={column(days.last + 1, shown)}
     aria-label="{code(job.id)}, {job.stage.name}, {words.dates(job.days)}"
     on.pointerdown={if not job.has_started() { on.press(event) }}
-    on.click={if focus.is_trying_dates { commands.keep_trial() } else { focus.select(job.id) }}
+    on.click={click()}
     on.keydown.left.prevent={nudge(-1)}
     on.keydown.right.prevent={nudge(1)}
   >
