@@ -46,7 +46,8 @@ Results show connection only. They say nothing about loading, protection or elec
   begin on the day that it started, and end on the day that it's restored.
 - **A click or a tap changes a job's stage only on a control that says it will.** One on a card's
   dots only selects it. A card that the keys are holding is outlined and says "Held". Escape puts it
-  back, and so does any click or tap, which then does what it usually does.
+  back, and so does any click or tap, which then does what it usually does. A click that leaves a
+  bar still keeps the dates that were being tried, which can cost that job its approval.
 - Start early gives an approved job the days that its button shows, which begin on the board's today
   and are as many as it had. It gives up its old days, and changes no other job. From then on, the
   card shows the last day that it was approved for, and it's never called late or short. It's one
@@ -83,8 +84,8 @@ Results show connection only. They say nothing about loading, protection or elec
   the board is behind. It's one step for Undo, and so is a new return day.
 - **Dates that were canceled are never saved.** Escape, Undo and Redo drop the dates that are being
   tried, and end the bar's drag for good, whatever the pointer does before it's let go. Undo then
-  takes back nothing else. Enter keeps the dates, and ends the drag too. Leaving the bar in any other
-  way keeps them.
+  takes back nothing else. Enter keeps the dates, and ends the drag too. Leaving the bar in any
+  other way keeps them.
 - The Undo and Redo buttons do just what their keys do. So both are enabled while dates are being
   tried, even with no step to take.
 - New days cost a job its approval, and new lines send it back to Requested. A job that has started
@@ -152,8 +153,8 @@ Start over, which put a whole other board in place.
   days, no underway job has its first day ahead, and no restored job has its last day ahead.
 - A request is added exactly when it has a line, has at most 180 days and doesn't start in the past.
   An edit has the same limits, but may keep a first day that has passed.
-- The form's entries make no job while they have text that hasn't been picked as a line. That this
-  is the text which the field shows is only tested.
+- The form gives the board no job while it has text, other than spaces, that hasn't been picked as a
+  line. That the form knows of all the text that its field shows is only tested.
 - An edit, an early start or a new return day is refused if the job's title, crew, lines or days are
   no longer those that the planner saw.
 - An edit is carried out in full: title, crew, lines and days. New days cost a job its approval, and
@@ -243,7 +244,8 @@ restored work, several jobs on one line, days that have passed and the end of th
 - That a year's board gives the figures, conflicts and offers that it did before the code was tuned.
 - Writing a board as JSON and reading it back, including one that the first release saved.
 - All of the page: that it gives the rules the right job and board, what it draws and says,
-  dragging, double clicks, the forms, undo, saving, the device's clock and two tabs.
+  dragging and canceling, clicks and taps on cards, double clicks, the forms, undo, saving, the
+  device's clock and two tabs.
 
 ## The code
 site/src/rules/ has the rules, with no page in them. Start at board.stet. There, drawn.tests draws
@@ -253,7 +255,8 @@ commands.stet has what the planner can do, and the other files are views, each w
 tests beside it.
 
 The page uses Stet's look, icons, sortable, undo, dialog, toasts, menus, tooltips, shortcuts and
-MultiSelect. Sortable's moving by two taps is turned off, in cards.stet. It leaves out these parts:
+MultiSelect. Sortable has no setting to turn off its moving by two taps, so cards.stet hears each
+click first, and sends it Escape to put a held card back. The page leaves out these parts:
 - extra/data_table, because the timeline is a chart whose bars span its columns, and a job's periods
   are a few buttons that have to stay in date order.
 - extra/zoomable, because the whole network fits in view, and its lines are clicked in the form.

@@ -1,5 +1,7 @@
 # Reviews
 
+Bugs 1 to 4 below have since been fixed, and Start early is now refused on a board that's behind.
+
 ## 9 January 2027, at b8a68a6
 
 Two bugs, both in the page. None was found in the rules.
