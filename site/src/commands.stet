@@ -277,12 +277,14 @@ fn explain(id: Int, refusal: Refusal) -> Text {
     :already_started => "{code(id)} is finished, so it can't be changed."
     :out_of_order =>
       "{code(id)} is {job?.stage.name else return gone}, and cards move one stage at a time."
-    :board_is_behind =>
-      "{code(id)} can't be approved, because {catch_up_first}"
+    :board_is_behind => "{code(id)} can't be approved, because {catch_up_first}"
     :days_have_passed => "{code(id)} needs new dates, because its days have passed."
     :too_early => {
       first = words.day(job?.days.first else return gone)
-      if desk.is_behind { return "{code(id)} can't start until {first}, and {catch_up_first}" }
+      if desk.is_behind {
+        return "{code(id)} can't start until {first}, and {catch_up_first}"
+      }
+
       "{code(id)} can't start until {first}. To begin it today, use Start early in its study."
     }
     :cuts_customers_off => {
