@@ -1,6 +1,4 @@
-import json
 import test_tabs { BrowserTab, css, open_tab, role }
-import ./desk { Desk }
 import ./helpers {
   cards_in, dates_on, march, marks_on, open_board, open_return_form, return_day, select, start_over,
   towns_that_are,
@@ -65,15 +63,14 @@ test "the page fits a phone, a tablet and a laptop" {
 
 test "the longest titles and crews, and a job on every line, fit each card and study" {
   set_time_limit(120s)
-  var board = example_board(20_878)
-  boards.add(edit board, :studied, Line.all, 20_880, 20_890)
+  var board = example_board(march(1))
+  boards.add(edit board, :studied, Line.all, march(3), march(13))
   for job in board.schedule.listed().filter(job => not job.has_started()) {
     board.revise(job, Job { ..job, title: "W".repeat(80), crew: "W".repeat(40) })
   }
 
-  tab = open_tab("/")
+  tab = open_board(board)
   tab.resize(each(360, 1280), 800)
-  tab.store(:local, "outage-board", json.encode(Desk { board, order: [] }))
   for id in [103, 106, 109, 110] {
     select(tab, id)
     for part in ["html", ".job", "#study .scrolls"] {
@@ -82,26 +79,16 @@ test "the longest titles and crews, and a job on every line, fit each card and s
   }
 }
 
-// Sixty jobs over three months, and two that are as long as a request can be.
-fn busy_board() -> Board {
-  today = 20_878
-  var board = Board(today)
-  for line in [Line.l6, :l10] { boards.add(edit board, :studied, [line], today, today + 179) }
-  for number in 0..60 {
-    first = today + number * 37 % 90
-    id = boards.add(edit board, :studied, [Line.all[number * 7 % 15]], first, first + number % 9)
-    if number % 3 > 0 {
-      boards.move(edit board, id, :approved) catch _ { continue }
-    }
-  }
-
-  board
-}
-
+// It has two jobs that are as long as a request can be, and sixty more over three months.
 test "a busy board can still be worked on" {
   set_time_limit(120s)
-  tab = open_tab("/")
-  tab.store(:local, "outage-board", json.encode(Desk { board: busy_board(), order: [] }))
+  var board = Board(march(1))
+  for line in [Line.l6, :l10] {
+    boards.add(edit board, :studied, [line], march(1), march(180))
+  }
+
+  boards.add_short_jobs(edit board, 60, 90)
+  tab = open_board(board)
   expect tab.count(css(".job")) == 62
   for id in [101, 103, 102] { select(tab, id) }
   tab.click("Next day")
@@ -200,8 +187,7 @@ fn expect_true_study(tab: BrowserTab, others: Schedule, job: Job) {
 test "on a board with a past, each card shows what a count of its days finds" {
   set_time_limit(120s)
   board = copy drawn_boards(u32(each(0..6)))[3]
-  tab = open_tab("/")
-  tab.store(:local, "outage-board", json.encode(Desk { board, order: [] }))
+  tab = open_board(board)
   for job in board.schedule.listed() {
     select(tab, job.id)
     expect_true_study(tab, board.schedule.without(job.id), job)
@@ -209,8 +195,7 @@ test "on a board with a past, each card shows what a count of its days finds" {
 }
 
 test "on the calendar's last day, a request can be made but there's no next day" {
-  tab = open_tab("/")
-  tab.store(:local, "outage-board", json.encode(Desk { board: Board(final_day), order: [] }))
+  tab = open_board(Board(final_day))
   tab.click("Next day")
   expect tab.is_visible("The calendar ends today.")
   tab.click("New request")

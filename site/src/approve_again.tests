@@ -1,8 +1,7 @@
-import json
 import test_tabs { BrowserTab, css, open_blank_tab, open_tab, wait }
-import ./desk { Desk }
 import ./helpers {
-  cards_in, dates_on, give_return_day, march, marks_on, open_board, return_day, select, usual_board,
+  cards_in, dates_on, give_return_day, march, marks_on, open_board, return_day, save_board, select,
+  storage_key, usual_board,
 }
 import ./rules/board { Board }
 import ./rules/helpers as boards
@@ -132,7 +131,7 @@ test "a tab that hasn't heard of another's approval doesn't approve a card again
   var board = two_withdrawn()
   tab = open_board(board)
   boards.move(edit board, 102, :approved)
-  tab.store(:local, "outage-board", json.encode(Desk { board, order: [] }), is_heard: false)
+  save_board(tab, board, is_heard: false)
   tab.click("Approve again")
   expect tab.is_visible(
     "Nothing was approved again. #103 wasn't approved, because it would cut customers off."
@@ -160,7 +159,7 @@ test "a board from before return days opens, and its withdrawn card can be won b
     `{"id":102,"title":"B","crew":"","lines":["l10"],"days":{"first":20882,"last":20883},`,
     `"stage":"studied","failed_recheck":true}]}}`,
   ].join("")
-  tab.store(:local, "outage-board", saved)
+  tab.store(:local, storage_key, saved)
   tab.visit("/")
   expect marks_on(tab, 101) == ["Overrun by 1 day", "880 on one path today"]
   give_return_day(tab, 101, "2027-03-04")

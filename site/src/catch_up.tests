@@ -1,7 +1,5 @@
-import json
 import test_tabs { css, open_blank_tab, wait }
-import ./desk { Desk }
-import ./helpers { cards_in, dates_on, march, marks_on, open_board, select }
+import ./helpers { cards_in, dates_on, march, marks_on, open_board, save_board, select }
 import ./rules/board { Board }
 import ./rules/helpers as boards
 
@@ -139,7 +137,7 @@ test "a tab that hasn't heard of another's changes catches up from the newest bo
   var board = board_with_l9_out()
   tab = open_board(board, days_later: 7)
   boards.move(edit board, 101, :restored)
-  tab.store(:local, "outage-board", json.encode(Desk { board, order: [] }), is_heard: false)
+  save_board(tab, board, is_heard: false)
   tab.click("Catch up")
   expect tab.is_visible("The board has caught up to Mon 8 Mar. #103 has lost its approval.")
   expect cards_in(tab, "restored") == ["#101"]

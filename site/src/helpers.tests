@@ -8,10 +8,20 @@ import ./rules/helpers as boards
 
 pub fn march(day: Int) -> Day { 20_877 + day }
 
+pub const storage_key = "outage-board"
+
+pub fn saved_text(tab: BrowserTab) -> Text? { tab.stored(:local, storage_key) }
+
+// Saves a board as another tab would. Unless it's heard, this tab goes on showing its old one.
+pub fn save_board(tab: BrowserTab, board: Board, is_heard: Bool = true) {
+  desk = Desk { board, order: board.schedule.jobs.keys() }
+  tab.store(:local, storage_key, json.encode(desk), is_heard: is_heard)
+}
+
 // Opens the page with this board saved, once some days have gone by.
 pub fn open_board(board: Board, days_later: Int = 0) -> BrowserTab {
   tab = open_blank_tab()
-  tab.store(:local, "outage-board", json.encode(Desk { board, order: board.schedule.jobs.keys() }))
+  save_board(tab, board)
   wait(24h * days_later)
   tab.visit("/")
   tab
@@ -25,9 +35,11 @@ pub fn marks_on(tab: BrowserTab, id: Int) -> List<Text> { tab.texts(css("#card-{
 
 pub fn select(tab: BrowserTab, id: Int) { tab.click(css("#title-{id}")) }
 
-// Starts over on a board that has cards, and says yes to the question.
+// Starts over, and says yes to the question that a board with cards asks.
 pub fn start_over(tab: BrowserTab, fresh: Str) {
-  for label in ["Start over", "Start over with {fresh}", "Discard the board"] { tab.click(label) }
+  has_cards = tab.count(css(".job")) > 0
+  for label in ["Start over", "Start over with {fresh}"] { tab.click(label) }
+  if has_cards { tab.click("Discard the board") }
 }
 
 pub fn lines_that_are(tab: BrowserTab, state: Str) -> List<Text> {

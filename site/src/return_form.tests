@@ -1,9 +1,7 @@
-import json
 import test_tabs { BrowserTab, css, open_tab, wait }
-import ./desk { Desk }
 import ./helpers {
   cards_in, dates_on, give_return_day, march, marks_on, open_board, open_return_form, return_day,
-  select, usual_board,
+  save_board, saved_text, select, usual_board,
 }
 import ./rules/board { Board }
 import ./rules/days { final_day }
@@ -23,14 +21,14 @@ fn complaints(tab: BrowserTab) -> List<Text> { tab.texts(css(".mistake")) }
 
 test "the cost is shown first, and saving withdraws just those approvals, as one step" {
   tab = open_board(usual_board())
-  saved = tab.stored(:local, "outage-board")
+  saved = saved_text(tab)
   open_return_form(tab, 101)
   expect tab.value(return_day) == "2027-03-03" and tab.is_visible(no_cost)
   expect tab.is_visible("The latest return day that withdraws nothing is Thu 4 Mar.")
   tab.type(return_day, "2027-03-10")
   expect tab.texts(css("#cost li")) == ["#102 Work · L10 · 5–6 Mar", "#103 Work · L10 · 10–11 Mar"]
   tab.click("Cancel")
-  expect tab.stored(:local, "outage-board") == saved and tab.is_disabled("Undo")
+  expect saved_text(tab) == saved and tab.is_disabled("Undo")
 
   open_return_form(tab, 101)
   tab.type(return_day, "2027-03-05")
@@ -177,11 +175,11 @@ test "if another tab changes the cost, Save is refused until the new cost has be
   open_return_form(tab, 101)
   tab.type(return_day, "2027-03-08")
   boards.add(edit board, :approved, [:l10], march(8), march(8))
-  saved = json.encode(Desk { board, order: [] })
-  tab.store(:local, "outage-board", saved, is_heard: each(true, false))
+  save_board(tab, board, is_heard: each(true, false))
+  saved = saved_text(tab)
   tab.click("Save")
   expect complaints(tab) == [cost_has_changed] and named(tab) == ["#102", "#105"]
-  expect tab.stored(:local, "outage-board") == saved
+  expect saved_text(tab) == saved
   tab.click("Save")
   expect cards_in(tab, "studied") == ["#102", "#105"]
 }

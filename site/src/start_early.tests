@@ -1,7 +1,7 @@
-import json
 import test_tabs { BrowserTab, css, open_tab, wait }
-import ./desk { Desk }
-import ./helpers { cards_in, dates_on, give_return_day, march, marks_on, open_board, select }
+import ./helpers {
+  cards_in, dates_on, give_return_day, march, marks_on, open_board, save_board, saved_text, select,
+}
 import ./rules/board { Board }
 import ./rules/days { Day }
 import ./rules/helpers as boards
@@ -171,12 +171,12 @@ test "an early start that would cut customers off is refused, and names the card
   }
 
   tab = open_board(board)
-  saved = tab.stored(:local, "outage-board")
+  saved = saved_text(tab)
   start_early(tab, 101, "1–3 Mar")
   expect tab.is_visible(
     "#101 can't start early on 1–3 Mar. Together with #102, it cuts off 880 customers in Fernlea."
   )
-  expect tab.stored(:local, "outage-board") == saved and tab.is_disabled("Undo")
+  expect saved_text(tab) == saved and tab.is_disabled("Undo")
 }
 
 test "two tabs can't each start one half of a cut early" {
@@ -194,7 +194,7 @@ test "a job isn't started on other days than were shown, if another tab has just
   tab = open_board(board)
   select(tab, 101)
   board.next_day()
-  tab.store(:local, "outage-board", json.encode(Desk { board, order: [] }), is_heard: false)
+  save_board(tab, board, is_heard: false)
   tab.click("Start early on 1–3 Mar")
   expect tab.is_visible(
     "#101 can't start early on 1–3 Mar. The board has been changed in another tab."

@@ -1,8 +1,6 @@
-import json
 import random
 import test_tabs { BrowserTab, css, open_tab, wait }
-import ./desk { Desk }
-import ./helpers { cards_in, march, open_board }
+import ./helpers { cards_in, march, open_board, save_board, saved_text, start_over }
 import ./rules/board { Board }
 import ./rules/helpers as boards
 
@@ -20,13 +18,13 @@ fn two_requests() -> Board {
 test "Start over says what would go, and Cancel or Escape changes nothing" {
   tab = open_board(two_requests())
   tab.click("Start #102")
-  saved = tab.stored(:local, "outage-board")
+  saved = saved_text(tab)
   tab.click("Start over")
   tab.click(each(fresh_boards))
   expect tab.count(css("dialog")) == 1
   expect tab.has_text(css("dialog"), "2 cards would go. #102 (L9) is still underway.")
   if each(true, false) { tab.click("Cancel") } else { tab.press("escape") }
-  expect tab.count(css("dialog")) == 0 and tab.stored(:local, "outage-board") == saved
+  expect tab.count(css("dialog")) == 0 and saved_text(tab) == saved
   tab.click("Undo")
   expect cards_in(tab, "requested") == ["#101"] and cards_in(tab, "approved") == ["#102"]
 }
@@ -54,8 +52,7 @@ test "a yes doesn't cover a job that another tab starts while the question is op
 
 test "a tab whose board seems empty doesn't drop cards that it hasn't heard of" {
   tab = open_board(Board(march(1)))
-  saved = json.encode(Desk { board: two_requests(), order: [] })
-  tab.store(:local, "outage-board", saved, is_heard: false)
+  save_board(tab, two_requests(), is_heard: false)
   for label in ["Start over", "Start over with the example"] { tab.click(label) }
   expect tab.texts(css(".tally")) == ["1", "0", "1", "0", "0"]
 }
@@ -102,16 +99,11 @@ fn expect_true_news(tab: BrowserTab, key: Str) {
   expect news.is_empty() == (before == after)
 }
 
-fn replace_the_board(tab: BrowserTab, fresh: Str) {
-  for label in ["Start over", fresh] { tab.click(label) }
-  if tab.count(css("dialog")) > 0 { tab.click("Discard the board") }
-}
-
 fn make_a_change(tab: BrowserTab, edit rng: random.Rng) {
   card = "#{101 + rng.below(3)}"
   match rng.below(8) {
     0 => tab.click("Next day")
-    1 => replace_the_board(tab, fresh_boards[rng.below(2)])
+    1 => start_over(tab, if rng.below(2) == 0 { "the example" } else { "an empty board" })
     else => if cards_in(tab, "approved").has(card) {
       tab.click("Start {card}")
     } else if cards_in(tab, "underway").has(card) {
@@ -134,7 +126,7 @@ test "Undo and Redo name just the jobs that stop or start being underway" {
     wait(1s)
   }
 
-  replace_the_board(tab, fresh_boards[0])
+  start_over(tab, "the example")
   while tab.is_enabled("Undo") { expect_true_news(tab, "ctrl+z") }
   while tab.is_enabled("Redo") { expect_true_news(tab, "ctrl+shift+z") }
 }

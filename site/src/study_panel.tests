@@ -1,7 +1,7 @@
-import json
 import test_tabs { css, open_tab, wait }
-import ./desk { Desk }
-import ./helpers { cards_in, dates_on, marks_on, select, towns_that_are, verdicts }
+import ./helpers {
+  cards_in, dates_on, march, marks_on, open_board, select, towns_that_are, verdicts,
+}
 import ./rules/board { Board }
 import ./rules/helpers as boards
 import ./rules/network { Line }
@@ -132,13 +132,12 @@ test "a second Enter takes no step, and Tab goes on to the next one" {
 }
 
 test "an overrun doesn't say that all keep two paths, if that's only so today" {
-  today = 20_878
+  today = march(1)
   var board = Board(today - 1)
   late = boards.add(edit board, :underway, [:l11], today - 1, today - 1)
   next = boards.add(edit board, :approved, [:l12], today + 1, today + 2)
   board.next_day()
-  tab = open_tab("/")
-  tab.store(:local, "outage-board", json.encode(Desk { board, order: [] }))
+  tab = open_board(board)
   select(tab, late)
   expect marks_on(tab, next) == ["3,490 on one path"]
   expect marks_on(tab, late) == ["Overrun by 1 day", "All keep two paths today"]
@@ -147,7 +146,7 @@ test "an overrun doesn't say that all keep two paths, if that's only so today" {
 }
 
 test "a job that no dates would suit names only the overrun that's in its way" {
-  today = 20_878
+  today = march(1)
   var board = Board(today - 1)
   for line in [Line.l1, :l14] {
     boards.add(edit board, :underway, [line], today - 1, today - 1)
@@ -155,8 +154,7 @@ test "a job that no dates would suit names only the overrun that's in its way" {
 
   lapsed = boards.add(edit board, :studied, [:l2], today - 1, today - 1)
   board.next_day()
-  tab = open_tab("/")
-  tab.store(:local, "outage-board", json.encode(Desk { board, order: [] }))
+  tab = open_board(board)
   select(tab, lapsed)
   expect tab.texts(css("#no-dates")) == ["No dates would work while #101 is still out."]
 }

@@ -1,6 +1,6 @@
 import random
 import test_tabs { BrowserTab, css, open_tab, role, wait }
-import ./helpers { cards_in, dates_on, select, start_over, towns_that_are, verdicts }
+import ./helpers { cards_in, dates_on, saved_text, select, start_over, towns_that_are, verdicts }
 
 with test_tabs
 
@@ -270,7 +270,7 @@ test "however a bar is held, a cancel saves nothing, undoes nothing else and las
   var rng = random.new(Int(grip) * 100 + key.size)
   tab = open_wide()
   tab.click("Study #108")
-  saved = tab.stored(:local, "outage-board")
+  saved = saved_text(tab)
   take_hold(tab, grip)
   tab.press(key)
   for _ in 0..3 {
@@ -285,7 +285,7 @@ test "however a bar is held, a cancel saves nothing, undoes nothing else and las
 
   if grip == :finger { tab.finger_up() } else if grip != :keys_by_a_tooltip { tab.pointer_up() }
   tab.focus("New request")
-  expect tab.stored(:local, "outage-board") == saved
+  expect saved_text(tab) == saved
 }
 
 test "dates that Enter keeps in the middle of a drag aren't moved again" {
@@ -336,12 +336,7 @@ test "with nothing to undo, the Undo button still drops the dates that are being
 
 // What's saved, what's being tried, and what could be undone and redone.
 fn state_of(tab: BrowserTab) -> (Text?, Text, Bool, Bool) {
-  (
-    tab.stored(:local, "outage-board"),
-    tab.name_of(css("#bar-104")),
-    tab.is_enabled("Undo"),
-    tab.is_enabled("Redo"),
-  )
+  (saved_text(tab), tab.name_of(css("#bar-104")), tab.is_enabled("Undo"), tab.is_enabled("Redo"))
 }
 
 test "Undo and Redo do the same by their buttons as by their keys, at any size" {

@@ -1,5 +1,8 @@
 import test_tabs { css, open_tab }
-import ./helpers { cards_in, lines_that_are, marks_on, start_over, verdicts }
+import ./helpers {
+  cards_in, lines_that_are, march, marks_on, saved_text, start_over, storage_key, verdicts,
+}
+import ./rules/days { Day }
 
 with test_tabs
 
@@ -71,28 +74,39 @@ test "Undo can't erase another tab's work" {
 test "a saved board that has been made unsafe by hand isn't used" {
   tab = open_tab("/")
   tab.click("Study #108")
-  saved = tab.stored(:local, "outage-board") else panic("nothing was saved")
-  tab.store(:local, "outage-board", saved.replace(`"studied"`, `"approved"`))
+  saved = saved_text(tab) else panic("nothing was saved")
+  tab.store(:local, storage_key, saved.replace(`"studied"`, `"approved"`))
   tab.reload()
   expect tab.has_text(css(".notice"), "broke the rules")
   expect cards_in(tab, "approved") == ["#103", "#104", "#105"]
 }
 
+fn saved_days(first: Day, last: Day) -> Text { `"first":` + "{first}," + `"last":` + "{last}" }
+
 test "a saved board with a job that the board could never have had isn't used" {
   (real, forged) = each(
-    (`"last":20896`, `"last":21894`),                              // #109 has 1,000 days.
-    (`["l3"]`, `[]`),                                              // #108 has no lines.
-    (`"first":20876,"last":20878`, `"first":20879,"last":20879`),  // #102 starts tomorrow.
+    // #109 is too long.
+    (saved_days(march(18), march(19)), saved_days(march(18), march(18) + 999)),
+    (`["l3"]`, `[]`),                                                      // #108 has no lines.
+    (saved_days(march(1) - 2, march(1)), saved_days(march(2), march(2))),  // #102 starts tomorrow.
   )
   tab = open_tab("/")
   tab.click("Study #108")
   tab.reload()
   expect tab.count(css(".notice")) == 0
-  saved = tab.stored(:local, "outage-board") else panic("nothing was saved")
-  tab.store(:local, "outage-board", saved.replace(real, forged))
+  saved = saved_text(tab) else panic("nothing was saved")
+  tab.store(:local, storage_key, saved.replace(real, forged))
   tab.reload()
   expect tab.has_text(css(".notice"), "broke the rules")
   expect cards_in(tab, "requested") == ["#108", "#109"]
+}
+
+test "a card that's missing from the saved order still shows, at the top of its column" {
+  tab = open_tab("/")
+  tab.click("Study #108")
+  saved = saved_text(tab) else panic("nothing was saved")
+  tab.store(:local, storage_key, saved.replace(",108]", "]"))
+  expect cards_in(tab, "studied") == ["#108", "#106", "#107"]
 }
 
 test "Undo goes back 200 changes, and no further" {

@@ -48,16 +48,20 @@ pub fn board_of(sketches: [Sketch]) -> Board {
   board
 }
 
-// Two hundred short jobs over a year, of which about two in three are approved.
-pub fn year_of_work(today: Day) -> Board {
-  var board = Board(today)
-  for number in 0..200 {
-    first = today + number * 37 % 365
+// Adds short jobs whose first days are spread over `days` from today, and approves about two in
+// three.
+pub fn add_short_jobs(edit board: Board, count: Int, days: Int) {
+  for number in 0..count {
+    first = board.schedule.today + number * 37 % days
     id = add(edit board, :studied, [Line.all[number * 7 % 15]], first, first + number % 9)
     if number % 3 > 0 {
       move(edit board, id, :approved) catch _ { continue }
     }
   }
+}
 
+pub fn year_of_work(today: Day) -> Board {
+  var board = Board(today)
+  add_short_jobs(edit board, 200, 365)
   board
 }
