@@ -1,7 +1,7 @@
 import test_tabs { BrowserTab, css, open_blank_tab, open_tab, wait }
 import ./helpers {
-  cards_in, dates_on, give_return_day, march, marks_on, open_board, return_day, save_board, select,
-  storage_key, usual_board,
+  cards_in, dates_on, give_return_day, l9_out_before_l10, march, marks_on, open_board, return_day,
+  save_board, select, storage_key,
 }
 import ./rules/board { Board }
 import ./rules/helpers as boards
@@ -11,7 +11,7 @@ with test_tabs
 fn offered(tab: BrowserTab) -> List<Text> { tab.texts(css("#approve-again span")) }
 
 test "a return day for an overrun lets just the approvals that are out of its way be won back" {
-  tab = open_board(usual_board())
+  tab = open_board(l9_out_before_l10())
   for _ in 0..3 { tab.click("Next day") }
   expect cards_in(tab, "studied") == ["#102", "#103"] and offered(tab) == []
   tab.click("Change return day for #101")
@@ -104,7 +104,7 @@ test "a card that has been moved is no longer withdrawn" {
 }
 
 test "a board that's behind takes return days, but wins nothing back" {
-  tab = open_board(usual_board(), days_later: 7)
+  tab = open_board(l9_out_before_l10(), days_later: 7)
   give_return_day(tab, 101, "2027-03-09")
   expect cards_in(tab, "studied") == ["#102"]
   give_return_day(tab, 101, "2027-03-04")
@@ -141,7 +141,7 @@ test "a tab that hasn't heard of another's approval doesn't approve a card again
 
 test "a double click on Mark restored doesn't press the Approve again that takes its place" {
   set_time_limit(120s)
-  tab = open_board(usual_board())
+  tab = open_board(l9_out_before_l10())
   tab.resize(each(360, 1440), 900)
   for _ in 0..3 { tab.press("d") }
   tab.double_click("Mark #101 restored")
@@ -167,7 +167,7 @@ test "a board from before return days opens, and its withdrawn card can be won b
   expect cards_in(tab, "approved") == ["#102"]
 }
 
-test "the help explains both, and what it says to try works" {
+test "the help explains return days and Approve again, and its steps for trying them work" {
   tab = open_tab("/")
   tab.press("?")
   expect tab.is_focused(css(".help h2"))

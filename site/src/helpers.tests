@@ -55,7 +55,7 @@ pub fn verdicts(tab: BrowserTab) -> List<Text> { tab.texts(css("#study .verdict"
 pub fn dates_on(tab: BrowserTab, id: Int) -> Text { tab.texts(css("#card-{id} .when"))[0] }
 
 // L9 is out until 3 March. If it stays out, either job on L10 would cut off Fernlea.
-pub fn usual_board() -> Board {
+pub fn l9_out_before_l10() -> Board {
   var board = Board(march(1))
   boards.add(edit board, :underway, [:l9], march(1), march(3))
   boards.add(edit board, :approved, [:l10], march(5), march(6))

@@ -1,7 +1,7 @@
 import test_tabs { BrowserTab, css, open_tab, wait }
 import ./helpers {
-  cards_in, dates_on, give_return_day, march, marks_on, open_board, open_return_form, return_day,
-  save_board, saved_text, select, usual_board,
+  cards_in, dates_on, give_return_day, l9_out_before_l10, march, marks_on, open_board,
+  open_return_form, return_day, save_board, saved_text, select,
 }
 import ./rules/board { Board }
 import ./rules/days { final_day }
@@ -20,7 +20,7 @@ fn named(tab: BrowserTab) -> List<Text> { tab.texts(css("#cost b")) }
 fn complaints(tab: BrowserTab) -> List<Text> { tab.texts(css(".mistake")) }
 
 test "the cost is shown first, and saving withdraws just those approvals, as one step" {
-  tab = open_board(usual_board())
+  tab = open_board(l9_out_before_l10())
   saved = saved_text(tab)
   open_return_form(tab, 101)
   expect tab.value(return_day) == "2027-03-03" and tab.is_visible(no_cost)
@@ -105,7 +105,7 @@ test "a day that isn't allowed is refused with the reason, and stays in the form
 }
 
 test "the same day changes nothing, and another asks before a reload" {
-  tab = open_board(usual_board())
+  tab = open_board(l9_out_before_l10())
   give_return_day(tab, 101, "2027-03-03")
   expect tab.has_text(css(".toast"), "#101 is still due back on Wed 3 Mar.")
   expect marks_on(tab, 101) == ["880 on one path"] and tab.is_disabled("Undo")
@@ -116,7 +116,7 @@ test "the same day changes nothing, and another asks before a reload" {
 }
 
 test "an overrun's notice takes a return day by the keyboard, and then goes" {
-  tab = open_board(usual_board())
+  tab = open_board(l9_out_before_l10())
   for _ in 0..3 { tab.click("Next day") }
   tab.press_in("Change return day for #101", "enter")
   expect tab.is_focused(return_day) and tab.value(return_day) == "2027-03-04"
@@ -129,7 +129,7 @@ test "an overrun's notice takes a return day by the keyboard, and then goes" {
 }
 
 test "an overrun that's past its 180th day has no return day to be given" {
-  tab = open_board(usual_board(), days_later: 180)
+  tab = open_board(l9_out_before_l10(), days_later: 180)
   for label in ["Catch up", "Change return day for #101", "Save"] {
     tab.click(label)
     wait(1s)
@@ -147,7 +147,7 @@ test "an overrun's notice, its study and a move back mention the return day up t
     (180, "restored.", "restored."),
   )
 
-  tab = open_board(usual_board(), days_later: days_later)
+  tab = open_board(l9_out_before_l10(), days_later: days_later)
   tab.click("Catch up")
   expect tab.texts(css(".notice span"))
     == ["#101 has overrun. It keeps L9 out on every day ahead, until it's marked {notice}"]
@@ -159,7 +159,7 @@ test "an overrun's notice, its study and a move back mention the return day up t
 }
 
 test "a day isn't saved over the one that another tab has given" {
-  (left, right) = (open_board(usual_board()), open_tab("/"))
+  (left, right) = (open_board(l9_out_before_l10()), open_tab("/"))
   open_return_form(left, 101)
   left.type(return_day, "2027-03-04")
   give_return_day(right, 101, "2027-03-02")
@@ -170,7 +170,7 @@ test "a day isn't saved over the one that another tab has given" {
 }
 
 test "if another tab changes the cost, Save is refused until the new cost has been shown" {
-  var board = usual_board()
+  var board = l9_out_before_l10()
   tab = open_board(board)
   open_return_form(tab, 101)
   tab.type(return_day, "2027-03-08")
@@ -185,7 +185,7 @@ test "if another tab changes the cost, Save is refused until the new cost has be
 }
 
 test "a change in another tab that leaves the cost alone is kept, and doesn't stop the save" {
-  (left, right) = (open_board(usual_board()), open_tab("/"))
+  (left, right) = (open_board(l9_out_before_l10()), open_tab("/"))
   open_return_form(left, 101)
   left.type(return_day, "2027-03-05")
   select(right, 104)
@@ -196,7 +196,7 @@ test "a change in another tab that leaves the cost alone is kept, and doesn't st
 
 test "the form and an overrun's notice fit a phone, and a double click leaves the form open" {
   set_time_limit(120s)
-  var board = usual_board()
+  var board = l9_out_before_l10()
   job = copy board.schedule.jobs[102]
   board.revise(job, Job { ..job, title: "W".repeat(80) })
   tab = open_board(board)

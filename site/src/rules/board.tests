@@ -459,15 +459,15 @@ test "a board that the first release saved still loads" {
   expect board.schedule.lines_out(20_884) == [:l1, :l11]
 }
 
-// Few lines and days, so that jobs often meet.
-const busy_lines: List<Line> = [:l1, :l2, :l9, :l11, :l12]
-type Few = Int where 0 <= it <= 4
+// UpToFour lines and days, so that jobs often meet.
+const booked_lines: List<Line> = [:l1, :l2, :l9, :l11, :l12]
+type UpToFour = Int where 0 <= it <= 4
 
 type Step =
-  | book(line: Few, after: Few, extra: Few)
-  | advance(card: Few)
-  | bring_forward(card: Few)
-  | put_off(card: Few, after: Few)
+  | book(line: UpToFour, after: UpToFour, extra: UpToFour)
+  | advance(card: UpToFour)
+  | bring_forward(card: UpToFour)
+  | put_off(card: UpToFour, after: UpToFour, is_near_limit: Bool)
   | sleep
 
 test "every board that a planner can reach is loaded as it was saved" (steps: List<Step>) {
@@ -476,7 +476,7 @@ test "every board that a planner can reach is loaded as it was saved" (steps: Li
     match step {
       :book(line, after, extra) => {
         first = board.schedule.today + after
-        id = add(edit board, :studied, [busy_lines[line]], first, first + extra)
+        id = add(edit board, :studied, [booked_lines[line]], first, first + extra)
         move(edit board, id, :approved) catch _ { continue }
       }
       :advance(card) => {
@@ -490,10 +490,10 @@ test "every board that a planner can reach is loaded as it was saved" (steps: Li
         days = job.early_days(board.schedule.today) else continue
         board.start_early(job, days, board.schedule.today) catch _ { continue }
       }
-      :put_off(card, after) => {
+      :put_off(card, after, is_near_limit) => {
         job = copy board.schedule.jobs.get(first_id + card) else continue
         if job.stage != :underway { continue }
-        day = board.schedule.today + after
+        day = board.schedule.today + after + if is_near_limit { 178 } else { 0 }
         if day - job.days.first < 180 {
           return_on(edit board, job.id, day)
         } else {

@@ -1,21 +1,21 @@
 import ./helpers { work }
 
-fn days_from(first: Int, last: Int) -> Span {
+fn drafted_days(first: Int, last: Int) -> Span {
   draft = Draft { first: time.Date.from_day_number(first), last: time.Date.from_day_number(last) }
   draft.days(10, work([:l1], 8, 12))
 }
 
 test "a job runs from one day to the longest, and doesn't start in the past" {
-  expect days_from(10, 10).length() == 1
-  expect days_from(10, 189).length() == longest_job
-  expect days_from(10, 190) fails :too_long
-  expect days_from(11, 10) fails :ends_before_it_starts
-  expect days_from(9, 12) fails :starts_in_the_past
-  expect days_from(-400, 12) fails :starts_in_the_past
+  expect drafted_days(10, 10).length() == 1
+  expect drafted_days(10, 189).length() == longest_job
+  expect drafted_days(10, 190) fails :too_long
+  expect drafted_days(11, 10) fails :ends_before_it_starts
+  expect drafted_days(9, 12) fails :starts_in_the_past
+  expect drafted_days(-400, 12) fails :starts_in_the_past
 }
 
 test "a job that's edited can keep a first day that has passed" {
-  expect days_from(8, 14) == Span { first: 8, last: 14 }
+  expect drafted_days(8, 14) == Span { first: 8, last: 14 }
 }
 
 test "lines are in the same order however they were picked" {

@@ -23,16 +23,16 @@ pub fn add(edit board: Board, stage: Stage, lines: [Line], first: Day, last: Day
   id
 }
 
-// Few lines and days, so that generated jobs often meet.
-const busy_lines: List<Line> = [:l9, :l10, :l11, :l12, :l13, :l14]
+// UpToFive lines and days, so that generated jobs often meet.
+const sketch_lines: List<Line> = [:l9, :l10, :l11, :l12, :l13, :l14]
 
-type Few = Int where 0 <= it <= 5
+type UpToFive = Int where 0 <= it <= 5
 
-pub data Sketch { line: Few, second_line: Few?, first: Few, extra_days: Few }
+pub data Sketch { line: UpToFive, second_line: UpToFive?, first: UpToFive, extra_days: UpToFive }
 
 pub fn Sketch.job(self) -> Job {
-  var lines: List<Line> = [busy_lines[@line]]
-  if @second_line is some(second) and second != @line { lines.push(busy_lines[second]) }
+  var lines: List<Line> = [sketch_lines[@line]]
+  if @second_line is some(second) and second != @line { lines.push(sketch_lines[second]) }
   work(lines, @first, @first + @extra_days)
 }
 
