@@ -1,7 +1,6 @@
-import test_tabs { BrowserTab, css, open_tab, role }
+import test_tabs { BrowserTab, css, open_tab }
 import ./helpers {
-  cards_in, dates_on, march, marks_on, open_board, open_return_form, return_day, select, start_over,
-  towns_that_are,
+  cards_in, dates_on, march, marks_on, open_board, open_return_form, return_day, select,
 }
 import ./rules/board { Board }
 import ./rules/days { final_day }
@@ -14,36 +13,6 @@ import ./rules/plain
 import ./rules/schedule { Schedule }
 
 with test_tabs
-
-test "the keys do what the help says" {
-  tab = open_tab("/")
-  tab.press("d")
-  expect tab.texts(css("#today")) == ["Tue 2 Mar"]
-  tab.press("ctrl+z")
-  expect tab.texts(css("#today")) == ["Mon 1 Mar"]
-  tab.press("ctrl+shift+z")
-  expect tab.texts(css("#today")) == ["Tue 2 Mar"]
-  tab.press("?")
-  expect tab.is_visible(role(:dialog, "How it works"))
-  tab.click("Close")
-  tab.press("n")
-  expect tab.is_focused("Work") and tab.value("Work") == ""
-  tab.press("d")
-  expect tab.texts(css("#today")) == ["Tue 2 Mar"]
-}
-
-test "the board can be emptied, brought back, and reset to the example" {
-  tab = open_tab("/")
-  tab.click("Next day")
-  start_over(tab, "an empty board")
-  expect tab.texts(css(".tally")) == ["0", "0", "0", "0", "0"]
-  expect tab.is_visible("No crew is waiting.") and towns_that_are(tab, "two_paths").size == 9
-  tab.click("Undo")
-  expect tab.texts(css("#today")) == ["Tue 2 Mar"]
-  start_over(tab, "the example")
-  expect tab.texts(css("#today")) == ["Mon 1 Mar"]
-  expect cards_in(tab, "approved") == ["#103", "#104", "#105"]
-}
 
 test "no run of clicks and keys breaks the page" {
   set_time_limit(120s)

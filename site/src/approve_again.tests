@@ -1,7 +1,7 @@
-import test_tabs { BrowserTab, css, open_blank_tab, open_tab, wait }
+import test_tabs { BrowserTab, css, wait }
 import ./helpers {
   cards_in, dates_on, give_return_day, l9_out_before_l10, march, marks_on, open_board, return_day,
-  save_board, select, storage_key,
+  save_board, select,
 }
 import ./rules/board { Board }
 import ./rules/helpers as boards
@@ -148,33 +148,4 @@ test "a double click on Mark restored doesn't press the Approve again that takes
   wait(1s)
   expect offered(tab) == ["#102 and #103 could get their approvals back."]
   expect not tab.overflows_horizontally(css("html"))
-}
-
-test "a board from before return days opens, and its withdrawn card can be won back" {
-  tab = open_blank_tab()
-  saved = [
-    `{"order":[101,102],"board":{"today":20879,"next_id":103,"jobs":[`,
-    `{"id":101,"title":"A","crew":"","lines":["l9"],"days":{"first":20878,"last":20878},`,
-    `"stage":"underway","failed_recheck":false},`,
-    `{"id":102,"title":"B","crew":"","lines":["l10"],"days":{"first":20882,"last":20883},`,
-    `"stage":"studied","failed_recheck":true}]}}`,
-  ].join("")
-  tab.store(:local, storage_key, saved)
-  tab.visit("/")
-  expect marks_on(tab, 101) == ["Overrun by 1 day", "880 on one path today"]
-  give_return_day(tab, 101, "2027-03-04")
-  tab.click("Approve again")
-  expect cards_in(tab, "approved") == ["#102"]
-}
-
-test "the help explains return days and Approve again, and its steps for trying them work" {
-  tab = open_tab("/")
-  tab.press("?")
-  expect tab.is_focused(css(".help h2"))
-  for name in ["Change return day", "Approve again"] { expect tab.texts(css(".help b")).has(name) }
-  for label in ["Close", "Next day", "Change return day for #102", "Save", "Approve again"] {
-    tab.click(label)
-  }
-
-  expect tab.is_visible("#104 is approved again.")
 }

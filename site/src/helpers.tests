@@ -1,6 +1,6 @@
 // The tests' clock starts on Monday, March 1, 2027.
 import json
-import test_tabs { BrowserTab, css, open_blank_tab, wait }
+import test_tabs { BrowserTab, css, open_blank_tab, open_tab, wait }
 import ./desk { Desk }
 import ./rules/board { Board }
 import ./rules/days { Day }
@@ -75,4 +75,29 @@ pub fn give_return_day(tab: BrowserTab, id: Int, date: Str) {
   open_return_form(tab, id)
   tab.type(return_day, date)
   tab.click("Save")
+}
+
+pub fn request_and_approval() -> Board {
+  var board = Board(march(1))
+  boards.add(edit board, :requested, [:l1], march(8), march(8))
+  boards.add(edit board, :approved, [:l9], march(1), march(3))
+  board
+}
+
+pub fn open_wide() -> BrowserTab {
+  tab = open_tab("/")
+  tab.resize(1440, 1000)
+  tab
+}
+
+// The first and last of the timeline's 28 columns that something covers, counting from 1.
+pub fn columns_of(tab: BrowserTab, target: Str) -> (Int, Int) {
+  chart = tab.bounding_box(css("#days"))
+  boxes = tab.bounding_boxes(css(target))
+  (first, last) = (boxes[0], boxes[boxes.size - 1])
+  edges = [first.x, last.x + last.width].map(x => {
+    ((x - chart.x) * 28.0 / chart.width).round().to_int_clamped(0, 28)
+  })
+
+  (edges[0] + 1, edges[1])
 }

@@ -1,7 +1,7 @@
 // Boards that have been worked on for a few days, by the board's own rules.
 import random
 import ./board { Board }
-import ./days { Span, final_day }
+import ./days { final_day }
 import ./helpers { move, work }
 import ./job { Job }
 import ./network { Line }
