@@ -1,6 +1,8 @@
 import random
 import test_tabs { BrowserTab, css, open_tab, role }
-import ./helpers { cards_in, dates_on, march, marks_on, open_board, select, start_over }
+import ./helpers {
+  cards_in, dates_on, march, marks_on, open_board, open_return_form, select, start_over,
+}
 import ./rules/board { Board }
 import ./rules/helpers as boards
 
@@ -73,6 +75,17 @@ test "the form says what's missing or wrong, and adds nothing until it's right" 
   expect tab.count(css(".job")) == 9
 }
 
+test "a request of 181 days is neither studied nor added, and one of 180 is" {
+  tab = open_tab("/")
+  fill_in(tab, ["l6"], "2027-04-01", "2027-09-28")
+  expect first_look(tab) == "These dates can't be studied."
+  tab.click("Add request")
+  expect tab.texts(css(".mistake")) == ["One request can cover 180 days at most."]
+  tab.type("Last day", "2027-09-27")
+  tab.click("Add request")
+  expect tab.is_visible("#110 is now requested. Every customer keeps two paths.")
+}
+
 test "a request can be years ahead, or at the very end of the calendar" {
   tab = open_tab("/")
   fill_in(tab, ["l1"], "2030-12-30", "2031-01-02")
@@ -140,6 +153,22 @@ test "an edit isn't saved if the job has started in another tab" {
     "#103 has its lines out, so it can only be restored or have its return day changed."
   )
   expect dates_on(left, 103) == "L11 · 1–7 Mar"
+}
+
+test "an approved job's form warns of the cost, and stays open if another tab removes the job" {
+  (left, right) = (open_tab("/"), open_tab("/"))
+  for tab in [left, right] { select(tab, 104) }
+  left.click("Edit")
+  expect left.is_visible("Changing the lines or the days withdraws this job's approval.")
+  right.click("Remove")
+  left.click("Save")
+  expect left.is_visible(role(:dialog, "Edit #104"))
+  expect left.is_visible("#104 is no longer on the board.")
+
+  left.click("Cancel")
+  open_return_form(left, 102)
+  right.click("Restore #102")
+  expect left.texts(css("#cost")) == ["This job has changed since the form was opened."]
 }
 
 test "a job can be removed and brought back, but not while it's underway" {

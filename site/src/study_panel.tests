@@ -23,6 +23,26 @@ test "the study names the conflicting cards, and lists each period" {
   expect tab.has_text(css("#study"), "connection only, never electrical safety")
 }
 
+test "a study names both jobs that hold one line, and words a clash by the job's stage" {
+  var board = Board(march(1))
+  for _ in 0..2 { boards.add(edit board, :approved, [:l9], march(5), march(6)) }
+  boards.add(edit board, :studied, [:l1, :l10], march(5), march(6))
+  boards.add(edit board, :requested, [:l2], march(5), march(6))
+  tab = open_board(board)
+  select(tab, 103)
+  expect verdicts(tab) == [
+    "It can't be approved. Together with #101 and #102, it cuts off 880 customers in Fernlea. Another 1,240 customers are on one path.",
+  ]
+  expect tab.texts(css("h3:has(+ #rivals)")) == ["Can't be approved as well as"]
+  expect tab.texts(css("#rivals button")) == ["#104 Work"]
+  expect tab.texts(css(".wall .wire[data-line=l9] .holder")) == ["#101 +1"]
+
+  example = open_tab("/", browser: "other")
+  select(example, 103)
+  expect example.texts(css("h3:has(+ #rivals)")) == ["Stands in the way of"]
+  expect example.texts(css("#rivals button")) == ["#106 Repair cable joint"]
+}
+
 test "a period shows itself on the diagram" {
   tab = open_tab("/")
   tab.click(css(".period b", text: "8 Mar"))
