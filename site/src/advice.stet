@@ -36,7 +36,7 @@ fn why_no_dates(job: Job) -> Text {
 
   overruns = lasting_conflicts(focus.others, job.lines)
   if overruns.is_empty() { return "No dates would work." }
-  verb = if overruns.size == 1 { "is" } else { "are" }
+  verb = words.agreeing(overruns.size, "is", "are")
   "No dates would work while {words.codes(overruns)} {verb} still out."
 }
 

@@ -127,17 +127,12 @@ pub fn approve_again() {
   news = if approved.is_empty() {
     "Nothing was approved again."
   } else {
-    "{words.codes(approved)} {if approved.size == 1 { "is" } else { "are" }} approved again."
+    "{words.codes(approved)} {words.agreeing(approved.size, "is", "are")} approved again."
   }
 
   left = desk.jobs.filter(job => job.is_withdrawn() and job.days.last >= desk.today)
   if left.is_empty() { return toasts.show(news, kind: :success, duration: 10s) }
-  verb = if left.size == 1 {
-    "wasn't approved, because it"
-  } else {
-    "weren't approved, because they"
-  }
-
+  verb = words.agreeing(left.size, "wasn't approved, because it", "weren't approved, because they")
   toasts.show(
     "{news} {words.codes(left)} {verb} would cut customers off.",
     kind: :warning,
@@ -175,7 +170,7 @@ pub fn catch_up() {
 }
 
 fn say_withdrawn(jobs: [Job]) -> Text {
-  loss = if jobs.size == 1 { "has lost its approval" } else { "have lost their approvals" }
+  loss = words.agreeing(jobs.size, "has lost its approval", "have lost their approvals")
   "{words.codes(jobs)} {loss}."
 }
 
@@ -217,7 +212,7 @@ fn is_among(job: Job, started: [Job]) -> Bool {
 fn say_of(jobs: [Job], state: Str) -> Text? {
   if jobs.is_empty() { return none }
   names = words.listed(jobs.map(job => "{code(job.id)} ({words.lines(job.lines)})"))
-  "{names} {if jobs.size == 1 { "is" } else { "are" }} {state}."
+  "{names} {words.agreeing(jobs.size, "is", "are")} {state}."
 }
 
 pub action start_over(with_example: Bool) {

@@ -97,8 +97,7 @@ view Verdict(job: Job, found: Study) {
   if job.is_overrunning(desk.today) {
     <p class="verdict" data-tone="cut">
       <strong>"It was due back on {words.day(job.days.last)}. "</strong>
-      "Its lines count as out on every day ahead, until it's restored"
-      if job.can_have_return_day(desk.today) { " or its return day is changed." } else { "." }
+      "Its lines count as out {words.until_overrun_ends(job, "restored")}"
     </p>
   }
   if found.cuts_anyone_off() {

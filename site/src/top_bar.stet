@@ -88,8 +88,7 @@ pub view Notices() {
       <Icon name={icons.clock_alert}/>
       <span>
         <b>"{code(job.id)} has overrun. "</b>
-        "It keeps {words.lines(job.lines)} out on every day ahead, until it's marked restored"
-        if job.can_have_return_day(desk.today) { " or its return day is changed." } else { "." }
+        "It keeps {words.lines(job.lines)} out {words.until_overrun_ends(job, "marked restored")}"
       </span>
       <button
         class="small"
@@ -104,7 +103,7 @@ pub view Notices() {
     </p>
   }
   if not desk.could_approve_again.is_empty() {
-    approvals = if desk.could_approve_again.size == 1 { "its approval" } else { "their approvals" }
+    approvals = words.agreeing(desk.could_approve_again.size, "its approval", "their approvals")
     <p class="notice good" id="approve-again" role="status">
       <Icon name={icons.rotate_ccw}/>
       <span><b>{words.codes(desk.could_approve_again)}</b>" could get {approvals} back."</span>

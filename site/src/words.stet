@@ -18,8 +18,17 @@ pub fn lines(chosen: [Line]) -> Text { chosen.map(line => Text(line.label)).join
 
 pub fn route(line: Line) -> Text { "{line.label} {line.from.label}–{line.to.label}" }
 
-pub fn customers(count: Int) -> Text {
-  "{count.with_commas()} {if count == 1 { "customer" } else { "customers" }}"
+pub fn customers(count: Int) -> Text { count.with_noun("customer") }
+
+// The wording that agrees with this many, such as "is" or "are".
+pub fn agreeing(count: Int, singular: Str, plural: Str) -> Text {
+  if count == 1 { singular } else { plural }
+}
+
+// Ends a sentence on how long an overrun's lines are out.
+pub fn until_overrun_ends(job: Job, restored: Str) -> Text {
+  other_way = if job.can_have_return_day(desk.today) { " or its return day is changed" } else { "" }
+  "on every day ahead, until it's {restored}{other_way}."
 }
 
 pub fn outcome(impact: Impact) -> Text {
