@@ -3,14 +3,12 @@ import widgets/dialog
 import widgets/toasts
 import ./desk
 import ./focus
-import ./rules/board { EarlyRefusal, Refusal, ReturnRefusal }
+import ./refusals
+import ./rules/board { ReturnRefusal }
 import ./rules/days { Span, final_day }
 import ./rules/example { featured_id }
-import ./rules/job { Job, Stage, longest_job }
-import ./rules/study { study }
+import ./rules/job { Job, Stage }
 import ./words { code }
-
-const catch_up_first = "the board is behind the real date. Catch up first."
 
 // The button that takes a card on from each stage.
 pub table next_step(stage: Stage) -> (Str, Stage)? {
@@ -24,7 +22,7 @@ pub table next_step(stage: Stage) -> (Str, Stage)? {
 pub fn move(job: Job, to: Stage, before: Int? = none) {
   (id, from) = (job.id, job.stage)
   focus.select(id)
-  desk.move(id, to, before) catch refusal { return refuse(id, refusal) }
+  desk.move(id, to, before) catch refusal { return refusals.show_for_card(id, refusal) }
   if from == to { return }
   verb = if Int(to) < Int(from) { "is back in {to.label}" } else { "is now {to.name}" }
   shortfall = words.shortfall(desk.schedule.jobs[id])
@@ -35,28 +33,16 @@ pub fn move(job: Job, to: Stage, before: Int? = none) {
 pub fn start_early(seen: Job, days: Span) {
   focus.select(seen.id)
   desk.start_early(seen, days) catch refusal {
-    return toasts.show(explain_early(seen, days, refusal), kind: :error, duration: 8s)
+    return refusals.show_for_early_start(seen, days, refusal)
   }
 
   report(seen.id, "{code(seen.id)} is now underway.")
 }
 
-fn explain_early(job: Job, days: Span, refusal: EarlyRefusal) -> Text {
-  news = "{code(job.id)} can't start early on {words.dates(days)}."
-  match refusal {
-    :board_is_behind => "{code(job.id)} can't start early, because {catch_up_first}"
-    :changed_meanwhile => "{news} The board has been changed in another tab."
-    :cuts_customers_off => {
-      found = study(desk.schedule.without(job.id), Job { ..job, days }) else return news
-      "{news} {words.cause_of_cut(found)}"
-    }
-  }
-}
-
 // These two return false if the board refused.
 pub fn request(job: Job) -> Bool {
   id = desk.request(job) catch refusal {
-    refuse(job.id, refusal)
+    refusals.show_for_card(job.id, refusal)
     return false
   }
 
@@ -77,7 +63,7 @@ fn save(seen: Job, take edited: Job, take news: Text) -> Bool {
   id = edited.id
   had_approval = is_approved(id)
   desk.revise(seen, edited) catch refusal {
-    refuse(id, refusal)
+    refusals.show_for_card(id, refusal)
     return false
   }
 
@@ -90,7 +76,7 @@ fn save(seen: Job, take edited: Job, take news: Text) -> Bool {
 fn is_approved(id: Int) -> Bool { desk.schedule.jobs.get(id)?.stage == :approved }
 
 pub fn remove(id: Int) {
-  desk.remove(id) catch refusal { return refuse(id, refusal) }
+  desk.remove(id) catch refusal { return refusals.show_for_card(id, refusal) }
   focus.select(none)
   toasts.show("{code(id)} is removed. Undo brings it back.")
 }
@@ -115,14 +101,7 @@ pub fn change_return_day(seen: Job, day: Int, cost: [Int]) fails ReturnRefusal {
 }
 
 pub fn approve_again() {
-  approved = desk.approve_again() catch _ {
-    return toasts.show(
-      "Nothing can be approved, because {catch_up_first}",
-      kind: :error,
-      duration: 8s,
-    )
-  }
-
+  approved = desk.approve_again() catch _ { return refusals.show_for_approve_again() }
   focus.select(approved.first()?.id)
   news = if approved.is_empty() {
     "Nothing was approved again."
@@ -141,7 +120,7 @@ pub fn approve_again() {
 }
 
 pub fn next_day() {
-  if desk.today == final_day { return toasts.show("The calendar ends today.", kind: :error) }
+  if desk.today == final_day { return refusals.show_for_next_day() }
   approved = desk.jobs.filter(job => job.stage == :approved).map(job => job.id)
   desk.next_day()
   withdrawn = desk.jobs.filter(job => approved.has(job.id) and job.stage != :approved)
@@ -231,10 +210,7 @@ pub action start_over(with_example: Bool) {
     if not is_agreed { return }
   }
 
-  if not desk.start_over(with_example, going) {
-    return toasts.show("The cards have changed in another tab, so they're kept.", kind: :error)
-  }
-
+  if not desk.start_over(with_example, going) { return refusals.show_for_start_over() }
   focus.select(if with_example { featured_id } else { none })
   toasts.show("This is a fresh board. Undo brings back the last one.")
 }
@@ -246,45 +222,4 @@ fn report(id: Int, news: Str, advice: Text? = none) {
   found = "{news} {words.outcome(study.impact)}"
   ending = advice else return toasts.show(found, kind: kind)
   toasts.show("{found} {ending}", kind: kind, duration: 10s)
-}
-
-fn refuse(id: Int, refusal: Refusal) {
-  toasts.show(explain(id, refusal), kind: :error, duration: 8s)
-}
-
-fn explain(id: Int, refusal: Refusal) -> Text {
-  gone = "{code(id)} is no longer on the board."
-  job: read Job? = desk.schedule.jobs.get(id)
-  match refusal {
-    :missing => gone
-    :changed_meanwhile =>
-      "{code(id)} has been changed in another tab. Cancel, and then edit it as it is now."
-    :no_lines => "A job needs at least one line."
-    :too_long => "One request can cover {longest_job} days at most."
-    :starts_in_the_past => "The first day can't be before today, which is {words.day(desk.today)}."
-    :out_of_order if job?.stage == :restored =>
-      "{code(id)} is finished. More work needs a new request."
-    :out_of_order | :already_started if job?.stage == :underway => {
-      can_change = job?.can_have_return_day(desk.today) else return gone
-      other_way = if can_change { " or have its return day changed" } else { "" }
-      "{code(id)} has its lines out, so it can only be restored{other_way}."
-    }
-    :already_started => "{code(id)} is finished, so it can't be changed."
-    :out_of_order =>
-      "{code(id)} is {job?.stage.name else return gone}, and cards move one stage at a time."
-    :board_is_behind => "{code(id)} can't be approved, because {catch_up_first}"
-    :days_have_passed => "{code(id)} needs new dates, because its days have passed."
-    :too_early => {
-      first = words.day(job?.days.first else return gone)
-      if desk.is_behind {
-        return "{code(id)} can't start until {first}, and {catch_up_first}"
-      }
-
-      "{code(id)} can't start until {first}. To begin it today, use Start early in its study."
-    }
-    :cuts_customers_off => {
-      cause = if desk.studies.get(id) is some(study) { " {words.cause_of_cut(study)}" } else { "" }
-      "{code(id)} can't be approved.{cause}"
-    }
-  }
 }

@@ -6,9 +6,10 @@ import widgets/dialog
 import ./commands
 import ./desk
 import ./diagram { Diagram }
+import ./refusals
 import ./rules/days { Span, final_day }
 import ./rules/draft { Draft, Mistake }
-import ./rules/job { Job, longest_job }
+import ./rules/job { Job }
 import ./rules/network { Line }
 import ./rules/study { Study, study }
 import ./words { code }
@@ -30,18 +31,6 @@ pub view RequestDialog() {
     // Another tab may take the next id while the form is open.
     id = if editing.is_new { desk.board.next_id } else { editing.job.id }
     <RequestForm original={Job { ..editing.job, id }} is_new={editing.is_new}/>
-  }
-}
-
-fn advice_for(mistake: Mistake) -> Text {
-  match mistake {
-    :not_picked(search) => "“{search}” hasn't been picked. Pick a line, or clear that text."
-    :no_title => "Say what the work is."
-    :no_lines => "Pick at least one line."
-    :no_days => "Give a first and a last day."
-    :ends_before_it_starts => "The last day can't be before the first."
-    :starts_in_the_past => "The first day can't be before today, which is {words.day(desk.today)}."
-    :too_long => "One request can cover {longest_job} days at most."
   }
 }
 
@@ -108,7 +97,7 @@ view RequestForm(original: Job, is_new: Bool) {
       <Preview draft={@draft} original={original} on.pick={@draft.toggle(value)}/>
       <footer>
         if @was_sent and @mistake is some(mistake) {
-          <p class="mistake" role="alert">{advice_for(mistake)}</p>
+          <p class="mistake" role="alert">{refusals.explain_mistake(mistake)}</p>
         }
         <button type="button" on.click={close()}>"Cancel"</button>
         <button class="primary">

@@ -4,7 +4,7 @@ import time
 import widgets/dialog
 import ./commands
 import ./desk
-import ./rules/board { ReturnRefusal }
+import ./refusals
 import ./rules/job { Job, longest_job }
 import ./rules/return_day { last_free_day }
 import ./words { code }
@@ -40,11 +40,11 @@ view ReturnForm(seen: Job) {
   fn send() {
     day = @date?.day_number() else return stay_open("Give a return day, with a four-digit year.")
     if @cost is not none and @cost != @cost_when_chosen {
-      return stay_open(explain(seen, :cost_has_changed))
+      return stay_open(refusals.explain_return_day(seen, :cost_has_changed))
     }
 
     commands.change_return_day(seen, day, @cost else []) catch refusal {
-      return stay_open(explain(seen, refusal))
+      return stay_open(refusals.explain_return_day(seen, refusal))
     }
 
     @changing = none
@@ -113,17 +113,5 @@ view Cost(seen: Job, cost: List<Int>?) {
         "No allowed return day withdraws anything."
       }
     </p>
-  }
-}
-
-fn explain(job: Job, refusal: ReturnRefusal) -> Text {
-  match refusal {
-    :not_underway => "{code(job.id)} is no longer underway, because of a change in another tab."
-    :changed_meanwhile =>
-      "{code(job.id)} has been changed in another tab. Cancel, and then change it as it is now."
-    :before_today => "The return day can't be before today, which is {words.day(desk.today)}."
-    :too_long => "A job can cover {longest_job} days at most, and for {code(job.id)} those end on {words.day(job.last_allowed_day())}."
-    :cost_has_changed =>
-      "Another tab has changed which approvals this day would withdraw. Check them, and save again."
   }
 }
