@@ -96,8 +96,7 @@ pub fn change_return_day(seen: Job, day: Int, cost: [Int]) fails ReturnRefusal {
   state = if day == seen.days.last { "still" } else { "now" }
   news = "{code(seen.id)} is {state} due back on {words.day(day)}."
   if cost.is_empty() { return report(seen.id, news) }
-  withdrawn = desk.jobs.filter(job => cost.has(job.id))
-  toasts.show("{news} {say_withdrawn(withdrawn)}", kind: :warning, duration: 10s)
+  toasts.show("{news} {say_withdrawn(cost)}", kind: :warning, duration: 10s)
 }
 
 pub fn approve_again() {
@@ -121,36 +120,34 @@ pub fn approve_again() {
 
 pub fn next_day() {
   if desk.today == final_day { return refusals.show_for_next_day() }
-  approved = desk.jobs.filter(job => job.stage == :approved).map(job => job.id)
-  desk.next_day()
-  withdrawn = desk.jobs.filter(job => approved.has(job.id) and job.stage != :approved)
-  focus.select(withdrawn.first()?.id)
+  withdrawn = desk.next_day()
+  focus.select(withdrawn.first())
   if withdrawn.is_empty() { return }
-  toasts.show(withdrawn.map(job => why_withdrawn(job)).join(" "), kind: :warning, duration: 10s)
+  toasts.show(withdrawn.map(id => why_withdrawn(id)).join(" "), kind: :warning, duration: 10s)
 }
 
-fn why_withdrawn(job: Job) -> Text {
-  reason = if desk.studies.get(job.id) is some(study) {
+fn why_withdrawn(id: Int) -> Text {
+  reason = if desk.studies.get(id) is some(study) {
     words.cause_of_cut(study)
   } else {
     "Its days passed before it was started."
   }
 
-  "{code(job.id)} has lost its approval. {reason}"
+  "{code(id)} has lost its approval. {reason}"
 }
 
 // Any number of approvals may be lost, so the news just names them, and each card gives its reason.
 pub fn catch_up() {
   withdrawn = desk.catch_up()
-  focus.select(withdrawn.first()?.id)
+  focus.select(withdrawn.first())
   news = "The board has caught up to {words.day(desk.today)}."
   if withdrawn.is_empty() { return toasts.show(news, kind: :success) }
   toasts.show("{news} {say_withdrawn(withdrawn)}", kind: :warning, duration: 30s)
 }
 
-fn say_withdrawn(jobs: [Job]) -> Text {
-  loss = words.agreeing(jobs.size, "has lost its approval", "have lost their approvals")
-  "{words.codes(jobs)} {loss}."
+fn say_withdrawn(ids: [Int]) -> Text {
+  loss = words.agreeing(ids.size, "has lost its approval", "have lost their approvals")
+  "{words.listed(ids.map(code))} {loss}."
 }
 
 // Dates that are being tried are the latest thing to take back.

@@ -122,15 +122,20 @@ pub fn approve_again() -> List<Job> fails Refusal {
   change(desk => desk.board.approve_again(date))
 }
 
-pub fn next_day() { change(desk => desk.board.next_day()) }
+// Returns the ids of the cards that this tab showed as approved, and that no longer are.
+pub fn next_day() -> List<Int> {
+  shown = copy @board
+  change(desk => desk.board.next_day())
+  @board.approvals_lost_since(shown)
+}
 
-// Returns the jobs that lost their approval on the way.
-pub fn catch_up() -> List<Job> {
+// Returns the ids of the cards that lost their approval on the way.
+pub fn catch_up() -> List<Int> {
   date = update_real_today()
   change(desk => {
-    approved = desk.board.schedule.listed().filter(job => job.stage == :approved)
+    before = copy desk.board
     desk.board.catch_up(date)
-    approved.filter(job => desk.board.schedule.jobs[job.id].stage != :approved)
+    desk.board.approvals_lost_since(before)
   })
 }
 

@@ -369,7 +369,7 @@ pub fn Board.change_return_day(edit self, seen: Job, day: Int, cost: [Int]) {
   }
 
   after = @with_return_day(seen, day)
-  if @approvals_lost_in(after) != cost { fail ReturnRefusal.cost_has_changed }
+  if after.approvals_lost_since(self) != cost { fail ReturnRefusal.cost_has_changed }
   self = after
 }
 
@@ -377,23 +377,26 @@ pub fn Board.change_return_day(edit self, seen: Job, day: Int, cost: [Int]) {
 pub fn Board.cost_of_return_day(self, seen: Job, day: Int) -> List<Int> fails ReturnRefusal {
   claim succeeds == can_return_on(@schedule, seen, day)
 
-  @approvals_lost_in(@with_return_day(seen, day))
+  @with_return_day(seen, day).approvals_lost_since(self)
 }
 
-fn Board.approvals_lost_in(self, after: Board) -> List<Int> {
+// The ids of this board's cards that were approved on the other, and aren't now, in the order
+// requested.
+pub fn Board.approvals_lost_since(self, before: Board) -> List<Int> {
   claim every id: Int {
     result.has(id)
-      == (@schedule.jobs.get(id)?.stage == :approved
-        and after.schedule.jobs.get(id)?.stage != :approved)
+      == (before.schedule.jobs.get(id)?.stage == :approved
+        and @schedule.jobs.get(id) is some(now)
+        and now.stage != :approved)
   }
 
   lost = @schedule.listed_where(job => {
-    job.stage == :approved and after.schedule.jobs.get(job.id)?.stage != :approved
+    job.stage != :approved and before.schedule.jobs.get(job.id)?.stage == :approved
   })
 
   prove every job in lost { @schedule.jobs.get(job.id) == job }
   prove every id, job in @schedule.jobs {
-    lost.has(job) == (job.stage == :approved and after.schedule.jobs.get(id)?.stage != :approved)
+    lost.has(job) == (job.stage != :approved and before.schedule.jobs.get(id)?.stage == :approved)
   }
 
   lost.map(job => job.id)
