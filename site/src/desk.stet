@@ -62,6 +62,8 @@ fn update_real_today() -> ignorable Day {
 
 fn desk_for(board: Board) -> Desk { Desk { board, order: board.schedule.jobs.keys() } }
 
+pub fn is_approved(id: Int) -> Bool { @schedule.jobs.get(id)?.stage == :approved }
+
 pub fn cards_at(stage: Stage) -> List<Job> {
   @jobs.filter(job => job.stage == stage).sorted_by(job => @store.value.order.find(job.id) else -1)
 }

@@ -1,4 +1,4 @@
-// How dates, jobs and towns are written.
+// How dates, jobs and towns are written, and the sentences that describe them.
 import time
 import zone
 import ./desk
@@ -23,6 +23,19 @@ pub fn customers(count: Int) -> Text { count.with_noun("customer") }
 // The wording that agrees with this many, such as "is" or "are".
 pub fn agreeing(count: Int, singular: Str, plural: Str) -> Text {
   if count == 1 { singular } else { plural }
+}
+
+// Such as "#102 (L9) is still underway.", or none if there are no jobs.
+pub fn jobs_are(jobs: [Job], state: Str) -> Text? {
+  if jobs.is_empty() { return none }
+  names = listed(jobs.map(job => "{code(job.id)} ({lines(job.lines)})"))
+  "{names} {agreeing(jobs.size, "is", "are")} {state}."
+}
+
+// What Start over would drop.
+pub fn cards_that_would_go(cards: [Job]) -> Text {
+  underway = jobs_are(cards.filter(job => job.stage == :underway), "still underway")
+  "{cards.size.with_noun("card", "cards")} would go. {underway else "None is underway."}"
 }
 
 // Ends a sentence on how long an overrun's lines are out.
