@@ -9,6 +9,7 @@ import ./rules/board { ReturnRefusal }
 import ./rules/days { Span, final_day }
 import ./rules/example { featured_id }
 import ./rules/job { Job, Stage }
+import ./trial
 import ./words
 
 // The button that takes a card on from each stage.
@@ -76,14 +77,6 @@ pub fn remove(id: Int) {
   news.removed(id)
 }
 
-// Gives the selected job the dates that its bar has been moved to.
-pub fn keep_trial() {
-  tried = copy focus.job else return
-  saved = copy focus.saved_job else return
-  focus.end_trial()
-  if tried.days != saved.days { reschedule(tried.days) }
-}
-
 // `cost` has the ids of the approvals that the planner has been told it would withdraw.
 pub fn change_return_day(seen: Job, day: Int, cost: [Int]) fails ReturnRefusal {
   desk.change_return_day(seen, day, cost)
@@ -112,14 +105,14 @@ pub fn catch_up() {
 
 // Dates that are being tried are the latest thing to take back.
 pub fn undo() {
-  if focus.can_cancel_trial { return focus.cancel_trial() }
+  if trial.cancel() { return }
   before = copy desk.underway
   desk.undo()
   news.undone_or_redone(before)
 }
 
 pub fn redo() {
-  focus.cancel_trial()
+  trial.cancel()
   before = copy desk.underway
   desk.redo()
   news.undone_or_redone(before)

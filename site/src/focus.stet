@@ -1,28 +1,26 @@
-// What the planner is looking at: one day, and perhaps one job. None of this is saved.
+// What the planner is looking at: one day, four weeks and perhaps one job. None of this is saved.
 import ./desk
-import ./rules/days { Day }
+import ./rules/days { Day, Span, final_day }
 import ./rules/example { featured_id }
 import ./rules/impact { impact_of }
 import ./rules/job { Job }
 import ./rules/network { Line }
 import ./rules/study { Study, study }
+import ./trial
+
+const days_shown = 28
+
+// The timeline's first two columns show what has just happened.
+const days_behind = 2
 
 var selected_id: Int? = featured_id
 var picked_day: Day? = none
-
-// How many days the selected job's bar has been moved, while the planner tries other dates.
-pub var shift = 0
-
-// Whether a mouse or a finger has hold of a bar, even one that's still on its own dates.
-pub var is_holding_bar = false
-
-pub live is_trying_dates = @shift != 0
-pub live can_cancel_trial = @is_trying_dates or @is_holding_bar
+var weeks_ahead = 0
 
 pub live saved_job: Job? = if @selected_id is some(id) { desk.schedule.jobs.get(id) } else { none }
 
 // The selected job, as it would be on the dates that are being tried.
-pub live job: Job? = @saved_job.map(job => shifted(job, @shift))
+pub live job: Job? = @saved_job.map(job => trial.applied_to(job))
 
 pub live others = if @job is some(job) { desk.schedule.without(job.id) } else { desk.schedule }
 pub live findings: Study? = if @job is some(job) { study(@others, job) } else { none }
@@ -46,7 +44,12 @@ pub live impact = impact_of([lines_out_on(@day)])
 
 pub fn show_day(day: Int) { @picked_day = Day.of(day) else return }
 
-pub fn select(id: Int?) { (@selected_id, @picked_day, @shift) = (id, none, 0) }
+pub fn show_worst_day() { @picked_day = none }
+
+pub fn select(id: Int?) {
+  (@selected_id, @picked_day) = (id, none)
+  trial.drop_dates()
+}
 
 // Whether this job stands in the way of the selected one, or would if it were approved.
 pub fn is_in_conflict(id: Int) -> Bool {
@@ -60,38 +63,18 @@ pub fn open(id: Int) {
   Window.focus("study")
 }
 
-fn shifted(job: Job, by: Int) -> Job {
-  if job.has_started() { return job }
-  days = job.days.starting(job.days.first + by) else return job
-  job.revised(Job { ..job, days })
-}
+live first_shown =
+  max(min(desk.today - days_behind + 7 * @weeks_ahead, final_day - days_shown + 1), 0)
 
-// A bar stops at today. One that began before today can stay where it is, but can't go any earlier.
-pub fn try_shift(days: Int) {
-  first = @saved_job?.days.first else return
-  to_today = desk.today - first
-  @shift = if to_today > 0 and days <= 0 { 0 } else { max(days, to_today) }
-  @picked_day = none
-}
+// The days that are on the timeline.
+pub live weeks = Span { first: @first_shown, last: @first_shown + days_shown - 1 }
 
-pub fn hold_bar(is_held: Bool) { @is_holding_bar = is_held }
+pub fn turn_weeks(by: Int) { @weeks_ahead += by }
 
-pub fn end_trial() { @shift = 0 }
+// The timeline goes to the day that's on the diagram, but holds still while a bar is being moved.
+task follow_the_diagram {
+  run while not trial.is_trying_dates
+  restart on @day
 
-// Lets go of the bar too, or the pointer's next move would try the dates again.
-pub fn cancel_trial() { (@shift, @is_holding_bar) = (0, false) }
-
-// A handler would miss Escape if a tooltip took it, or a finger had left the focus elsewhere.
-task cancel_trial_on_escape {
-  run while @can_cancel_trial
-
-  await Window.wait_for_key("Escape")
-  cancel_trial()
-}
-
-// Another tab may remove or start the job while its dates are being tried.
-task end_trial_with_its_job {
-  run while @is_trying_dates and (@saved_job?.has_started() else true)
-
-  cancel_trial()
+  if not @weeks.has(@day) { @weeks_ahead = (@day - desk.today) / 7 }
 }

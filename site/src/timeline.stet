@@ -2,39 +2,22 @@
 import icons
 import ./desk
 import ./focus
-import ./rules/days { Day, Span, final_day }
+import ./rules/days { Day }
 import ./rules/impact { impact_of }
 import ./timeline_rows { Rows }
 import ./tool { Tool }
+import ./trial
 import ./words
-
-const days_shown = 28
-
-// The first two columns show what has just happened.
-const days_behind = 2
 
 // A column is at its full height when this many customers are at risk.
 const tallest_column = 8_000.0
 
 pub view Timeline() {
-  var weeks_ahead = 0
-
-  live first = min(desk.today - days_behind + 7 * @weeks_ahead, final_day - days_shown + 1)
-  live shown = Span { first: max(@first, 0), last: max(@first, 0) + days_shown - 1 }
-
-  // The chart goes to the day that's on the diagram, but holds still while a bar is being moved.
-  task follow_the_diagram {
-    run while not focus.is_trying_dates
-    restart on focus.day
-
-    if not @shown.has(focus.day) { @weeks_ahead = (focus.day - desk.today) / 7 }
-  }
-
   <section class="timeline" aria-label="Timeline">
     <header>
-      <h2 id="weeks">{words.dates(@shown)}</h2>
+      <h2 id="weeks">{words.dates(focus.weeks)}</h2>
       <p role="status">
-        if focus.is_trying_dates and focus.job is some(job) {
+        if trial.is_trying_dates and focus.job is some(job) {
           "Trying {words.dates(job.days)}. Let go or press Enter to keep it. Escape cancels."
         } else {
           "Drag a bar to try other dates. "
@@ -42,8 +25,8 @@ pub view Timeline() {
           " marks the days on which it would cut customers off."
         }
       </p>
-      <Tool label="Earlier week" icon={icons.chevron_left} on.click={@weeks_ahead -= 1}/>
-      <Tool label="Later week" icon={icons.chevron_right} on.click={@weeks_ahead += 1}/>
+      <Tool label="Earlier week" icon={icons.chevron_left} on.click={focus.turn_weeks(-1)}/>
+      <Tool label="Later week" icon={icons.chevron_right} on.click={focus.turn_weeks(1)}/>
     </header>
     <div class="scrolls">
       <div class="chart">
@@ -54,9 +37,9 @@ pub view Timeline() {
           <span class="cut">"cut off"</span>
         </p>
         <div class="days" id="days">
-          for day in @shown.first..=@shown.last { <DayColumn day={day}/> }
+          for day in focus.weeks.first..=focus.weeks.last { <DayColumn day={day}/> }
         </div>
-        <Rows shown={@shown}/>
+        <Rows shown={focus.weeks}/>
       </div>
     </div>
   </section>

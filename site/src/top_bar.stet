@@ -3,11 +3,11 @@ import icons { Drawing, Icon }
 import widgets/menus
 import ./commands
 import ./desk
-import ./focus
 import ./help { show_help }
 import ./request_form { start_request }
 import ./return_form { start_changing_return_day }
 import ./tool { Tool }
+import ./trial
 import ./words { code }
 
 pub view TopBar() {
@@ -53,14 +53,13 @@ pub view TopBar() {
   </header>
 }
 
-// Like its key, this drops the dates that are being tried, even if it has no step to take. So it
-// leaves the focus on their bar, which would keep them as the focus left.
+// Like its key, this drops the dates that are being tried, even if it has no step to take.
 view HistoryTool(label: Str, icon: Drawing, has_step: Bool, on.click) {
   <Tool
     label={label}
     icon={icon}
-    disabled={not has_step and not focus.is_trying_dates}
-    on.mousedown={if focus.is_trying_dates { event.prevent_default() }}
+    disabled={not has_step and not trial.is_trying_dates}
+    on.mousedown={trial.hold_focus_on_bar(event)}
     on.click={on.click()}
   />
 }
