@@ -5,8 +5,8 @@ import widgets/dialog
 import ./commands
 import ./desk
 import ./refusals
+import ./rules/board { last_free_day }
 import ./rules/job { Job, longest_job }
-import ./rules/return_day { last_free_day }
 import ./words { code }
 
 // The job as it was when the form was opened.

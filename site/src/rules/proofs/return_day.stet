@@ -1,4 +1,4 @@
-part of return_day
+part of board
 
 spec fn is_change(after: Board, board: Board, job: Job, last: Day) -> Bool {
   board.schedule.jobs.get(job.id) == job

@@ -1,7 +1,7 @@
-import ./days { final_day }
-import ./drawn { drawn_boards }
-import ./helpers { add }
-import ./plain
+import ../days { final_day }
+import ../drawn { drawn_boards }
+import ../helpers { add }
+import ../plain
 
 test "the last free day is the latest on which the plain model withdraws nothing" (seed: u32) {
   set_time_limit(120s)
