@@ -65,3 +65,10 @@ pub fn year_of_work(today: Day) -> Board {
   add_short_jobs(edit board, 200, 365)
   board
 }
+
+// Edits a job that nobody has changed since the planner saw it.
+pub fn revise(edit board: Board, edited: Job) {
+  board.revise(copy board.schedule.jobs[edited.id], edited)
+}
+
+pub fn stage_of(board: Board, id: Int) -> Stage { board.schedule.jobs[id].stage }
