@@ -50,7 +50,7 @@ pub fn offers(others: Schedule, job: Job) -> List<Offer> {
   choices = clear_spans(others, job)
   var found = List<Offer>()
   var fewest = Int.max_value()
-  if is_settled(others, job) {
+  if can_stay_on_its_days(others, job) {
     fewest = on_one_path(others, job, job.days)
   } else {
     if choices.first_where(days => days.first < job.days.first) is some(days) {
@@ -73,8 +73,8 @@ pub fn offers(others: Schedule, job: Job) -> List<Offer> {
   found
 }
 
-// Whether the job can stay on its days, with nothing in its way.
-fn is_settled(others: Schedule, job: Job) -> Bool {
+// The job has days left, and neither approved work nor a request is in its way.
+fn can_stay_on_its_days(others: Schedule, job: Job) -> Bool {
   days = job.days_left(others.today) else return false
   others.has_room_for(job) and rivals(others, job.lines, days).is_empty()
 }

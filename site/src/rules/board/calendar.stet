@@ -21,15 +21,12 @@ pub fn Board.next_day(edit self) {
 
   // An approval keeps all that was asked for, and is withdrawn only if it couldn't be given now.
   claim every _, job in before.jobs {
-    if job.stage == :approved { is_kept(@schedule, job) and is_settled(@schedule, job) }
+    if job.stage == :approved {
+      keeps_its_request(@schedule, job) and is_approved_if_possible(@schedule, job)
+    }
   }
 
-  approvals = @schedule.jobs.values().filter(job => job.stage == :approved)
-  prove every job in approvals { job.stage == :approved and before.jobs.get(job.id) == job }
-  @withdraw_every_approval()
-  @schedule.today += 1
-  proof safety.todays_work_stays_safe(@schedule, before)
-  @approve_in_turn(approvals)
+  @recheck_after(:new_day)
 }
 
 // Goes through each missed day in turn, since an approval that's lost on one of them stays lost.
@@ -47,6 +44,6 @@ pub fn Board.catch_up(edit self, real_today: Day) {
 
 spec fn changes_only_approvals(now: Schedule, before: Schedule) -> Bool {
   (every id, _ in now.jobs { before.jobs.has(id) }) and every id, job in before.jobs {
-    if job.stage == :approved { is_kept(now, job) } else { now.jobs.get(id) == job }
+    if job.stage == :approved { keeps_its_request(now, job) } else { now.jobs.get(id) == job }
   }
 }

@@ -1,6 +1,48 @@
 // Checking approvals again, which can withdraw them, and giving withdrawn cards theirs back.
 part of board
 
+// A change that can keep lines out for longer than the approvals allowed for.
+type Upset = new_day | new_return_day(Job)
+
+// Makes the change while nothing is approved, so that the board is safe throughout, and then gives
+// back each approval that still can be.
+fn Board.recheck_after(edit self, upset: Upset) {
+  proved require match upset {
+    :new_day => @schedule.today < final_day
+    :new_return_day(job) => @schedule.jobs.get(job.id) is some(was)
+      and (was.stage, job.stage) == (:underway, :underway)
+      and job.lines == was.lines
+      and is_possible(job, @schedule.today)
+  }
+
+  spec before = old @schedule
+
+  claim @schedule.today == before.today + if upset is :new_day { 1 } else { 0 }
+  claim @next_id == old @next_id and every id, _ in @schedule.jobs { before.jobs.has(id) }
+  claim every id, was in before.jobs {
+    if upset is :new_return_day(job) and job.id == id {
+      @schedule.jobs.get(id) == job
+    } else if was.stage == :approved {
+      keeps_its_request(@schedule, was)
+        and is_approved_if_possible(@schedule, was)
+        and keeps_its_turn(@schedule, was)
+    } else {
+      @schedule.jobs.get(id) == was
+    }
+  }
+
+  approvals = @schedule.jobs.values().filter(job => job.stage == :approved)
+  prove every job in approvals { job.stage == :approved and before.jobs.get(job.id) == job }
+  @withdraw_every_approval()
+  match upset {
+    :new_day => @schedule.today += 1
+    :new_return_day(job) => @schedule.jobs[job.id] = job
+  }
+
+  proof safety.todays_work_stays_safe(@schedule, before)
+  @approve_in_turn(approvals)
+}
+
 fn Board.withdraw_every_approval(edit self) {
   spec before = old @schedule
 
@@ -60,7 +102,7 @@ pub fn Board.approve_again(edit self, real_today: Day) -> List<Job> fails Refusa
   // A card stays withdrawn only if it couldn't be approved by hand afterward.
   claim if succeeds {
     every _, job in before.jobs {
-      if job.stage == :studied and job.failed_recheck { is_settled(@schedule, job) }
+      if job.stage == :studied and job.failed_recheck { is_approved_if_possible(@schedule, job) }
     }
   }
 
@@ -94,14 +136,14 @@ pub fn Board.could_approve_again(self, real_today: Day) -> List<Job> {
 // in the order that they were requested.
 fn Board.approve_in_turn(edit self, cards: [Job]) {
   proved require every job in cards {
-    is_kept(@schedule, job) and @schedule.jobs[job.id].stage == :studied
+    keeps_its_request(@schedule, job) and @schedule.jobs[job.id].stage == :studied
   }
 
   spec before = old @schedule
   spec had_no_approvals = every _, job in before.jobs { job.stage != :approved }
 
   claim @next_id == old @next_id and approves_only(cards, @schedule, before)
-  claim every job in cards { is_settled(@schedule, job) }
+  claim every job in cards { is_approved_if_possible(@schedule, job) }
   claim if had_no_approvals {
     every job in cards { keeps_its_turn(@schedule, job) }
   }
@@ -109,7 +151,7 @@ fn Board.approve_in_turn(edit self, cards: [Job]) {
   waiting = cards.sorted_by(job => (job.days.first, job.id))
   for at, card in waiting {
     invariant approves_only(cards, @schedule, before)
-    invariant every job in waiting[..at] { is_settled(@schedule, job) }
+    invariant every job in waiting[..at] { is_approved_if_possible(@schedule, job) }
     invariant if had_no_approvals {
       every job in waiting[..at] { keeps_its_turn(@schedule, job) }
     }
@@ -125,7 +167,7 @@ fn Board.approve_in_turn(edit self, cards: [Job]) {
 
     // A recheck is made as of the board's day, even if the real date is later.
     _ = @move(card.id, :approved, @schedule.today) catch _ {}
-    prove every job in waiting[..at] { is_settled(@schedule, job) } by {
+    prove every job in waiting[..at] { is_approved_if_possible(@schedule, job) } by {
       safety.more_work_leaves_less_room(@schedule, earlier, job)
     }
 
@@ -150,19 +192,22 @@ spec fn approves_only(cards: [Job], now: Schedule, before: Schedule) -> Bool {
     }
 }
 
-spec fn is_kept(schedule: Schedule, job: Job) -> Bool {
+// The job still asks for the same work, and is either approved or withdrawn to Studied.
+spec fn keeps_its_request(schedule: Schedule, job: Job) -> Bool {
   schedule.jobs.get(job.id) is some(now)
     and now.stage is :studied | :approved
     and (now.title, now.crew) == (job.title, job.crew)
     and (now.lines, now.days) == (job.lines, job.days)
 }
 
-spec fn is_settled(schedule: Schedule, job: Job) -> Bool {
+// The job is approved, unless its days have passed or it can't go with the rest of the work.
+spec fn is_approved_if_possible(schedule: Schedule, job: Job) -> Bool {
   (schedule.jobs.get(job.id) is some(now) and now.stage == :approved)
     or job.days.last < schedule.today
     or not fits(schedule, job)
 }
 
+// The same, but it gives way only to work that's underway, or approved to start no later.
 spec fn keeps_its_turn(schedule: Schedule, job: Job) -> Bool {
   (schedule.jobs.get(job.id) is some(now) and now.stage == :approved)
     or job.days.last < schedule.today

@@ -58,21 +58,13 @@ fn Board.with_return_day(self, seen: Job, day: Int) -> Board fails ReturnRefusal
   if day > job.last_allowed_day() { fail ReturnRefusal.too_long }
   if day == job.days.last { return self }
 
-  approvals = @schedule.jobs.values().filter(other => other.stage == :approved)
-  prove every other in approvals {
-    other.stage == :approved and @schedule.jobs.get(other.id) == other
-  }
-
   var after = copy self
-  after.withdraw_every_approval()
-  after.schedule.jobs[job.id] = Job {
+  after.recheck_after(:new_return_day(Job {
     ..job,
     days: Span { first: job.days.first, last: day },
     approved_to: job.approved_to else job.days.last,
-  }
+  }))
 
-  proof safety.todays_work_stays_safe(after.schedule, @schedule)
-  after.approve_in_turn(approvals)
   after
 }
 
@@ -98,7 +90,9 @@ spec fn has_new_return_day(now: Schedule, before: Schedule, id: Int, day: Int) -
           and (job.days.first, job.days.last) == (was.days.first, day)
           and job == Job { ..was, days: job.days, approved_to: was.approved_to else was.days.last }
       } else if was.stage == :approved {
-        is_kept(now, was) and is_settled(now, was) and keeps_its_turn(now, was)
+        keeps_its_request(now, was)
+          and is_approved_if_possible(now, was)
+          and keeps_its_turn(now, was)
       } else {
         now.jobs.get(other) == was
       }
