@@ -3,10 +3,11 @@
 import json { Json }
 import ./days { Day, Span, final_day }
 import ./job { Job, Stage, is_step, longest_job }
-import ./network { Line }
+import ./network { Line, Station }
 import ./paths { all_have_paths, connects_everyone, fewer_out_is_safe }
 import ./safety
 import ./schedule { Schedule, fits, is_safe }
+import ./study { study }
 
 part board/requests, board/moves, board/calendar, board/return_day, board/recheck, board/saved
 part proofs/return_day
@@ -26,6 +27,39 @@ spec fn is_possible(job: Job, today: Day) -> Bool {
     and (job.stage != :approved or today <= job.days.last)
     and (job.stage != :underway or job.days.first <= today)
     and (job.stage != :restored or job.days.last <= today)
+}
+
+// The board's rule from the customers' side, with none of the code that works out what's out of
+// service. Take any lines that crews may have out on one day. Every town still has a path.
+pub proof fn nobody_is_cut_off(board: Board, day: Day, out: [Line], town: Station) {
+  require day >= board.schedule.today
+  require every line in out {
+    any _, job in board.schedule.jobs {
+      job.lines.has(line) and match job.stage {
+        :approved => job.days.first <= day <= job.days.last
+        :underway => day <= job.days.last or job.days.last < board.schedule.today
+        else => false
+      }
+    }
+  }
+
+  claim paths.has_path(town, out)
+
+  fewer_out_is_safe(out, board.schedule.lines_out(day))
+}
+
+// The page studies each card against the board without it. For a studied card, that finds days left
+// and nobody cut off exactly when a board that isn't behind would approve it.
+pub proof fn study_agrees_with_approval(board: Board, job: Job) {
+  require board.schedule.jobs.get(job.id) == job and job.stage == :studied
+  claim if study(board.schedule.without(job.id), job) returns outcome {
+    (outcome is some(found) and not found.cuts_anyone_off())
+      == (board.objection(job, :approved, board.schedule.today) is none)
+  }
+
+  others = board.schedule.without(job.id)
+  safety.more_work_leaves_less_room(board.schedule, others, job)
+  safety.more_work_leaves_less_room(others, board.schedule, job)
 }
 
 pub type Refusal =

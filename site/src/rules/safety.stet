@@ -1,11 +1,10 @@
-// Lemmas about the changes that keep a schedule safe. None of this is built into the page.
-import ./board { Board }
+// Lemmas about the changes that keep a schedule safe. None of this is built into the page, and
+// the promises that rest on it are in board.stet.
 import ./days { Day }
 import ./job { Job }
-import ./network { Line, Station }
+import ./network { Line }
 import ./paths { all_have_paths, fewer_out_is_safe }
 import ./schedule { Schedule, fits, is_safe }
-import ./study { study }
 
 pub proof fn no_work_is_safe(schedule: Schedule) {
   require schedule.jobs.is_empty()
@@ -186,37 +185,4 @@ pub proof fn checked_work_is_safe(schedule: Schedule) {
       fewer_out_is_safe(out, schedule.lines_out(schedule.today))
     }
   }
-}
-
-// The board's rule from the customers' side, with none of the code that works out what's out of
-// service. Take any lines that crews may have out on one day. Every town still has a path.
-pub proof fn nobody_is_cut_off(board: Board, day: Day, out: [Line], town: Station) {
-  require day >= board.schedule.today
-  require every line in out {
-    any _, job in board.schedule.jobs {
-      job.lines.has(line) and match job.stage {
-        :approved => job.days.first <= day <= job.days.last
-        :underway => day <= job.days.last or job.days.last < board.schedule.today
-        else => false
-      }
-    }
-  }
-
-  claim paths.has_path(town, out)
-
-  fewer_out_is_safe(out, board.schedule.lines_out(day))
-}
-
-// The page studies each card against the board without it. For a studied card, that finds days left
-// and nobody cut off exactly when a board that isn't behind would approve it.
-pub proof fn study_agrees_with_approval(board: Board, job: Job) {
-  require board.schedule.jobs.get(job.id) == job and job.stage == :studied
-  claim if study(board.schedule.without(job.id), job) returns outcome {
-    (outcome is some(found) and not found.cuts_anyone_off())
-      == (board.objection(job, :approved, board.schedule.today) is none)
-  }
-
-  others = board.schedule.without(job.id)
-  more_work_leaves_less_room(board.schedule, others, job)
-  more_work_leaves_less_room(others, board.schedule, job)
 }
