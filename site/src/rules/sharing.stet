@@ -1,5 +1,9 @@
 // Jobs on the same line can be done during one outage. In each function, `others` is the schedule
 // without the job itself.
+//
+// A line-day is one line that's out for one day. A rival is a request that the page says the job
+// "clashes with". A function named `spec_x` defines for the claims what the code's `x` works out,
+// and the two are kept apart so that one slip can't change both.
 import ./days { Day, Span, final_day }
 import ./job { Job }
 import ./network { Line }
@@ -8,17 +12,17 @@ import ./paths { connects_everyone }
 import ./schedule { Schedule, fits }
 import ./study { after_all_work, clashes, cut_only_together, rivals }
 
-// Moving a job to `days` would put it in the partner's outage. A line-day is one line that's out
-// for one day. `rivals` has the requests that the job would then clash with.
+// Moving a job to `days` would put it in the partner's outage. `rivals` has the requests that the
+// job would then clash with.
 pub data Share { partner: Job, days: Span, line_days_saved: Int, rivals: List<Job> }
 
 // Work can go ahead beside an outage, unless it's a request that can't be approved, or that clashes
 // with the outage.
 pub spec fn can_go_beside(others: Schedule, lines: [Line], days: Span, other: Job) -> Bool {
-  not other.is_pending() or (fits(others, other) and not has_clash(others, lines, days, other))
+  not other.is_pending() or (fits(others, other) and not spec_is_rival(others, lines, days, other))
 }
 
-spec fn has_clash(others: Schedule, lines: [Line], days: Span, other: Job) -> Bool {
+spec fn spec_is_rival(others: Schedule, lines: [Line], days: Span, other: Job) -> Bool {
   any day in max(days.first, others.today)..=days.last {
     other.days.has(day) and cut_only_together(others.lines_out(day), lines, other.lines)
   }
@@ -40,24 +44,25 @@ pub spec fn is_out_anyway(
 }
 
 // The line-days that an outage adds from today on.
-pub spec fn added_line_days(others: Schedule, lines: [Line], days: Span) -> Int {
-  Line.all.filter(line => lines.has(line)).sum(line => added_days(others, lines, days, line))
+pub spec fn spec_line_days_added(others: Schedule, lines: [Line], days: Span) -> Int {
+  Line.all.filter(line => lines.has(line)).sum(line => spec_days_added(others, lines, days, line))
 }
 
-pub spec fn added_days(others: Schedule, lines: [Line], days: Span, line: Line) -> Int {
+// The same for one of its lines.
+pub spec fn spec_days_added(others: Schedule, lines: [Line], days: Span, line: Line) -> Int {
   days.each_day()
     .count(day => day >= others.today and not is_out_anyway(others, lines, days, line, day))
 }
 
-spec fn unshared_line_days(others: Schedule, job: Job) -> Int {
-  Line.all.filter(line => job.lines.has(line)).sum(line => unshared_days(others, job, line))
+// The line-days that a job adds if it doesn't share.
+spec fn spec_line_days_unshared(others: Schedule, job: Job) -> Int {
+  Line.all.filter(line => job.lines.has(line)).sum(line => spec_days_unshared(others, job, line))
 }
 
-// The days that a job adds on a line if it doesn't share. One whose days have all passed has to
-// move, so it counts in full, as if it came after all other work, when only overruns have lines
-// out.
-spec fn unshared_days(others: Schedule, job: Job, line: Line) -> Int {
-  if job.days.last >= others.today { return added_days(others, job.lines, job.days, line) }
+// The same for one of its lines. A job whose days have all passed has to move, so it counts in
+// full, as if it came after all other work, when only overruns have lines out.
+spec fn spec_days_unshared(others: Schedule, job: Job, line: Line) -> Int {
+  if job.days.last >= others.today { return spec_days_added(others, job.lines, job.days, line) }
   is_overrun = any _, other in others.jobs {
     other.is_overrunning(others.today) and other.lines.has(line)
   }
@@ -70,7 +75,7 @@ pub spec fn is_honest(others: Schedule, job: Job, share: Share) -> Bool {
   is_workable(others, job, share.days)
     and share.line_days_saved > 0
     and share.line_days_saved
-      == unshared_line_days(others, job) - added_line_days(others, job.lines, share.days)
+      == spec_line_days_unshared(others, job) - spec_line_days_added(others, job.lines, share.days)
 }
 
 // The share names each request that the job would clash with on its days, and no other card.
@@ -79,7 +84,7 @@ spec fn names_its_rivals(others: Schedule, job: Job, share: Share) -> Bool {
     and every _, other in others.jobs {
       share.rivals.has(other)
         == (other.stage is :requested | :studied
-          and has_clash(others, job.lines, share.days, other))
+          and spec_is_rival(others, job.lines, share.days, other))
     }
 }
 
@@ -165,7 +170,7 @@ fn work_beside(others: Schedule, possible: [Job], lines: [Line], days: Span) -> 
 }
 
 fn is_rival(others: Schedule, lines: [Line], days: Span, other: Job) -> Bool {
-  claim result == has_clash(others, lines, days, other)
+  claim result == spec_is_rival(others, lines, days, other)
 
   ahead = days.overlap(Span { first: others.today, last: final_day }) else return false
   clashes(others, lines, ahead, other)
@@ -194,7 +199,8 @@ fn best_share(
       and names_its_rivals(others, job, share)
       and share.line_days_saved > 0
       and share.line_days_saved
-        == unshared_line_days(others, job) - added_line_days(others, job.lines, share.days)
+        == spec_line_days_unshared(others, job)
+          - spec_line_days_added(others, job.lines, share.days)
   }
 
   today = others.today
@@ -210,18 +216,18 @@ fn best_share(
     invariant every option in found {
       option.0.first >= today
         and option.1 > 0
-        and option.1 == needed_now - added_line_days(others, job.lines, option.0)
+        and option.1 == needed_now - spec_line_days_added(others, job.lines, option.0)
     }
 
     days = job.days.starting(first) else continue
     if blocked.any(day => days.has(day)) { continue }
     beside = work_beside(others, possible, job.lines, days)
-    saved = needed_now - line_days_alone(others, beside, job.lines, days)
+    saved = needed_now - line_days_added(others, beside, job.lines, days)
     if saved <= 0 { continue }
 
     // The saving mustn't all be on lines that the partner doesn't need.
     spares_a_common_line = common.any(
-      line => days_alone(beside, line, days, today) < days_unshared(others, beside_now, job, line)
+      line => days_added(beside, line, days, today) < days_unshared(others, beside_now, job, line)
     )
     if spares_a_common_line { found.push((days, saved)) }
   }
@@ -253,36 +259,36 @@ fn days_blocked(others: Schedule, job: Job, partner: Job, first: Int, last: Int)
 
 fn line_days_unshared(others: Schedule, beside: [Job], job: Job) -> Int {
   proved require covers(beside, others, job.lines, job.days)
-  claim result == unshared_line_days(others, job)
+  claim result == spec_line_days_unshared(others, job)
 
   chosen = Line.all.filter(line => job.lines.has(line))
   prove every line in chosen {
-    days_unshared(others, beside, job, line) == unshared_days(others, job, line)
+    days_unshared(others, beside, job, line) == spec_days_unshared(others, job, line)
   }
 
   chosen.sum(line => days_unshared(others, beside, job, line))
 }
 
 fn days_unshared(others: Schedule, beside: [Job], job: Job, line: Line) -> Int {
-  if job.days.last >= others.today { return days_alone(beside, line, job.days, others.today) }
+  if job.days.last >= others.today { return days_added(beside, line, job.days, others.today) }
   if others.has_out(line, after_all_work) { 0 } else { job.days.length() }
 }
 
 // How many line-days would be needed on these days that none of the work beside them needs too.
-fn line_days_alone(others: Schedule, beside: [Job], lines: [Line], days: Span) -> Int {
+fn line_days_added(others: Schedule, beside: [Job], lines: [Line], days: Span) -> Int {
   proved require covers(beside, others, lines, days)
-  claim result == added_line_days(others, lines, days)
+  claim result == spec_line_days_added(others, lines, days)
 
   chosen = Line.all.filter(line => lines.has(line))
   prove every line in chosen {
-    days_alone(beside, line, days, others.today) == added_days(others, lines, days, line)
+    days_added(beside, line, days, others.today) == spec_days_added(others, lines, days, line)
   }
 
-  chosen.sum(line => days_alone(beside, line, days, others.today))
+  chosen.sum(line => days_added(beside, line, days, others.today))
 }
 
 // A job that hasn't started had no line out on the days that have passed.
-fn days_alone(beside: [Job], line: Line, days: Span, today: Day) -> Int {
+fn days_added(beside: [Job], line: Line, days: Span, today: Day) -> Int {
   days.each_day().count(day => day >= today and not is_held(beside, line, day, today))
 }
 

@@ -178,7 +178,7 @@ test "if all the dates clash, the best is chosen, however many requests it clash
 
 // The days from today on that only this job would have a line out, if all the possible work went
 // ahead but for its rivals.
-fn days_added(line: Line, others: Schedule, possible: [Job], job: Job) -> Int {
+fn plain_days_added(line: Line, others: Schedule, possible: [Job], job: Job) -> Int {
   // Nothing that's drawn goes on for 20 days, so a job whose days have passed is put after that.
   days = if job.days.last < others.today {
     plain.days_from(others.today + 20, others.today + 20 + job.days.last - job.days.first)
@@ -215,7 +215,8 @@ fn plain_shares(others: Schedule, job: Job) -> List<Share> {
       if not own.all(day => theirs.has(day)) and not theirs.all(day => own.has(day)) { continue }
       if not plain.can_be_approved(with_approved(others, [partner]), moved) { continue }
       saved = job.lines.map(line => {
-        days_added(line, others, possible, job) - days_added(line, others, possible, moved)
+        plain_days_added(line, others, possible, job)
+          - plain_days_added(line, others, possible, moved)
       })
 
       if saved.sum() > 0

@@ -10,6 +10,8 @@ import ./schedule { Schedule, fits }
 
 part proofs/study
 
+// `conflicts` has the approved and underway jobs in its way. `rivals` has the requests that it
+// clashes with: "rival" is the code's word for the other card in what the page calls a clash.
 pub data Study {
   impact: Impact,
   periods: List<Period>,
