@@ -184,7 +184,7 @@ spec fn covers(beside: [Job], others: Schedule, lines: [Line], days: Span) -> Bo
   }
 }
 
-// Tries each start that puts the shorter job wholly inside the longer, as if both were approved.
+// The best dates on which the job could join this partner's outage, if any would save something.
 fn best_share(
   others: Schedule,
   possible: [Job],
@@ -203,45 +203,90 @@ fn best_share(
           - spec_line_days_added(others, job.lines, share.days)
   }
 
-  today = others.today
+  starts = try starts_to_join(job, partner, others.today)
+  pick_share(others, job, partner, candidates(others, possible, beside_now, job, partner, starts))
+}
+
+// The first days that a job could be given. There are none if `latest` is before `soonest`.
+data Starts { soonest: Int, latest: Int }
+
+// The starts from today on that put the shorter job wholly inside the longer.
+fn starts_to_join(job: Job, partner: Job, today: Day) -> Starts? {
   window = try partner.days_left(today)
-  (starts_together, ends_together) = (window.first, window.last - job.days.length() + 1)
-  soonest = max(today, min(starts_together, ends_together))
-  latest = max(starts_together, ends_together)
-  blocked = days_blocked(others, job, partner, soonest, latest + job.days.length() - 1)
+  starts_together = window.first
+  ends_together = window.last - job.days.length() + 1
+  Starts {
+    soonest: max(today, min(starts_together, ends_together)),
+    latest: max(starts_together, ends_together),
+  }
+}
+
+data Candidate { days: Span, line_days_saved: Int }
+
+spec fn saves_as_said(others: Schedule, job: Job, candidate: Candidate) -> Bool {
+  candidate.days.first >= others.today
+    and candidate.line_days_saved > 0
+    and candidate.line_days_saved
+      == spec_line_days_unshared(others, job)
+        - spec_line_days_added(others, job.lines, candidate.days)
+}
+
+// Scores each start as if both jobs were approved, and keeps those that cut nobody off and save
+// something.
+fn candidates(
+  others: Schedule,
+  possible: [Job],
+  beside_now: [Job],
+  job: Job,
+  partner: Job,
+  starts: Starts,
+) -> List<Candidate> {
+  proved require is_possible_work(possible, others, job.lines)
+  proved require covers(beside_now, others, job.lines, job.days)
+  proved require starts.soonest >= others.today
+  claim every candidate in result { saves_as_said(others, job, candidate) }
+
+  last_day = starts.latest + job.days.length() - 1
+  blocked = days_blocked(others, job, partner, starts.soonest, last_day)
   common = common_lines(job, partner)
   needed_now = line_days_unshared(others, beside_now, job)
-  var found = List<(Span, Int)>()
-  for first in soonest..=latest {
-    invariant every option in found {
-      option.0.first >= today
-        and option.1 > 0
-        and option.1 == needed_now - spec_line_days_added(others, job.lines, option.0)
-    }
+  var found = List<Candidate>()
+  for first in starts.soonest..=starts.latest {
+    invariant every candidate in found { saves_as_said(others, job, candidate) }
 
     days = job.days.starting(first) else continue
     if blocked.any(day => days.has(day)) { continue }
     beside = work_beside(others, possible, job.lines, days)
-    saved = needed_now - line_days_added(others, beside, job.lines, days)
-    if saved <= 0 { continue }
+    line_days_saved = needed_now - line_days_added(others, beside, job.lines, days)
+    if line_days_saved <= 0 { continue }
 
     // The saving mustn't all be on lines that the partner doesn't need.
-    spares_a_common_line = common.any(
-      line => days_added(beside, line, days, today) < days_unshared(others, beside_now, job, line)
-    )
-    if spares_a_common_line { found.push((days, saved)) }
+    spares_a_common_line = common.any(line => {
+      days_added(beside, line, days, others.today) < days_unshared(others, beside_now, job, line)
+    })
+
+    if spares_a_common_line { found.push(Candidate { days, line_days_saved }) }
   }
 
-  // The best dates that clash with no request win, even if others would save more.
-  found.sort_by(((days, saved)) => (-saved, (days.first - job.days.first).abs()))
-  for (days, saved) in found {
-    if rivals(others, job.lines, days).is_empty() {
-      return Share { partner, days, line_days_saved: saved, rivals: [] }
+  found
+}
+
+// Takes the largest saving, and then the nearest dates. But dates that clash with no request win,
+// even if others would save more.
+fn pick_share(others: Schedule, job: Job, partner: Job, take found: List<Candidate>) -> Share? {
+  found.sort_by(it => (-it.line_days_saved, (it.days.first - job.days.first).abs()))
+  for candidate in found {
+    if rivals(others, job.lines, candidate.days).is_empty() {
+      return candidate.share_with(partner, [])
     }
   }
 
-  (days, saved) = try found.first()
-  Share { partner, days, line_days_saved: saved, rivals: rivals(others, job.lines, days) }
+  best = try found.first()
+  best.share_with(partner, rivals(others, job.lines, best.days))
+}
+
+fn Candidate.share_with(self, partner: Job, take clashing: List<Job>) -> Share {
+  Share { partner, days: @days, line_days_saved: @line_days_saved, rivals: clashing }
 }
 
 // The days on which the job would cut someone off, if its partner were approved. A long job has
