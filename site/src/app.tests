@@ -1,6 +1,7 @@
-import test_tabs { BrowserTab, css, open_tab }
+import test_tabs { BrowserTab, css, open_blank_tab, open_tab, wait }
 import ./helpers {
-  cards_in, dates_on, march, marks_on, open_board, open_return_form, return_day, select,
+  cards_in, dates_on, lines_that_are, march, marks_on, open_board, open_return_form, return_day,
+  select, verdicts,
 }
 import ./rules/board { Board }
 import ./rules/days { final_day }
@@ -13,6 +14,23 @@ import ./rules/plain
 import ./rules/schedule { Schedule }
 
 with test_tabs
+
+test "README.md's example runs as shown, whatever the date" {
+  tab = open_blank_tab()
+  wait(24h * each(0, 300))
+  tab.visit("/")
+  tab.click("Repair cable joint")
+  expect verdicts(tab) == [
+    "It can't be approved. Together with #103 and #105, it cuts off 3,490 customers in Fernlea and Gorsey.",
+  ]
+  expect lines_that_are(tab, "proposed") + lines_that_are(tab, "out") == ["L9", "L11", "L12"]
+  tab.click(css(".offer small", text: "Less exposed"))
+  tab.click("Approve")
+  expect cards_in(tab, "approved").has("#106")
+  expect tab.is_visible(
+    "#106 is now approved. Nobody is cut off, but 880 customers are on one path."
+  )
+}
 
 test "no run of clicks and keys breaks the page" {
   set_time_limit(120s)
